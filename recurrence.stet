@@ -25,3 +25,4 @@ pub type Role = rules.Role
 
 // What a call can fail with.
 pub type Conflict = rules.Conflict
+pub type ParseError = rules.ParseError

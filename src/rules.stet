@@ -1,6 +1,8 @@
 // A recurrence rule, what each of its parts does, and which parts fit together. The parts and their
 // meanings are those of RFC 5545, section 3.3.10.
 
+part rule_text
+
 import time
 import zone { LocalTime }
 
