@@ -1,0 +1,76 @@
+// Cuts the calendar into numbered periods of whole days. Days are counted from January 1, 1970.
+
+import time { Date, DayNumber }
+import ./rules { Weekday }
+
+pub const first_day: DayNumber = -719_528  // 0000-01-01
+pub const last_day: DayNumber = 2_932_896  // 9999-12-31
+
+// A week begins on the given weekday. A year of weeks begins with the week that holds January 4, so
+// it can begin or end up to three days outside its calendar year.
+pub type Unit = day | week(Weekday) | month | year | year_of_weeks(Weekday)
+
+// A period's days, including both ends. A week can stick out of the years 0 to 9999.
+pub data Span { first: Int, last: Int }
+
+// Returns the number of the period that holds a day. Consecutive periods have consecutive numbers.
+pub fn Unit.number_of(self, day: DayNumber) -> Int {
+  match self {
+    :day => day
+    :week(start) => week_of(day, start)
+    :month => {
+      date = Date.from_day_number(day)
+      date.year * 12 + date.month - 1
+    }
+    :year => Date.from_day_number(day).year
+    :year_of_weeks(start) => {
+      year = Date.from_day_number(day).year
+      if day < week_one(year, start) { return year - 1 }
+      if day < week_one(year + 1, start) { year } else { year + 1 }
+    }
+  }
+}
+
+// Returns the days of a period, which has to overlap the years 0 to 9999.
+pub fn Unit.span(self, number: Int) -> Span {
+  match self {
+    :day => Span { first: number, last: number }
+    :week(start) => {
+      first = first_of_week(number, start)
+      Span { first, last: first + 6 }
+    }
+    :month => {
+      month = time.YearMonth { year: number / 12, month: number % 12 + 1 }
+      Span { first: month.first_day().day_number(), last: month.last_day().day_number() }
+    }
+    :year => Span { first: new_year(number), last: new_year(number + 1) - 1 }
+    :year_of_weeks(start) => Span {
+      first: week_one(number, start),
+      last: week_one(number + 1, start) - 1,
+    }
+  }
+}
+
+pub fn Unit.span_around(self, day: DayNumber) -> Span { @span(@number_of(day)) }
+
+const weekday_of_day_zero = Int(Weekday.thursday)
+
+pub fn weekday_of(day: DayNumber) -> Weekday {
+  Weekday.all[(day + weekday_of_day_zero).floor_mod(7)]
+}
+
+fn week_of(day: Int, start: Weekday) -> Int {
+  (day + weekday_of_day_zero - Int(start)).floor_div(7)
+}
+
+fn first_of_week(week: Int, start: Weekday) -> Int { week * 7 - weekday_of_day_zero + Int(start) }
+
+fn week_one(year: Int, start: Weekday) -> Int {
+  first_of_week(week_of(new_year(year) + 3, start), start)
+}
+
+// This doesn't use a Date, because weeks at the calendar's ends belong to the years -1 and 10000.
+fn new_year(year: Int) -> Int {
+  leap_days = year.ceil_div(4) - year.ceil_div(100) + year.ceil_div(400)
+  first_day + year * 365 + leap_days
+}
