@@ -1,0 +1,36 @@
+// Local times as a count of seconds since 1970 began, on a clock whose days all have 24 hours.
+
+import time { Date, DayNumber, TimeOfDay }
+import zone { LocalTime }
+import ./periods { first_day, last_day }
+
+pub const seconds_per_day = 86_400
+pub const first_second = first_day * seconds_per_day
+pub const last_second = (last_day + 1) * seconds_per_day - 1
+
+pub type Second = Int where first_second <= it <= last_second
+pub type SecondOfDay = Int where 0 <= it < seconds_per_day
+
+// The place just before a Second, or the end of the calendar.
+pub type Boundary = Int where first_second <= it <= last_second + 1
+
+// Returns the second that a time is in.
+pub fn second_of(at: LocalTime) -> Second {
+  at.date.day_number() * seconds_per_day + at.time.ms_since_midnight() / 1000
+}
+
+// Returns the boundary between the whole seconds that are earlier than a time, and the rest.
+pub fn boundary_at(at: LocalTime) -> Boundary { second_of(at) + Int(at.time.ms > 0) }
+
+pub fn day_of(second: Second) -> DayNumber { second.floor_div(seconds_per_day) }
+
+pub fn local_time(second: Second) -> LocalTime {
+  LocalTime {
+    date: Date.from_day_number(day_of(second)),
+    time: TimeOfDay.from_ms_since_midnight(second.floor_mod(seconds_per_day) * 1000),
+  }
+}
+
+test "a second survives the trip through a local time" (second: Second) {
+  expect second_of(local_time(second)) == second and boundary_at(local_time(second)) == second
+}
