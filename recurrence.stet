@@ -3,7 +3,16 @@
 
 pub module
 
+import time { Date, TimeOfDay }
+import zone { LocalTime }
+import ./src/occurrences
 import ./src/rules
+import ./src/series
+
+// A rule with a start, and the search for its occurrences.
+pub type Series = series.Series
+pub type Occurrences = occurrences.Occurrences
+pub type Next = occurrences.Next
 
 // A rule, and the values of its parts.
 pub type Rule = rules.Rule
@@ -26,3 +35,14 @@ pub type Role = rules.Role
 // What a call can fail with.
 pub type Conflict = rules.Conflict
 pub type ParseError = rules.ParseError
+pub type SeriesError = series.SeriesError
+
+// Returns a date's midnight, which is the start to use for an event that takes all day.
+pub fn start_of(date: Date) -> LocalTime {
+  LocalTime { date, time: TimeOfDay { hour: 0, minute: 0, second: 0, ms: 0 } }
+}
+
+// Returns a date's last millisecond, which is the horizon that includes all of that day.
+pub fn end_of(date: Date) -> LocalTime {
+  LocalTime { date, time: TimeOfDay { hour: 23, minute: 59, second: 59, ms: 999 } }
+}

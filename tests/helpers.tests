@@ -1,0 +1,23 @@
+import recurrence { Rule, Series }
+import time { Date }
+import zone { LocalTime }
+
+pub const end_of_time = recurrence.end_of(Date { year: 9999, month: 12, day: 31 })
+
+// Reads a time such as 2027-03-01T09:00, or a date alone, which means midnight.
+pub fn at(text: Str) -> LocalTime {
+  (zone.parse_iso8601(text) else panic("a test's times are valid")).local_time()
+}
+
+pub fn series_of(rule: Str, start: Str) -> Series { Series(Rule.parse(rule), at(start)) }
+
+// Lists the first occurrences of a series, up to a number of them.
+pub fn first(series: Series, most: Int, horizon: LocalTime = end_of_time) -> List<LocalTime> {
+  var search = series.occurrences(), found = List<LocalTime>()
+  while found.size < most and search.next(horizon) is :found(occurrence) { found.push(occurrence) }
+  found
+}
+
+pub fn dates(occurrences: [LocalTime]) -> Text {
+  occurrences.map(occurrence => occurrence.date.text()).join(" ")
+}
