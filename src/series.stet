@@ -1,38 +1,65 @@
 // A repeating event: a rule, and the local time that it starts from.
 
-import zone { LocalTime }
-import ./occurrences { Occurrences }
+import zone { LocalTime, Zone }
+import ./occurrences { Limit, Occurrences }
 import ./pattern { Pattern }
-import ./rules { Conflict, Rule }
-import ./wall_clock { second_of }
+import ./rules { Conflict, End, Rule }
+import ./wall_clock { after_day, second_of }
 
-pub type Series { pub readonly rule: Rule, pub readonly start: LocalTime }
+pub type Series {
+  pub readonly rule: Rule,
+  pub readonly start: LocalTime,
+  // The rule's end, on the local clock.
+  limit: Limit,
+}
   claim @rule.fits_together() and @start.time.ms == 0
 
 pub Series is Equal
 
-pub type SeriesError = fractional_start
+pub type SeriesError = fractional_start | zone_needed
 
 pub SeriesError is Shown {
   fn text(self) -> Text {
     match self {
       :fractional_start => "a series has to start on a whole second"
+      :zone_needed => "the rule's UNTIL is in UTC, so the series needs the time zone of its start"
     }
   }
 }
 
-pub fn Series.new(take rule: Rule, start: LocalTime) -> Series fails Conflict | SeriesError {
-  claim succeeds == ((old rule).fits_together() and start.time.ms == 0)
+// The start is an occurrence only if it matches the rule. The zone is the one that the start is in,
+// and is used only for an UNTIL that's in UTC.
+pub fn Series.new(take rule: Rule, start: LocalTime, time_zone: Zone? = none) -> Series
+    fails Conflict | SeriesError {
+  claim succeeds
+    == ((old rule).fits_together()
+      and start.time.ms == 0
+      and ((old rule).end is not :until(:utc(_)) or time_zone is not none))
 
   if rule.conflict() is some(conflict) { fail conflict }
 
   // Occurrences are whole seconds, so the one that was meant to be first would be before the start.
   if start.time.ms != 0 { fail SeriesError.fractional_start }
-  Series { rule, start }
+  limit = limit_of(rule.end, time_zone)
+  Series { rule, start, limit }
+}
+
+fn limit_of(end: End, time_zone: Zone?) -> Limit {
+  match end {
+    :endless => :endless
+    :count(count) => :remaining(count)
+    :until(:date(date)) => :before(after_day(date.day_number()))
+    :until(:local(last)) => :before(second_of(last) + 1)
+    :until(:utc(last)) => {
+      // Taking it for a local time would add or lose a last occurrence.
+      known = time_zone else fail SeriesError.zone_needed
+      :before(wall_clock.after_instant(last.date.at(last.time), known))
+    }
+  }
 }
 
 // Begins a search at the start of the series. Nothing is looked for until `next` is called.
 pub fn Series.occurrences(self) -> Occurrences {
   start = second_of(@start)
-  occurrences.begin(Pattern(@rule, start), start)
+  occurrences.begin(Pattern(@rule, start), start, @limit)
 }

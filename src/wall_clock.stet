@@ -1,7 +1,7 @@
 // Local times as a count of seconds since 1970 began, on a clock whose days all have 24 hours.
 
 import time { Date, DayNumber, TimeOfDay }
-import zone { LocalTime }
+import zone { LocalTime, Zone }
 import ./periods { first_day, last_day }
 
 pub const seconds_per_day = 86_400
@@ -24,11 +24,30 @@ pub fn boundary_at(at: LocalTime) -> Boundary { second_of(at) + Int(at.time.ms >
 
 pub fn day_of(second: Second) -> DayNumber { second.floor_div(seconds_per_day) }
 
+pub fn after_day(day: DayNumber) -> Boundary { (day + 1) * seconds_per_day }
+
 pub fn local_time(second: Second) -> LocalTime {
   LocalTime {
     date: Date.from_day_number(day_of(second)),
     time: TimeOfDay.from_ms_since_midnight(second.floor_mod(seconds_per_day) * 1000),
   }
+}
+
+// Returns the boundary after the latest time that a zone's clocks have shown by an instant. Just
+// after they go back, that's the time before the change, since iCalendar takes a time that's shown
+// twice to mean the first.
+pub fn after_instant(instant: Moment, time_zone: Zone) -> Boundary {
+  var latest = shown_at(instant, time_zone)
+  if time_zone.previous_change(instant + 1ms) is some(change) {
+    latest = max(latest, shown_at(change - 1ms, time_zone))
+  }
+
+  // An offset can take it outside the calendar, where nothing occurs.
+  (latest + 1).clamp(first_second, last_second + 1)
+}
+
+fn shown_at(instant: Moment, time_zone: Zone) -> Int {
+  instant.ms().floor_div(1000) + time_zone.offset_at(instant).seconds
 }
 
 test "a second survives the trip through a local time" (second: Second) {

@@ -1,0 +1,65 @@
+import recurrence { Rule, Series, SeriesError }
+import zone
+import ./helpers { at, dates, end_of_time, first, series_of }
+
+test "dates that don't exist are skipped without using up the count" {
+  expect dates(first(series_of("FREQ=MONTHLY;COUNT=3", "2027-01-31"), 9))
+    == "2027-01-31 2027-03-31 2027-05-31"
+  expect dates(first(series_of("FREQ=YEARLY;COUNT=3", "2096-02-29"), 9))
+    == "2096-02-29 2104-02-29 2108-02-29"
+}
+
+test "a start that doesn't match the rule uses none of the count" {
+  series = series_of("FREQ=WEEKLY;COUNT=2;BYDAY=MO", "2027-01-01")
+  expect dates(first(series, 9)) == "2027-01-04 2027-01-11"
+}
+
+test "a series says that it has ended as soon as its count is used up" {
+  var search = series_of("FREQ=YEARLY;COUNT=1", "2027-01-01").occurrences()
+  expect search.next(at("2027-01-01")) == :found(at("2027-01-01"))
+  expect search.next(at("2027-01-01")) == :ended
+  expect search.next(end_of_time) == :ended
+}
+
+test "an end date is included, with all of its day if it has no time" {
+  (until, count) = each(("20270103", 3), ("20270103T090000", 3), ("20270103T085959", 2))
+  expect first(series_of("FREQ=DAILY;UNTIL={until}", "2027-01-01T09:00"), 9).size == count
+}
+
+test "a series has ended only once the search has got to its end date" {
+  var search = series_of("FREQ=MONTHLY;BYMONTHDAY=1;UNTIL=20270120", "2027-01-02").occurrences()
+  expect search.next(at("2027-01-20T23:59:58")) == :reached_horizon
+  expect search.next(at("2027-01-20T23:59:59")) == :ended
+}
+
+test "an end before the start leaves nothing" {
+  var search = series_of("FREQ=DAILY;UNTIL=20261231", "2027-01-01").occurrences()
+  expect search.next(end_of_time) == :ended
+}
+
+const new_york = "EST5EDT,M3.2.0,M11.1.0"
+const tokyo = "JST-9"
+
+fn count_in(time_zone: Str, until: Str, start: Str) -> Int {
+  rule = Rule.parse("FREQ=DAILY;UNTIL={until}")
+  first(Series(rule, at(start), time_zone: zone.parse_posix(time_zone)), 9).size
+}
+
+expect series_of("FREQ=DAILY;UNTIL=20270103T000000Z", "2027-01-01") fails SeriesError.zone_needed
+
+test "an end in UTC is read on the local clock" {
+  expect count_in(new_york, "20270103T135959Z", "2027-01-01T09:00") == 2
+  expect count_in(new_york, "20270103T140000Z", "2027-01-01T09:00") == 3
+  expect count_in(tokyo, "20270103T000000Z", "2027-01-01T09:00") == 3
+}
+
+test "an end in the repeated hour keeps what occurred before the clocks went back" {
+  until = each("20271107T060000Z", "20271107T061500Z")
+  expect count_in(new_york, until, "2027-11-06T01:30") == 2
+  expect count_in(new_york, until, "2027-11-06T02:00") == 1
+}
+
+test "an end in UTC may be outside the local calendar" {
+  expect count_in(tokyo, "99991231T235959Z", "9999-12-31T23:59:59") == 1
+  expect count_in(new_york, "00000101T000000Z", "0000-01-01") == 0
+}
