@@ -13,6 +13,7 @@ import ./src/series
 pub type Series = series.Series
 pub type Occurrences = occurrences.Occurrences
 pub type Next = occurrences.Next
+pub type Window = occurrences.Window
 
 // A rule, and the values of its parts.
 pub type Rule = rules.Rule

@@ -2,7 +2,7 @@
 
 import zone { LocalTime }
 import ./pattern { Pattern }
-import ./wall_clock { Boundary, Second, local_time, second_of }
+import ./wall_clock { Boundary, Second, boundary_at, local_time, second_of }
 
 // What a search for the next occurrence comes to.
 pub type Next =
@@ -43,6 +43,18 @@ pub fn Occurrences.next(edit self, horizon: LocalTime) -> Next {
   if @has_ended() { :ended } else { :reached_horizon }
 }
 
+// Passes over the occurrences that are earlier than a time, without listing them. They still use up
+// the count. A search never goes back, so this does nothing if it's already past that time.
+pub fn Occurrences.skip_to(edit self, earliest: LocalTime) { @advance(boundary_at(earliest)) }
+
+fn Occurrences.advance(edit self, target: Boundary) {
+  if edit @limit is :remaining(remaining) {
+    remaining -= @pattern.count_in(@position, target, remaining)
+  }
+
+  @position = max(@position, target)
+}
+
 fn Occurrences.has_ended(self) -> Bool {
   match @limit {
     :endless => false
@@ -53,4 +65,16 @@ fn Occurrences.has_ended(self) -> Bool {
 
 fn Occurrences.within_limit(self, stop: Boundary) -> Boundary {
   if @limit is :before(end) { min(stop, end) } else { stop }
+}
+
+// The occurrences in a range of time, for a `for` loop.
+pub type Window { search: Occurrences, last: LocalTime }
+
+// Returns the rest of the occurrences, up to and including a time.
+pub fn Occurrences.through(take self, last: LocalTime) -> Window { Window { search: self, last } }
+
+pub Window is Iterator {
+  fn next(edit self) -> LocalTime? {
+    if @search.next(@last) is :found(occurrence) { occurrence } else { none }
+  }
 }

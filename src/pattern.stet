@@ -7,7 +7,7 @@ import ./ordinals { Ordinals }
 import ./periods { Unit }
 import ./rules { Positive, Rule }
 import ./timetable { Timetable, holds_periods }
-import ./wall_clock { Boundary, Second, day_of, seconds_per_day }
+import ./wall_clock { Boundary, Second, after_day, day_of, seconds_per_day }
 
 pub type Pattern {
   unit: Unit,
@@ -64,6 +64,24 @@ pub fn Pattern.first_in(edit self, from: Boundary, to: Boundary) -> Second? {
   none
 }
 
+// Counts the times from `from` up to `to`, without going through them. It stops counting at `most`.
+pub fn Pattern.count_in(edit self, from: Boundary, to: Boundary, most: Int) -> Int {
+  require most >= 0
+
+  claim 0 <= result <= most
+
+  (first, last) = @periods_in(from, to) else return 0
+  var count = 0
+  for period in first..=last by @interval {
+    @build(period)
+    in_period = @current.count_in(from, to, @timetable)
+    if in_period >= most - count { return most }
+    count += in_period
+  }
+
+  count
+}
+
 // Of the periods that a range touches, returns the first that the interval visits, and the last.
 fn Pattern.periods_in(self, from: Boundary, to: Boundary) -> (Int, Int)? {
   if from >= to { return none }
@@ -97,7 +115,7 @@ fn Candidates.first_from(self, from: Boundary, table: Timetable) -> Second? {
   match self {
     :picked(picks) => picks.get(picks.partition_point(pick => pick < from))
     :whole_days(allowed) => {
-      passed = allowed.partition_point(day => (day + 1) * seconds_per_day <= from)
+      passed = allowed.partition_point(day => after_day(day) <= from)
       for day in allowed[passed..] {
         midnight = day * seconds_per_day
         times = table.times_on(day)
@@ -107,5 +125,17 @@ fn Candidates.first_from(self, from: Boundary, table: Timetable) -> Second? {
 
       none
     }
+  }
+}
+
+fn Candidates.count_in(self, from: Boundary, to: Boundary, table: Timetable) -> Int {
+  match self {
+    :picked(picks) => picks.count(pick => from <= pick < to)
+    :whole_days(allowed) => allowed.sum(day => {
+      midnight = day * seconds_per_day
+      times = table.times_on(day)
+      too_early = times.partition_point(second => midnight + second < from)
+      times[too_early..].partition_point(second => midnight + second < to)
+    })
   }
 }

@@ -1,7 +1,7 @@
 // A repeating event: a rule, and the local time that it starts from.
 
 import zone { LocalTime, Zone }
-import ./occurrences { Limit, Occurrences }
+import ./occurrences { Limit, Occurrences, Window }
 import ./pattern { Pattern }
 import ./rules { Conflict, End, Rule }
 import ./wall_clock { after_day, second_of }
@@ -62,4 +62,11 @@ fn limit_of(end: End, time_zone: Zone?) -> Limit {
 pub fn Series.occurrences(self) -> Occurrences {
   start = second_of(@start)
   occurrences.begin(Pattern(@rule, start), start, @limit)
+}
+
+// Goes through the occurrences from one time to another, including both.
+pub fn Series.between(self, first: LocalTime, last: LocalTime) -> Window {
+  var search = @occurrences()
+  search.skip_to(first)
+  search.through(last)
 }
