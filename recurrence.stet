@@ -5,12 +5,14 @@ pub module
 
 import time { Date, TimeOfDay }
 import zone { LocalTime }
+import ./src/exclusions
 import ./src/occurrences
 import ./src/rules
 import ./src/series
 
 // A rule with a start, and the search for its occurrences.
 pub type Series = series.Series
+pub type Exclusion = exclusions.Exclusion
 pub type Occurrences = occurrences.Occurrences
 pub type Next = occurrences.Next
 pub type Window = occurrences.Window

@@ -1,6 +1,7 @@
 // Goes through a series' occurrences, one at a time.
 
 import zone { LocalTime }
+import ./exclusions { Excluded }
 import ./pattern { Pattern }
 import ./wall_clock { Boundary, Second, boundary_at, local_time, second_of }
 
@@ -19,27 +20,37 @@ pub type Limit = endless | remaining(Remaining) | before(Boundary)
 
 pub type Occurrences {
   pattern: Pattern,
+  excluded: Excluded,
   // Everything before this has been dealt with. It only moves forward.
   position: Boundary,
   limit: Limit,
 }
 
-pub fn begin(take pattern: Pattern, start: Second, limit: Limit) -> Occurrences {
-  Occurrences { pattern, position: start, limit }
+pub fn begin(
+  take pattern: Pattern,
+  take excluded: Excluded,
+  start: Second,
+  limit: Limit,
+) -> Occurrences {
+  Occurrences { pattern, excluded, position: start, limit }
 }
 
 // Finds the next occurrence, if it's no later than the horizon. After :reached_horizon, a call with
 // a later one carries on from there.
 pub fn Occurrences.next(edit self, horizon: LocalTime) -> Next {
-  if @has_ended() { return :ended }
   stop = @within_limit(second_of(horizon) + 1)
-  if @pattern.first_in(@position, stop) is some(second) {
+  while @position < stop and not @has_ended() {
+    second = @pattern.first_in(@position, stop) else {
+      @position = stop
+      break
+    }
+
     @position = second + 1
     if edit @limit is :remaining(remaining) { remaining -= 1 }
-    return :found(local_time(second))
+    exclusion_end = @excluded.end_of(second) else return :found(local_time(second))
+    @advance(min(exclusion_end, stop))
   }
 
-  @position = max(@position, stop)
   if @has_ended() { :ended } else { :reached_horizon }
 }
 

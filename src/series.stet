@@ -1,6 +1,7 @@
 // A repeating event: a rule, and the local time that it starts from.
 
 import zone { LocalTime, Zone }
+import ./exclusions { Excluded, Exclusion }
 import ./occurrences { Limit, Occurrences, Window }
 import ./pattern { Pattern }
 import ./rules { Conflict, End, Rule }
@@ -9,6 +10,7 @@ import ./wall_clock { after_day, second_of }
 pub type Series {
   pub readonly rule: Rule,
   pub readonly start: LocalTime,
+  pub readonly exclusions: List<Exclusion>,
   // The rule's end, on the local clock.
   limit: Limit,
 }
@@ -27,10 +29,15 @@ pub SeriesError is Shown {
   }
 }
 
-// The start is an occurrence only if it matches the rule. The zone is the one that the start is in,
-// and is used only for an UNTIL that's in UTC.
-pub fn Series.new(take rule: Rule, start: LocalTime, time_zone: Zone? = none) -> Series
-    fails Conflict | SeriesError {
+// The start is an occurrence only if it matches the rule. An occurrence that's excluded still uses
+// up the count. The zone is the one that the start is in, and is used only for an UNTIL that's in
+// UTC.
+pub fn Series.new(
+  take rule: Rule,
+  start: LocalTime,
+  take exclusions: List<Exclusion> = [],
+  time_zone: Zone? = none,
+) -> Series fails Conflict | SeriesError {
   claim succeeds
     == ((old rule).fits_together()
       and start.time.ms == 0
@@ -41,7 +48,7 @@ pub fn Series.new(take rule: Rule, start: LocalTime, time_zone: Zone? = none) ->
   // Occurrences are whole seconds, so the one that was meant to be first would be before the start.
   if start.time.ms != 0 { fail SeriesError.fractional_start }
   limit = limit_of(rule.end, time_zone)
-  Series { rule, start, limit }
+  Series { rule, start, exclusions, limit }
 }
 
 fn limit_of(end: End, time_zone: Zone?) -> Limit {
@@ -61,7 +68,7 @@ fn limit_of(end: End, time_zone: Zone?) -> Limit {
 // Begins a search at the start of the series. Nothing is looked for until `next` is called.
 pub fn Series.occurrences(self) -> Occurrences {
   start = second_of(@start)
-  occurrences.begin(Pattern(@rule, start), start, @limit)
+  occurrences.begin(Pattern(@rule, start), Excluded(@exclusions), start, @limit)
 }
 
 // Goes through the occurrences from one time to another, including both.

@@ -1,4 +1,4 @@
-import recurrence { Rule, Series }
+import recurrence { Exclusion, Rule, Series }
 import time { Date }
 import zone { LocalTime }
 
@@ -9,7 +9,9 @@ pub fn at(text: Str) -> LocalTime {
   (zone.parse_iso8601(text) else panic("a test's times are valid")).local_time()
 }
 
-pub fn series_of(rule: Str, start: Str) -> Series { Series(Rule.parse(rule), at(start)) }
+pub fn series_of(rule: Str, start: Str, take exclusions: List<Exclusion> = []) -> Series {
+  Series(Rule.parse(rule), at(start), exclusions)
+}
 
 // Lists the first occurrences of a series, up to a number of them.
 pub fn first(series: Series, most: Int, horizon: LocalTime = end_of_time) -> List<LocalTime> {

@@ -1,0 +1,29 @@
+// The occurrences that are left out of a series, as by iCalendar's EXDATE.
+
+import time { Date, DayNumber }
+import zone { LocalTime }
+import ./wall_clock { Boundary, Second, after_day, day_of, second_of }
+
+// Leaves out the occurrence at one time, or all of those on a date.
+pub type Exclusion = at(LocalTime) | on(Date)
+
+pub type Excluded { seconds: Set<Second>, days: Set<DayNumber> }
+
+pub fn Excluded.new(exclusions: [Exclusion]) -> Excluded {
+  var seconds = Set<Second>(), days = Set<DayNumber>()
+  for exclusion in exclusions {
+    match exclusion {
+      // A time with a fraction of a second isn't that of any occurrence.
+      :at(excluded) => if excluded.time.ms == 0 { seconds.add(second_of(excluded)) }
+      :on(date) => days.add(date.day_number())
+    }
+  }
+
+  Excluded { seconds, days }
+}
+
+// If a second is excluded, returns where its exclusion ends.
+pub fn Excluded.end_of(self, second: Second) -> Boundary? {
+  if @days.has(day_of(second)) { return after_day(day_of(second)) }
+  if @seconds.has(second) { second + 1 } else { none }
+}
