@@ -1,0 +1,35 @@
+import zone { LocalTime }
+import ./helpers { end_of_time, first }
+import ./model { moment }
+import ./samples
+
+test "most samples have several occurrences" {
+  expect List.filled_by(100, seed => samples.draw(seed)).count(one => one.expected.size > 2) > 50
+}
+
+test "a series has the model's occurrences" (seed: Int) {
+  sample = samples.draw(seed)
+  expect first(sample.series, sample.expected.size + 1, sample.horizon) == sample.expected
+}
+
+test "skipping ahead gives the rest of the model's occurrences" (seed: Int) {
+  sample = samples.draw(seed)
+  for cut in sample.cuts() {
+    expect sample.series.between(cut, sample.horizon).list()
+      == sample.expected.filter(one => moment(one) >= moment(cut))
+  }
+}
+
+test "stopping at horizons on the way, in any order, loses nothing" (seed: Int) {
+  sample = samples.draw(seed)
+  var search = sample.series.occurrences(), found = List<LocalTime>()
+  for horizon in sample.cuts() + [sample.horizon] {
+    while search.next(horizon) is :found(one) { found.push(one) }
+    expect sample.expected[found.size..].all(one => moment(one) > moment(horizon))
+    if search.next(horizon) == :ended {
+      expect found == sample.expected and search.next(end_of_time) == :ended
+    }
+  }
+
+  expect found == sample.expected
+}

@@ -1,0 +1,108 @@
+// Draws series for tests. A Rule that's generated from its type has so many parts that it hardly
+// ever occurs, so these have only a few.
+
+import random { Rng }
+import recurrence { Day, Exclusion, Frequency, Rule, Series, Weekday }
+import zone { LocalTime }
+import ./helpers { at }
+import ./model
+
+// A series, with the occurrences that the model gives it up to a horizon.
+pub data Sample { series: Series, horizon: LocalTime, expected: List<LocalTime> }
+
+table reach(frequency: Frequency) -> Duration {
+  :secondly => 5m
+  :minutely => 3h
+  :hourly   => 100h
+  :daily    => 2400h
+  :weekly   => 9000h
+  :monthly  => 18_000h
+  :yearly   => 45_000h
+}
+
+pub fn draw(seed: Int) -> Sample {
+  var rng = random.new(u64.wrap(seed)), rule = draw_rule(edit rng)
+  while rule.conflict() is not none { rule = draw_rule(edit rng) }
+
+  // Days, weeks, months and years all change around New Year.
+  length = reach(rule.frequency) * rule.interval
+  eve = at("{1890 + rng.below(220)}-12-31T23:58")
+  start = if rng.below(4) == 0 { eve } else { within(edit rng, eve, 9000h) }
+  horizon = plus(start, length)
+  rule.end = match rng.below(6) {
+    0 | 1 => :count(1 + rng.below(30))
+    2 => :until(:date(within(edit rng, start, length).date))
+    3 => :until(:local(within(edit rng, start, length)))
+    else => :endless
+  }
+
+  var exclusions = List<Exclusion>()
+  if rng.below(2) == 0 {
+    for one in model.occurrences(rule, start, [], horizon).first_items(20) {
+      if rng.below(5) == 0 { exclusions.push(:at(one)) }
+      if rng.below(20) == 0 { exclusions.insert(0, :on(one.date)) }
+    }
+  }
+
+  expected = model.occurrences(rule, start, exclusions, horizon)
+  Sample { series: Series(rule, start, exclusions), horizon, expected }
+}
+
+// Returns times to cut a series at: on, beside and between its occurrences and its exclusions.
+pub fn Sample.cuts(self) -> List<LocalTime> {
+  var landmarks: List<LocalTime> = [@series.start]
+  for index in [0, @expected.size / 2, @expected.size - 1] {
+    if @expected.get(index) is some(one) { landmarks.push(one) }
+  }
+
+  if @series.exclusions.last() is some(:at(one)) { landmarks.push(one) }
+  nearby = landmarks.flat_map(one => [-1s, 0s, 1ms, 30h].map(shift => plus(one, shift)))
+  nearby.filter(cut => model.moment(cut) <= model.moment(@horizon))
+}
+
+fn draw_rule(edit rng: Rng) -> Rule {
+  var rule = Rule {
+    frequency: Frequency.all[rng.below(7)],
+    interval: [1, 1, 1, 2, 2, 3, 7, 25, 61, 400][rng.below(10)],
+    week_start: Weekday.all[rng.below(7)],
+  }
+
+  for _ in 0..few(edit rng, 4) { rule.by_month.push(1 + rng.below(12)) }
+  for _ in 0..few(edit rng, 3) { rule.by_week_number.push(place(edit rng, 53)) }
+  for _ in 0..few(edit rng, 8) { rule.by_year_day.push(place(edit rng, 366)) }
+  for _ in 0..few(edit rng, 5) { rule.by_month_day.push(place(edit rng, 31)) }
+  for _ in 0..few(edit rng, 2) { rule.by_day.push(draw_day(edit rng)) }
+  for _ in 0..few(edit rng, 4) { rule.by_hour.push(rng.below(24)) }
+  for _ in 0..few(edit rng, 4) { rule.by_minute.push(rng.below(60)) }
+  for _ in 0..few(edit rng, 4) { rule.by_second.push(rng.below(13) * 5) }
+  for _ in 0..few(edit rng, 3) { rule.by_position.push(place(edit rng, 6)) }
+  rule
+}
+
+fn draw_day(edit rng: Rng) -> Day {
+  weekday = Weekday.all[rng.below(7)]
+  match rng.below(8) {
+    0 | 1 => Day { weekday, nth: place(edit rng, 5) }
+    2 => Day { weekday, nth: place(edit rng, 53) }
+    else => Day { weekday }
+  }
+}
+
+// Returns how many values a part has, which is 0 except for one time in `rarity`.
+fn few(edit rng: Rng, rarity: Int) -> Int {
+  if rng.below(rarity) == 0 { 1 + rng.below(4) } else { 0 }
+}
+
+// Draws a place from either end, leaning to the nearest and the farthest.
+fn place(edit rng: Rng, size: Int) -> Int {
+  distance = [1, size, 1 + rng.below(size), 1 + rng.below(size)][rng.below(4)]
+  if rng.below(2) == 0 { distance } else { -distance }
+}
+
+fn within(edit rng: Rng, from: LocalTime, length: Duration) -> LocalTime {
+  plus(from, 1s * rng.below(length.seconds()))
+}
+
+fn plus(from: LocalTime, shift: Duration) -> LocalTime {
+  from.plus(shift) else panic("samples keep off the calendar's ends")
+}
