@@ -16,6 +16,7 @@ pub type Exclusion = exclusions.Exclusion
 pub type Occurrences = occurrences.Occurrences
 pub type Next = occurrences.Next
 pub type Window = occurrences.Window
+pub type Halves = series.Halves
 
 // A rule, and the values of its parts.
 pub type Rule = rules.Rule
@@ -39,6 +40,7 @@ pub type Role = rules.Role
 pub type Conflict = rules.Conflict
 pub type ParseError = rules.ParseError
 pub type SeriesError = series.SeriesError
+pub type ReachedHorizon = series.ReachedHorizon
 
 // Returns a date's midnight, which is the start to use for an event that takes all day.
 pub fn start_of(date: Date) -> LocalTime {

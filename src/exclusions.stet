@@ -2,10 +2,26 @@
 
 import time { Date, DayNumber }
 import zone { LocalTime }
-import ./wall_clock { Boundary, Second, after_day, day_of, second_of }
+import ./wall_clock {
+  Boundary, Second, after_day, boundary_at, day_of, is_before, second_of, seconds_per_day,
+}
 
 // Leaves out the occurrence at one time, or all of those on a date.
 pub type Exclusion = at(LocalTime) | on(Date)
+
+pub fn Exclusion.begins_before(self, cut: LocalTime) -> Bool {
+  match self {
+    :at(excluded) => is_before(excluded, cut)
+    :on(date) => date.day_number() * seconds_per_day < boundary_at(cut)
+  }
+}
+
+pub fn Exclusion.ends_before(self, cut: LocalTime) -> Bool {
+  match self {
+    :at(excluded) => is_before(excluded, cut)
+    :on(date) => date < cut.date
+  }
+}
 
 pub type Excluded { seconds: Set<Second>, days: Set<DayNumber> }
 

@@ -3,7 +3,7 @@
 import zone { LocalTime }
 import ./exclusions { Excluded }
 import ./pattern { Pattern }
-import ./wall_clock { Boundary, Second, boundary_at, local_time, second_of }
+import ./wall_clock { Boundary, Second, boundary_at, local_time, second_of, seconds_in_calendar }
 
 // What a search for the next occurrence comes to.
 pub type Next =
@@ -23,7 +23,7 @@ pub type Occurrences {
   excluded: Excluded,
   // Everything before this has been dealt with. It only moves forward.
   position: Boundary,
-  limit: Limit,
+  internal readonly limit: Limit,
 }
 
 pub fn begin(
@@ -64,6 +64,12 @@ fn Occurrences.advance(edit self, target: Boundary) {
   }
 
   @position = max(@position, target)
+}
+
+// Returns how much of a count would be used up by skipping to a boundary.
+pub fn count_to(take search: Occurrences, target: Boundary) -> Int {
+  most = if search.limit is :remaining(remaining) { remaining } else { seconds_in_calendar }
+  search.pattern.count_in(search.position, search.within_limit(target), most)
 }
 
 fn Occurrences.has_ended(self) -> Bool {

@@ -1,11 +1,13 @@
 // A repeating event: a rule, and the local time that it starts from.
 
+part splitting
+
 import zone { LocalTime, Zone }
 import ./exclusions { Excluded, Exclusion }
 import ./occurrences { Limit, Occurrences, Window }
 import ./pattern { Pattern }
 import ./rules { Conflict, End, Rule }
-import ./wall_clock { after_day, second_of }
+import ./wall_clock { after_day, boundary_at, is_before, second_of }
 
 pub type Series {
   pub readonly rule: Rule,

@@ -7,12 +7,15 @@ import ./periods { first_day, last_day }
 pub const seconds_per_day = 86_400
 pub const first_second = first_day * seconds_per_day
 pub const last_second = (last_day + 1) * seconds_per_day - 1
+pub const seconds_in_calendar = last_second + 1 - first_second
 
 pub type Second = Int where first_second <= it <= last_second
 pub type SecondOfDay = Int where 0 <= it < seconds_per_day
 
 // The place just before a Second, or the end of the calendar.
 pub type Boundary = Int where first_second <= it <= last_second + 1
+
+pub fn is_before(a: LocalTime, b: LocalTime) -> Bool { (a.date, a.time) < (b.date, b.time) }
 
 // Returns the second that a time is in.
 pub fn second_of(at: LocalTime) -> Second {

@@ -1,0 +1,81 @@
+import recurrence { Exclusion, Halves, ReachedHorizon, Rule, Series }
+import zone { LocalTime }
+import ./helpers { at, dates, end_of_time, first, series_of }
+import ./model { moment }
+import ./samples
+
+test "the halves share out the count, and the later one keeps the day of the month" {
+  expect series_of("FREQ=MONTHLY;COUNT=5", "2027-01-31").split(at("2027-04-10"), end_of_time)
+    == Halves {
+      earlier: series_of("FREQ=MONTHLY;COUNT=2", "2027-01-31"),
+      later: series_of("FREQ=MONTHLY;COUNT=3", "2027-05-31"),
+    }
+}
+
+test "an occurrence at the cut is in the later half" {
+  series = series_of("FREQ=WEEKLY;INTERVAL=2", "2027-01-01")
+  expect series.split(at("2027-01-15"), end_of_time).later?.start == at("2027-01-15")
+  expect series.split(at("2027-01-15T00:00:00.001"), end_of_time).later?.start == at("2027-01-29")
+}
+
+test "a half with no occurrences is none" {
+  series = series_of(each("FREQ=DAILY;COUNT=3", "FREQ=DAILY;UNTIL=20270103"), "2027-01-01")
+  expect series.split(at("2027-01-01"), end_of_time) == Halves { earlier: none, later: series }
+  expect series.split(at("2027-01-04"), end_of_time)
+    == Halves { earlier: series_of("FREQ=DAILY;COUNT=3", "2027-01-01"), later: none }
+}
+
+test "each half gets its own exclusions" {
+  early = Exclusion.at(at("2027-01-02"))
+  late = Exclusion.on(at("2027-01-05").date)
+  series = series_of("FREQ=DAILY;COUNT=6", "2027-01-01", [late, early])
+  expect series.split(at("2027-01-04"), end_of_time) == Halves {
+    earlier: series_of("FREQ=DAILY;COUNT=3", "2027-01-01", [early]),
+    later: series_of("FREQ=DAILY;COUNT=3", "2027-01-04", [late]),
+  }
+}
+
+test "an end in UTC stays as it was written" {
+  rule = Rule.parse("FREQ=DAILY;UNTIL=20270103T000000Z")
+  time_zone = zone.parse_posix("JST-9")
+  series = Series(rule, at("2027-01-01T09:00"), [], time_zone)
+  expect series.split(at("2027-01-02"), end_of_time).later
+    == Series(rule, at("2027-01-02T09:00"), [], time_zone)
+}
+
+test "the largest count can be split" {
+  series = series_of("FREQ=DAILY;COUNT={Int.max_value()}", "2027-01-01")
+  expect series.split(series.start, end_of_time).later == series
+}
+
+test "a split says when its horizon is too near to tell whether there's a later half" {
+  series = series_of("FREQ=YEARLY", "2024-02-29")
+  horizon = at("2028-02-28")
+  expect series.split(at("2025-01-01"), horizon) fails ReachedHorizon { .. }
+
+  later = series.split(at("2025-01-01"), at("2028-02-29")).later
+  expect dates(saved_and_listed(later, at("2033-01-01"))) == "2028-02-29 2032-02-29"
+}
+
+// Lists a half as a program would that had only been sent its rule's text, start and exclusions.
+fn saved_and_listed(half: Series?, horizon: LocalTime) -> List<LocalTime> {
+  saved = half else return []
+  loaded = Series(Rule.parse(saved.rule.text()), saved.start, saved.exclusions)
+  expect loaded == saved
+  expect first(loaded, 1) == [loaded.start]
+  loaded.occurrences().through(horizon).list()
+}
+
+test "the halves together give exactly the model's occurrences" (seed: Int) {
+  sample = samples.draw(seed)
+  for cut in sample.cuts() {
+    size = sample.expected.count(one => moment(one) < moment(cut))
+    halves = sample.series.split(cut, sample.horizon) catch ReachedHorizon(_) {
+      expect size == sample.expected.size
+      continue
+    }
+
+    expect saved_and_listed(halves.earlier, end_of_time) == sample.expected[..size]
+    expect saved_and_listed(halves.later, sample.horizon) == sample.expected[size..]
+  }
+}
