@@ -44,8 +44,10 @@ fn Field.is_listed(self, value: Int, rule: Rule) -> Bool {
   }
 }
 
-// Whether the timetable applies a rule's INTERVAL and BYSETPOS. It can't for periods of whole days.
-pub fn holds_periods(frequency: Frequency) -> Bool { slot_seconds(frequency) < seconds_per_day }
+// Whether the timetable applies a rule's INTERVAL and BYSETPOS. It does if a period fits in a day.
+pub fn holds_periods(frequency: Frequency) -> Bool {
+  frequency is :secondly | :minutely | :hourly | :daily
+}
 
 pub fn Timetable.new(rule: Rule, start: Second) -> Timetable {
   slot_size = slot_seconds(rule.frequency)

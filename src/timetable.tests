@@ -25,7 +25,8 @@ test "the largest interval visits only the start" {
   expect times("FREQ=SECONDLY;INTERVAL=9223372036854775807", 1) == ""
 }
 
-test "positions choose within each hour" {
+test "positions choose within each hour or day" {
+  expect times("FREQ=DAILY;BYHOUR=1,2,3;BYSETPOS=-2") == "02:10:20"
   expect times("FREQ=HOURLY;INTERVAL=12;BYMINUTE=1,2,3;BYSETPOS=-1") == "09:03:20 21:03:20"
 }
 
