@@ -26,8 +26,12 @@ pub fn Exclusion.ends_before(self, cut: LocalTime) -> Bool {
 pub type Excluded { seconds: Set<Second>, days: Set<DayNumber> }
 
 pub fn Excluded.new(exclusions: [Exclusion]) -> Excluded {
+  claim every exclusion in exclusions { is_listed(exclusion, result.seconds, result.days) }
+
   var seconds = Set<Second>(), days = Set<DayNumber>()
-  for exclusion in exclusions {
+  for index, exclusion in exclusions {
+    invariant every done in exclusions[..index] { is_listed(done, seconds, days) }
+
     match exclusion {
       // A time with a fraction of a second isn't that of any occurrence.
       :at(excluded) => if excluded.time.ms == 0 { seconds.add(second_of(excluded)) }
@@ -40,6 +44,19 @@ pub fn Excluded.new(exclusions: [Exclusion]) -> Excluded {
 
 // If a second is excluded, returns where its exclusion ends.
 pub fn Excluded.end_of(self, second: Second) -> Boundary? {
+  claim (result is not none) == @covers(second)
+
   if @days.has(day_of(second)) { return after_day(day_of(second)) }
   if @seconds.has(second) { second + 1 } else { none }
+}
+
+pub spec fn Excluded.covers(self, second: Second) -> Bool {
+  @seconds.has(second) or @days.has(day_of(second))
+}
+
+spec fn is_listed(exclusion: Exclusion, seconds: Set<Second>, days: Set<DayNumber>) -> Bool {
+  match exclusion {
+    :at(excluded) => excluded.time.ms != 0 or seconds.has(second_of(excluded))
+    :on(date) => days.has(date.day_number())
+  }
 }

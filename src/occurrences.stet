@@ -3,7 +3,9 @@
 import zone { LocalTime }
 import ./exclusions { Excluded }
 import ./pattern { Pattern }
-import ./wall_clock { Boundary, Second, boundary_at, local_time, second_of, seconds_in_calendar }
+import ./wall_clock {
+  Boundary, Second, boundary_at, is_before, local_time, second_of, seconds_in_calendar,
+}
 
 // What a search for the next occurrence comes to.
 pub type Next =
@@ -20,9 +22,9 @@ pub type Limit = endless | remaining(Remaining) | before(Boundary)
 
 pub type Occurrences {
   pattern: Pattern,
-  excluded: Excluded,
+  internal readonly excluded: Excluded,
   // Everything before this has been dealt with. It only moves forward.
-  position: Boundary,
+  internal readonly position: Boundary,
   internal readonly limit: Limit,
 }
 
@@ -38,13 +40,29 @@ pub fn begin(
 // Finds the next occurrence, if it's no later than the horizon. After :reached_horizon, a call with
 // a later one carries on from there.
 pub fn Occurrences.next(edit self, horizon: LocalTime) -> Next {
+  claim terminates
+  claim @follows(old self, Int(result is :found(_)))
+  claim @position <= max(old @position, second_of(horizon) + 1)
+  claim if @limit == :endless { result != :ended }
+  claim if result is :found(occurrence) {
+    occurrence.time.ms == 0
+      and old @position <= second_of(occurrence) < @position
+      and not is_before(horizon, occurrence)
+      and (@limit is not :before(end) or second_of(occurrence) < end)
+      and not @excluded.covers(second_of(occurrence))
+  }
+
   stop = @within_limit(second_of(horizon) + 1)
   while @position < stop and not @has_ended() {
+    invariant @follows(old self, 0) and @position <= max(old @position, stop)
+    decreases stop - @position
+
     second = @pattern.first_in(@position, stop) else {
       @position = stop
       break
     }
 
+    proof wall_clock.seconds_keep_order(horizon, local_time(second))
     @position = second + 1
     if edit @limit is :remaining(remaining) { remaining -= 1 }
     exclusion_end = @excluded.end_of(second) else return :found(local_time(second))
@@ -59,6 +77,8 @@ pub fn Occurrences.next(edit self, horizon: LocalTime) -> Next {
 pub fn Occurrences.skip_to(edit self, earliest: LocalTime) { @advance(boundary_at(earliest)) }
 
 fn Occurrences.advance(edit self, target: Boundary) {
+  claim @follows(old self, 0) and @position == max(old @position, target)
+
   if edit @limit is :remaining(remaining) {
     remaining -= @pattern.count_in(@position, target, remaining)
   }
@@ -82,6 +102,16 @@ fn Occurrences.has_ended(self) -> Bool {
 
 fn Occurrences.within_limit(self, stop: Boundary) -> Boundary {
   if @limit is :before(end) { min(stop, end) } else { stop }
+}
+
+// Whether this could be a later state of a search, which has found so many occurrences meanwhile.
+pub spec fn Occurrences.follows(self, earlier: Occurrences, found: Int) -> Bool {
+  keeps_limit = match earlier.limit {
+    :remaining(before) => @limit is :remaining(now) and now + found <= before
+    :endless | :before(_) => @limit == earlier.limit
+  }
+
+  keeps_limit and @position >= earlier.position and identical(@excluded, earlier.excluded)
 }
 
 // The occurrences in a range of time, for a `for` loop.

@@ -17,6 +17,13 @@ pub type Series {
   limit: Limit,
 }
   claim @rule.fits_together() and @start.time.ms == 0
+  claim match @rule.end {
+    :endless => @limit == :endless
+    :count(count) => @limit == :remaining(count)
+    :until(:date(date)) => @limit is :before(end) and end == after_day(date.day_number())
+    :until(:local(last)) => @limit is :before(end) and end == second_of(last) + 1
+    :until(:utc(_)) => @limit is :before(_)
+  }
 
 pub Series is Equal
 

@@ -16,6 +16,9 @@ pub ReachedHorizon is Shown {
 // ordinary series, which can be saved as its rule, its start and its exclusions. The horizon limits
 // only the search for the later half's start, and that half carries on past it.
 pub fn Series.split(self, cut: LocalTime, horizon: LocalTime) -> Halves fails ReachedHorizon {
+  claim terminates
+  claim if succeeds and result.later is some(later) { not is_before(later.start, cut) }
+
   Halves { earlier: @earlier_half(cut), later: @later_half(cut, horizon) }
 }
 
@@ -46,6 +49,7 @@ fn Series.later_half(self, cut: LocalTime, horizon: LocalTime) -> Series? {
     :reached_horizon => fail ReachedHorizon { horizon }
   }
 
+  proof wall_clock.seconds_keep_order(start, cut)
   kept = @exclusions.filter(exclusion => not exclusion.ends_before(cut))
   :remaining(rest) = search.limit else return Series { ..self, start, exclusions: kept }
   count = 1 + rest
