@@ -24,6 +24,7 @@ pub ParseError is Shown {
 // Reads a rule, and checks that its parts fit together. It accepts either case, any order of parts,
 // a leading "RRULE:", spaces around values and a spare semicolon, which all have just one meaning.
 pub fn Rule.parse(text: Str) -> Rule fails ParseError | Conflict {
+  claim never panics
   claim if succeeds { result.fits_together() }
 
   upper = text.trim().upper_ascii()
