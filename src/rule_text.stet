@@ -86,8 +86,13 @@ fn read_day(word: Str) -> Day? {
 
 fn read_until(word: Str) -> Until? {
   if zone.parse(date_format, word) is some(parsed) { return :date(parsed.local_time().date) }
-  if zone.parse(local_format, word) is some(parsed) { return :local(parsed.local_time()) }
-  :utc((try zone.parse(utc_format, word)).local_time())
+  is_utc = word.ends_with("Z")
+  var digits: Text = word.trim_suffix("Z")
+
+  // zone.parse reads a leap second as the next minute, which could let in one more occurrence.
+  if digits.ends_with("60") { digits = digits.trim_suffix("60") + "59" }
+  last = (try zone.parse(local_format, digits)).local_time()
+  if is_utc { :utc(last) } else { :local(last) }
 }
 
 const date_format = "%Y%m%d"

@@ -48,6 +48,11 @@ test "spellings that have one meaning are accepted" {
   expect Rule.parse(text).text() == "FREQ=MONTHLY;BYDAY=1MO,TU"
 }
 
+test "an end at a leap second doesn't reach into the next day" {
+  expect Rule.parse("FREQ=DAILY;UNTIL=20161231T235960Z")
+    == Rule.parse("FREQ=DAILY;UNTIL=20161231T235959Z")
+}
+
 fn refusal(text: Str) -> Text? {
   _ = Rule.parse(text) catch problem { return "{problem}" }
   none
