@@ -19,6 +19,9 @@ test "positions count times as well as days, and name each candidate once" {
 test "week 1 belongs to its own year, even when it begins in December" {
   series = series_of("FREQ=YEARLY;INTERVAL=2;BYWEEKNO=1;BYDAY=MO", "2024-01-01")
   expect dates(first(series, 4)) == "2024-01-01 2025-12-29 2028-01-03 2029-12-31"
+
+  from_december = Series(series.rule, at("2025-12-29"))
+  expect dates(first(from_december, 3)) == "2025-12-29 2028-01-03 2029-12-31"
 }
 
 test "a search stops at its horizon, and carries on with a later one" {
