@@ -76,6 +76,8 @@ fn limit_of(end: End, time_zone: Zone?) -> Limit {
 
 // Begins a search at the start of the series. Nothing is looked for until `next` is called.
 pub fn Series.occurrences(self) -> Occurrences {
+  claim result.limit == @limit
+
   start = second_of(@start)
   occurrences.begin(Pattern(@rule, start), Excluded(@exclusions), start, @limit)
 }
