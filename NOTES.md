@@ -14,3 +14,15 @@ SPEC.md names no standard. Its example is an iCalendar RRULE, so the package fol
 5. The two halves of a split together give exactly the original occurrences.
 6. A search that finds nothing stops at my horizon and says so. It never says that a series has ended while more is to come.
 7. A rule whose parts don't fit together is refused, with the reason.
+
+## Other rules that a user would notice
+- What a rule leaves out comes from its start: the time, the weekday of a weekly rule, the day of a monthly one, and the day and month of a yearly one. `FREQ=YEARLY;BYMONTHDAY=15` names its days, so it occurs in every month.
+- `BYWEEKNO` with no part that names days gives the start's weekday, and not the whole week.
+- With `BYWEEKNO`, a year runs from its week 1 to its last week, for both `INTERVAL` and `BYSETPOS`. So a start on 2027-01-01, which is in week 53 of 2026, counts its interval from 2026.
+- `BYSETPOS` counts every date and time of a period, including those before the start, after the end or excluded.
+- `BYDAY` may mix plain and numbered weekdays, and a day needs to match only one of them. A yearly rule counts numbered ones within the month if it has `BYMONTH`, and otherwise within the year.
+- `BYSECOND=60` is accepted, and skipped as a time that doesn't exist. Days outside the years 0 to 9999 don't exist either. Neither takes a position.
+- A rule that can never occur, such as February 30, is accepted. Its search reaches the horizon or the end date.
+- `UNTIL` is included. It may be a date whatever the start's time is, and then includes all of that day. If it's before the start, the series is empty.
+- A rule's text may be in either case and any order, with a leading `RRULE:`, spaces around values and spare semicolons. Unknown parts such as `RSCALE`, repeated parts, `COUNT` with `UNTIL`, and a `COUNT` or an `INTERVAL` of 0 are refused.
+- Each half of a split starts on its own first occurrence, and gets the exclusions on its side of the cut. The earlier half always ends by a `COUNT`. The later one keeps the original's `UNTIL`, or what's left of its `COUNT`.
