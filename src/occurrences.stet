@@ -62,7 +62,6 @@ pub fn Occurrences.next(edit self, horizon: LocalTime) -> Next {
       break
     }
 
-    proof wall_clock.seconds_keep_order(horizon, local_time(second))
     @position = second + 1
     if edit @limit is :remaining(remaining) { remaining -= 1 }
     exclusion_end = @excluded.end_of(second) else return :found(local_time(second))

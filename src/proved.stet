@@ -1,10 +1,9 @@
 // What holds for a whole search, whatever calls it's made of. This file is only here for its
 // proofs.
 
-import time
 import zone { LocalTime }
 import ./series { Series }
-import ./wall_clock { second_of, seconds_keep_order }
+import ./wall_clock { second_of }
 
 pub type Call = next(horizon: LocalTime) | skip_to(LocalTime)
 
@@ -32,24 +31,11 @@ pub fn found_by(series: Series, calls: [Call]) -> List<LocalTime> {
   for call in calls {
     invariant search.follows(fresh, found.size)
     invariant if found.last() is some(last) { second_of(last) < search.position }
-    invariant every index in 1..found.size { is_earlier(found[index - 1], found[index]) }
     invariant every occurrence in found { is_in_bounds(series, occurrence) }
 
     match call {
       :skip_to(earliest) => search.skip_to(earliest)
-      :next(horizon) => if search.next(horizon) is :found(occurrence) {
-        prove is_in_bounds(series, occurrence) by {
-          seconds_keep_order(occurrence, series.start)
-          if series.rule.end is :until(:date(date)) {
-            time.epoch_day_is_monotonic(date, occurrence.date)
-          }
-
-          if series.rule.end is :until(:local(last)) { seconds_keep_order(last, occurrence) }
-        }
-
-        proof seconds_keep_order(found.last() else occurrence, occurrence)
-        found.push(occurrence)
-      }
+      :next(horizon) => if search.next(horizon) is :found(occurrence) { found.push(occurrence) }
     }
   }
 

@@ -49,7 +49,6 @@ fn Series.later_half(self, cut: LocalTime, horizon: LocalTime) -> Series? {
     :reached_horizon => fail ReachedHorizon { horizon }
   }
 
-  proof wall_clock.seconds_keep_order(start, cut)
   kept = @exclusions.filter(exclusion => not exclusion.ends_before(cut))
   :remaining(rest) = search.limit else return Series { ..self, start, exclusions: kept }
   count = 1 + rest

@@ -32,7 +32,6 @@ pub fn after_day(day: DayNumber) -> Boundary { (day + 1) * seconds_per_day }
 pub fn local_time(second: Second) -> LocalTime {
   claim second_of(result) == second and result.time.ms == 0
 
-  proof time.date_round_trip_from_day(day_of(second))
   LocalTime {
     date: Date.from_day_number(day_of(second)),
     time: TimeOfDay.from_ms_since_midnight(second.floor_mod(seconds_per_day) * 1000),
@@ -56,12 +55,9 @@ fn shown_at(instant: Moment, time_zone: Zone) -> Int {
   instant.ms().floor_div(1000) + time_zone.offset_at(instant).seconds
 }
 
-// Seconds are in the same order as the times that they stand for.
+// Seconds are in the same order as the times that they stand for, so a claim can use either.
 pub proof fn seconds_keep_order(a: LocalTime, b: LocalTime) {
   claim is_before(a, b) == ((second_of(a), a.time.ms) < (second_of(b), b.time.ms))
-
-  time.epoch_day_is_monotonic(a.date, b.date)
-  time.epoch_day_is_monotonic(b.date, a.date)
 }
 
 test "a second survives the trip through a local time" (second: Second) {
