@@ -26,13 +26,38 @@ test "a half with no occurrences is none" {
 }
 
 test "each half gets its own exclusions" {
-  early = Exclusion.at(at("2027-01-02"))
-  late = Exclusion.on(at("2027-01-05").date)
-  series = series_of("FREQ=DAILY;COUNT=6", "2027-01-01", [late, early])
+  (end, later_end) =
+    each((";COUNT=6", ";COUNT=3"), (";UNTIL=20270106", ";UNTIL=20270106"), ("", ""))
+  early: List<Exclusion> = [:at(at("2027-01-02")), :on(at("2027-01-03").date)]
+  late: List<Exclusion> = [:on(at("2027-01-05").date), :at(at("2027-01-06"))]
+  series = series_of("FREQ=DAILY{end}", "2027-01-01", late + early)
   expect series.split(at("2027-01-04"), end_of_time) == Halves {
-    earlier: series_of("FREQ=DAILY;COUNT=3", "2027-01-01", [early]),
-    later: series_of("FREQ=DAILY;COUNT=3", "2027-01-04", [late]),
+    earlier: series_of("FREQ=DAILY;COUNT=3", "2027-01-01", early),
+    later: series_of("FREQ=DAILY{later_end}", "2027-01-04", late),
   }
+}
+
+test "a cut inside an excluded date doesn't bring that day back" {
+  canceled = Exclusion.on(at("2027-01-03").date)
+  series = series_of("FREQ=DAILY", "2027-01-01T09:00", [canceled])
+  halves = series.split(at("2027-01-03T12:00"), end_of_time)
+  expect dates(saved_and_listed(halves.earlier, end_of_time)) == "2027-01-01 2027-01-02"
+  expect dates(saved_and_listed(halves.later, at("2027-01-05T09:00"))) == "2027-01-04 2027-01-05"
+}
+
+test "an exclusion goes to each half that it overlaps" {
+  (exclusion, cut, is_in_earlier, is_in_later) = each(
+    (Exclusion.on(at("2027-01-03").date), "2027-01-03", false, true),
+    (Exclusion.on(at("2027-01-03").date), "2027-01-03T00:00:00.001", true, true),
+    (Exclusion.on(at("2027-01-03").date), "2027-01-03T23:59:59", true, true),
+    (Exclusion.on(at("2027-01-03").date), "2027-01-04", true, false),
+    (Exclusion.at(at("2027-01-03")), "2027-01-03", false, true),
+    (Exclusion.at(at("2027-01-03")), "2027-01-03T00:00:00.001", true, false),
+  )
+
+  halves = series_of("FREQ=DAILY", "2027-01-01", [exclusion]).split(at(cut), end_of_time)
+  expect halves.earlier?.exclusions.has(exclusion) == is_in_earlier
+  expect halves.later?.exclusions.has(exclusion) == is_in_later
 }
 
 test "an end in UTC stays as it was written" {
