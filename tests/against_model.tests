@@ -7,6 +7,11 @@ test "most samples have several occurrences" {
   expect List.filled_by(100, seed => samples.draw(seed)).count(one => one.expected.size > 2) > 50
 }
 
+test "many samples have occurrences and an end in UTC" {
+  drawn = List.filled_by(100, seed => samples.draw(seed))
+  expect drawn.count(one => one.series.rule.end is :until(:utc(_)) and one.expected.size > 0) > 10
+}
+
 test "a series has the model's occurrences" (seed: Int) {
   sample = samples.draw(seed)
   expect first(sample.series, sample.expected.size + 1, sample.horizon) == sample.expected

@@ -59,6 +59,11 @@ test "an end in the repeated hour keeps what occurred before the clocks went bac
   expect count_in(new_york, until, "2027-11-06T02:00") == 1
 }
 
+test "a time that the clocks skip is within an end in UTC once they have jumped" {
+  expect count_in(new_york, "20270314T065959Z", "2027-03-13T02:30") == 1
+  expect count_in(new_york, "20270314T070000Z", "2027-03-13T02:30") == 2
+}
+
 test "an end in UTC may be outside the local calendar" {
   expect count_in(tokyo, "99991231T235959Z", "9999-12-31T23:59:59") == 1
   expect count_in(new_york, "00000101T000000Z", "0000-01-01") == 0

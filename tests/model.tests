@@ -4,12 +4,13 @@
 
 import recurrence { Day, Exclusion, Rule }
 import time { Date, TimeOfDay }
-import zone { LocalTime }
+import zone { LocalTime, Zone }
 
 pub fn occurrences(
   rule: Rule,
   start: LocalTime,
   exclusions: [Exclusion],
+  time_zone: Zone,
   horizon: LocalTime,
 ) -> List<LocalTime> {
   var found = List<LocalTime>(), number = 0
@@ -26,13 +27,21 @@ pub fn occurrences(
     :count(count) => found.truncate(min(count, found.size))
     :until(:date(last)) => found.retain(one => one.date <= last)
     :until(:local(last)) => found.retain(one => moment(one) <= moment(last))
-    :until(:utc(_)) => panic("the model has no time zones")
+    :until(:utc(last)) => found.retain(one => instant_of(one, time_zone) <= moment(last))
   }
 
   found.filter(one => not exclusions.has(:at(one)) and not exclusions.has(:on(one.date)))
 }
 
 pub fn moment(local: LocalTime) -> Moment { local.date.at(local.time) }
+
+// A time that's shown twice means the first, and one that's skipped is passed as the clocks jump.
+fn instant_of(local: LocalTime, time_zone: Zone) -> Moment {
+  match time_zone.to_moment(local) {
+    :unique(instant) | :ambiguous(instant, _) => instant
+    :skipped(before, _) => time_zone.next_change(before) else panic("only a change skips a time")
+  }
+}
 
 // Returns when a period begins, and its days. The start is in period 0.
 fn period(rule: Rule, start: LocalTime, number: Int) -> (Moment, List<Date>) {

@@ -3,12 +3,12 @@
 
 import random { Rng }
 import recurrence { Day, Exclusion, Frequency, Rule, Series, Weekday }
-import zone { LocalTime }
+import zone { LocalTime, Offset, Zone }
 import ./helpers { at }
 import ./model
 
 // A series, with the occurrences that the model gives it up to a horizon.
-pub data Sample { series: Series, horizon: LocalTime, expected: List<LocalTime> }
+pub data Sample { series: Series, time_zone: Zone, horizon: LocalTime, expected: List<LocalTime> }
 
 table reach(frequency: Frequency) -> Duration {
   :secondly => 5m
@@ -29,23 +29,31 @@ pub fn draw(seed: Int) -> Sample {
   eve = at("{1890 + rng.below(220)}-12-31T23:58")
   start = if rng.below(4) == 0 { eve } else { within(edit rng, eve, 9000h) }
   horizon = plus(start, length)
-  rule.end = match rng.below(6) {
+  var time_zone = Zone.new_utc()
+  rule.end = match rng.below(8) {
     0 | 1 => :count(1 + rng.below(30))
     2 => :until(:date(within(edit rng, start, length).date))
     3 => :until(:local(within(edit rng, start, length)))
+    4 | 5 => {
+      endless = model.occurrences(rule, start, [], time_zone, horizon)
+      (last, drawn_zone) =
+        draw_end_in_utc(edit rng, rng.choice(endless[endless.size / 2..]) else start)
+      time_zone = drawn_zone
+      :until(:utc(last))
+    }
     else => :endless
   }
 
   var exclusions = List<Exclusion>()
   if rng.below(2) == 0 {
-    for one in model.occurrences(rule, start, [], horizon).first_items(20) {
+    for one in model.occurrences(rule, start, [], time_zone, horizon).first_items(20) {
       if rng.below(5) == 0 { exclusions.push(:at(one)) }
       if rng.below(20) == 0 { exclusions.insert(0, :on(one.date)) }
     }
   }
 
-  expected = model.occurrences(rule, start, exclusions, horizon)
-  Sample { series: Series(rule, start, exclusions), horizon, expected }
+  expected = model.occurrences(rule, start, exclusions, time_zone, horizon)
+  Sample { series: Series(rule, start, exclusions, time_zone), time_zone, horizon, expected }
 }
 
 // Returns times to cut a series at: on, beside and between its occurrences and its exclusions.
@@ -56,8 +64,23 @@ pub fn Sample.cuts(self) -> List<LocalTime> {
   }
 
   if @series.exclusions.last() is some(:at(one)) { landmarks.push(one) }
+  if @series.exclusions.first() is some(:on(date)) { landmarks.push(recurrence.end_of(date)) }
   nearby = landmarks.flat_map(one => [-1s, 0s, 1ms, 30h].map(shift => plus(one, shift)))
   nearby.filter(cut => model.moment(cut) <= model.moment(@horizon))
+}
+
+// Draws an UNTIL in UTC and a zone, so that the end and a clock change are both near an occurrence.
+fn draw_end_in_utc(edit rng: Rng, near: LocalTime) -> (LocalTime, Zone) {
+  before = Offset { seconds: 900 * (rng.below(105) - 48), name: "OLD" }
+  after = Offset {
+    seconds: before.seconds + [-3600, -3600, 0, 1800, 3600][rng.below(5)],
+    name: "NEW",
+  }
+
+  shift = [-1h, -1s, 0s, 1s, 20m, 1h - 1s, 1h][rng.below(7)]
+  last = plus(near, shift - 1s * before.seconds)
+  change = model.moment(last) - [-1s, 0s, 1s, 10m, 1h, 2h][rng.below(6)]
+  (last, Zone.from_changes(before, [(change, after)]))
 }
 
 fn draw_rule(edit rng: Rng) -> Rule {

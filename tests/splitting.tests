@@ -1,5 +1,5 @@
 import recurrence { Exclusion, Halves, ReachedHorizon, Rule, Series }
-import zone { LocalTime }
+import zone { LocalTime, Zone }
 import ./helpers { at, dates, end_of_time, first, series_of }
 import ./model { moment }
 import ./samples
@@ -83,9 +83,9 @@ test "a split says when its horizon is too near to tell whether there's a later 
 }
 
 // Lists a half as a program would that had only been sent its rule's text, start and exclusions.
-fn saved_and_listed(half: Series?, horizon: LocalTime) -> List<LocalTime> {
+fn saved_and_listed(half: Series?, horizon: LocalTime, time_zone: Zone? = none) -> List<LocalTime> {
   saved = half else return []
-  loaded = Series(Rule.parse(saved.rule.text()), saved.start, saved.exclusions)
+  loaded = Series(Rule.parse(saved.rule.text()), saved.start, saved.exclusions, time_zone)
   expect loaded == saved
   expect first(loaded, 1) == [loaded.start]
   loaded.occurrences().through(horizon).list()
@@ -101,6 +101,7 @@ test "the halves together give exactly the model's occurrences" (seed: Int) {
     }
 
     expect saved_and_listed(halves.earlier, end_of_time) == sample.expected[..size]
-    expect saved_and_listed(halves.later, sample.horizon) == sample.expected[size..]
+    expect saved_and_listed(halves.later, sample.horizon, sample.time_zone)
+      == sample.expected[size..]
   }
 }
