@@ -38,13 +38,23 @@ pub fn local_time(second: Second) -> LocalTime {
   }
 }
 
+// The most that two of a zone's offsets can differ by.
+const widest_change = 2 * 611_999s
+
 // Returns the boundary after the latest time that a zone's clocks have shown by an instant. Just
 // after they go back, that's the time before the change, since iCalendar takes a time that's shown
 // twice to mean the first.
 pub fn after_instant(instant: Moment, time_zone: Zone) -> Boundary {
-  var latest = shown_at(instant, time_zone)
-  if time_zone.previous_change(instant + 1ms) is some(change) {
-    latest = max(latest, shown_at(change - 1ms, time_zone))
+  claim terminates
+
+  // The clocks may have changed again since they went back, if only in name.
+  var latest = shown_at(instant, time_zone), earliest = instant
+  while earliest > instant - widest_change {
+    decreases earliest.micros() - (instant - widest_change).micros()
+
+    change = time_zone.previous_change(earliest + 1ms) else break
+    earliest = change - 1ms
+    latest = max(latest, shown_at(earliest, time_zone))
   }
 
   // An offset can take it outside the calendar, where nothing occurs.

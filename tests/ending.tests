@@ -1,5 +1,6 @@
 import recurrence { Rule, Series, SeriesError }
-import zone
+import time
+import zone { Offset, Zone }
 import ./helpers { at, dates, end_of_time, first, series_of }
 
 test "dates that don't exist are skipped without using up the count" {
@@ -57,6 +58,18 @@ test "an end in the repeated hour keeps what occurred before the clocks went bac
   until = each("20271107T060000Z", "20271107T061500Z")
   expect count_in(new_york, until, "2027-11-06T01:30") == 2
   expect count_in(new_york, until, "2027-11-06T02:00") == 1
+}
+
+test "an end in the repeated hour keeps those even if the zone has changed again since" {
+  went_back = time.Date { year: 2027, month: 11, day: 7 }.start_of_day() + 6h
+  time_zone = Zone.from_changes(Offset { seconds: -4 * 3600, name: "EDT" }, [
+    (went_back, Offset { seconds: -5 * 3600, name: "-05" }),
+    (went_back + 10m, Offset { seconds: -5 * 3600, name: "EST" }),
+  ])
+
+  rule = Rule.parse("FREQ=DAILY;UNTIL=20271107T061500Z")
+  expect dates(first(Series(rule, at("2027-11-06T01:30"), [], time_zone), 9))
+    == "2027-11-06 2027-11-07"
 }
 
 test "a time that the clocks skip is within an end in UTC once they have jumped" {
