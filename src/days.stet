@@ -5,9 +5,11 @@
 // out: where nothing adds days, a period has just the one that's like the start.
 
 import time { Date, DayNumber }
+import ./meaning { Schedule, is_like, is_listed_day, is_weekday }
 import ./ordinals { Ordinals }
 import ./periods { Span, Unit }
 import ./rules { Day, Part, Rule, Weekday }
+import ./wall_clock { Second, day_of }
 
 // An empty field allows every day.
 pub type DayFilter {
@@ -21,8 +23,29 @@ pub type DayFilter {
   numbered_within: Unit,
 }
 
-pub fn DayFilter.new(given: Rule, start: Date) -> DayFilter {
-  rule = completed(given, start)
+pub fn DayFilter.new(rule: Rule, start: Second) -> DayFilter {
+  claim result.is_for(Schedule { rule, start })
+
+  prove every day: DayNumber {
+    is_listed_day(completed(rule, day_of(start)), day) == Schedule { rule, start }.has_day(day)
+  } by {
+    completing_keeps_days(rule, start, day)
+  }
+
+  filter_of(completed(rule, day_of(start)))
+}
+
+fn filter_of(rule: Rule) -> DayFilter {
+  claim every day: DayNumber { result.allows(day) == is_listed_day(rule, day) } by {
+    unfold is_listed_day(rule, day)
+    prove result.names_weekday(day) == any listed in rule.by_day { is_weekday(rule, listed, day) }
+    prove result.months.is_empty() == (rule.by_month.size == 0)
+    prove result.weekdays.is_empty() == (rule.by_day.size == 0)
+    prove result.month_days.is_empty() == (rule.by_month_day.size == 0)
+    prove result.year_days.is_empty() == (rule.by_year_day.size == 0)
+    prove result.weeks.is_empty() == (rule.by_week_number.size == 0)
+  }
+
   DayFilter {
     months: Set.of(rule.by_month),
     month_days: Ordinals(rule.by_month_day),
@@ -34,22 +57,32 @@ pub fn DayFilter.new(given: Rule, start: Date) -> DayFilter {
   }
 }
 
+// Whether a filter allows exactly the days that a schedule has.
+pub spec fn DayFilter.is_for(self, schedule: Schedule) -> Bool {
+  opaque
+
+  every day: DayNumber { @allows(day) == schedule.has_day(day) }
+}
+
 const parts_that_name_days: [Part; 3] = [:by_year_day, :by_month_day, :by_day]
 
 // Takes from the start what the rule doesn't say about which day of a period it means.
-fn completed(take rule: Rule, start: Date) -> Rule {
+fn completed(take rule: Rule, start_day: DayNumber) -> Rule {
   if parts_that_name_days.any(part => rule.has(part)) { return rule }
   if rule.frequency == :weekly or rule.has(:by_week_number) {
-    rule.by_day = [Day { weekday: periods.weekday_of(start.day_number()) }]
+    rule.by_day = [Day { weekday: periods.weekday_of(start_day) }]
     return rule
   }
 
+  start = Date.from_day_number(start_day)
   if rule.role(:by_month_day) == :adds { rule.by_month_day = [start.day] }
   if rule.role(:by_month) == :adds and not rule.has(:by_month) { rule.by_month = [start.month] }
   rule
 }
 
 pub fn DayFilter.allows(self, day: DayNumber) -> Bool {
+  claim never panics
+
   (@months.is_empty() or @months.has(Date.from_day_number(day).month))
     and (@month_days.is_empty() or is_named(@month_days, day, :month))
     and (@year_days.is_empty() or is_named(@year_days, day, :year))
@@ -78,4 +111,16 @@ fn DayFilter.names_week(self, day: DayNumber) -> Bool {
 fn whole_weeks_around(day: DayNumber, unit: Unit) -> (Int, Int) {
   span = unit.span_around(day)
   ((day - span.first) / 7, (span.last - day) / 7)
+}
+
+proof fn completing_keeps_days(rule: Rule, start: Second, day: DayNumber) {
+  claim is_listed_day(completed(rule, day_of(start)), day)
+      == Schedule { rule, start }.has_day(day) by {
+    unfold is_listed_day(completed(rule, day_of(start)), day)
+    unfold is_listed_day(rule, day)
+    unfold Schedule { rule, start }.has_day(day)
+    cases rule.frequency
+  }
+
+  prove day - Unit.month.span_around(day).first + 1 == Date.from_day_number(day).day
 }

@@ -1,6 +1,7 @@
 // Lists the days of 2027 that a rule allows, if it starts on Sunday, January 31.
 fn allowed(rule: Str) -> Text {
-  filter = DayFilter(Rule.parse(rule), Date { year: 2027, month: 1, day: 31 })
+  start = Date { year: 2027, month: 1, day: 31 }.day_number() * wall_clock.seconds_per_day
+  filter = DayFilter(Rule.parse(rule), start)
   year = Date { year: 2027, month: 1, day: 1 }.through(Date { year: 2027, month: 12, day: 31 })
   dates = year.filter(date => filter.allows(date.day_number()))
   dates.map(date => "{date.month}/{date.day}").join(" ")

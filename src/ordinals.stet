@@ -7,7 +7,7 @@ pub fn Ordinals.new(places: [Int]) -> Ordinals { Ordinals { places: Set.of(place
 pub fn Ordinals.is_empty(self) -> Bool { @places.is_empty() }
 
 // Whether an item is named, given how many come before it and after it.
-pub fn Ordinals.names(self, before: Int, after: Int) -> Bool {
+pub fn Ordinals.names(self, before: Size, after: Size) -> Bool {
   @places.has(before + 1) or @places.has(-after - 1)
 }
 

@@ -32,7 +32,7 @@ pub fn Pattern.new(rule: Rule, start: Second) -> Pattern {
     unit,
     start_period: unit.number_of(day_of(start)),
     interval: if is_in_timetable { 1 } else { rule.interval },
-    day_filter: DayFilter(rule, time.Date.from_day_number(day_of(start))),
+    day_filter: DayFilter(rule, start),
     timetable: Timetable(rule, start),
     positions: if is_in_timetable { Ordinals([]) } else { Ordinals(rule.by_position) },
   }

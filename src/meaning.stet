@@ -1,0 +1,60 @@
+// What a rule means, as a test of each second of the calendar. This is what the search and the
+// split are proved against, so it's written to be read, and is never run. It shares only the
+// calendar with the code: its periods and its clock.
+
+import time { Date, DayNumber }
+import ./periods { Unit }
+import ./rules { Day, Rule }
+import ./wall_clock { Second, day_of }
+
+// A rule and its start, which together say when it occurs. The rule's end plays no part here.
+pub data Schedule { rule: Rule, start: Second }
+
+// Whether a part such as BYMONTHDAY allows an item, given how many come before it and after it.
+pub spec fn allows(places: [Int], before: Int, after: Int) -> Bool {
+  places.size == 0 or places.has(before + 1) or places.has(-after - 1)
+}
+
+pub spec fn Schedule.has_day(self, day: DayNumber) -> Bool {
+  opaque
+
+  is_listed_day(@rule, day) and is_like(@rule, day_of(@start), day)
+}
+
+pub spec fn is_listed_day(rule: Rule, day: DayNumber) -> Bool {
+  opaque
+
+  month = Unit.month.span_around(day)
+  year = Unit.year.span_around(day)
+  weeks = Unit.year_of_weeks(rule.week_start).span_around(day)
+
+  (rule.by_month.size == 0 or rule.by_month.has(Date.from_day_number(day).month))
+    and allows(rule.by_month_day, day - month.first, month.last - day)
+    and allows(rule.by_year_day, day - year.first, year.last - day)
+    and allows(rule.by_week_number, (day - weeks.first) / 7, (weeks.last - day) / 7)
+    and (rule.by_day.size == 0 or any listed in rule.by_day { is_weekday(rule, listed, day) })
+}
+
+pub spec fn is_weekday(rule: Rule, listed: Day, day: DayNumber) -> Bool {
+  if listed.weekday != periods.weekday_of(day) { return false }
+  nth = listed.nth else return true
+  unit: Unit = if rule.frequency == :monthly or rule.by_month.size > 0 { :month } else { :year }
+  span = unit.span_around(day)
+  nth == (day - span.first) / 7 + 1 or nth == -((span.last - day) / 7) - 1
+}
+
+// If no part names days, a period has the one that's like the start.
+pub spec fn is_like(rule: Rule, start: DayNumber, day: DayNumber) -> Bool {
+  if rule.by_day.size + rule.by_month_day.size + rule.by_year_day.size > 0 { return true }
+  if rule.frequency == :weekly or rule.by_week_number.size > 0 {
+    return periods.weekday_of(day) == periods.weekday_of(start)
+  }
+
+  (date, start_date) = (Date.from_day_number(day), Date.from_day_number(start))
+  match rule.frequency {
+    :secondly | :minutely | :hourly | :daily | :weekly => true
+    :monthly => date.day == start_date.day
+    :yearly =>
+      date.day == start_date.day and (rule.by_month.size > 0 or date.month == start_date.month)
+  }
+}
