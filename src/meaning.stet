@@ -58,3 +58,33 @@ pub spec fn is_like(rule: Rule, start: DayNumber, day: DayNumber) -> Bool {
       date.day == start_date.day and (rule.by_month.size > 0 or date.month == start_date.month)
   }
 }
+
+pub spec fn Schedule.has_hour(self, hour: Int) -> Bool {
+  opaque
+
+  if @rule.by_hour.size > 0 {
+    return any listed in @rule.by_hour { listed == hour }
+  }
+
+  @rule.frequency is :secondly | :minutely | :hourly or hour == @start.floor_div(3600).floor_mod(24)
+}
+
+pub spec fn Schedule.has_minute(self, minute: Int) -> Bool {
+  opaque
+
+  if @rule.by_minute.size > 0 {
+    return any listed in @rule.by_minute { listed == minute }
+  }
+
+  @rule.frequency is :secondly | :minutely or minute == @start.floor_div(60).floor_mod(60)
+}
+
+pub spec fn Schedule.has_second(self, second: Int) -> Bool {
+  opaque
+
+  if @rule.by_second.size > 0 {
+    return any listed in @rule.by_second { listed == second }
+  }
+
+  @rule.frequency == :secondly or second == @start.floor_mod(60)
+}
