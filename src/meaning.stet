@@ -3,12 +3,69 @@
 // calendar with the code: its periods and its clock.
 
 import time { Date, DayNumber }
+import ./counting { is_multiple, tally }
 import ./periods { Unit }
 import ./rules { Day, Rule }
-import ./wall_clock { Second, day_of }
+import ./wall_clock { Second, day_of, first_second, last_second, seconds_per_day }
 
 // A rule and its start, which together say when it occurs. The rule's end plays no part here.
 pub data Schedule { rule: Rule, start: Second }
+
+// Whether a rule describes a second, whatever its start, its end and its exclusions leave out.
+// That's a candidate, in a period that the interval visits, at a position that BYSETPOS allows.
+pub spec fn Schedule.describes(self, second: Int) -> Bool {
+  opaque
+
+  if not (first_second <= second <= last_second) { return false }
+  period = period_around(@rule, second)
+  before = tally(period.from, second, other => @is_candidate(other))
+  after = tally(second + 1, period.to, other => @is_candidate(other))
+
+  @is_candidate(second)
+    and is_multiple(period.number - period_around(@rule, @start).number, @rule.interval)
+    and allows(@rule.by_position, before, after)
+}
+
+// One of the numbered periods of a rule's frequency. It doesn't include `to`.
+pub spec data Stretch { number: Int, from: Int, to: Int }
+
+pub spec fn period_around(rule: Rule, second: Second) -> Stretch {
+  match rule.frequency {
+    :secondly => fixed_period(1, second)
+    :minutely => fixed_period(60, second)
+    :hourly => fixed_period(3600, second)
+    :daily => fixed_period(seconds_per_day, second)
+    :weekly => calendar_period(:week(rule.week_start), second)
+    :monthly => calendar_period(:month, second)
+    :yearly if rule.by_week_number.size > 0 =>
+      calendar_period(:year_of_weeks(rule.week_start), second)
+    :yearly => calendar_period(:year, second)
+  }
+}
+
+spec fn fixed_period(length: Int, second: Second) -> Stretch {
+  require length > 0
+
+  number = second.floor_div(length)
+  Stretch { number, from: number * length, to: (number + 1) * length }
+}
+
+pub spec fn calendar_period(unit: Unit, second: Second) -> Stretch {
+  opaque
+
+  number = unit.number_of(day_of(second))
+  span = unit.span(number)
+  Stretch { number, from: span.first * seconds_per_day, to: (span.last + 1) * seconds_per_day }
+}
+
+// Only a second of the calendar can be a candidate, so February 30 takes no position and no count.
+pub spec fn Schedule.is_candidate(self, second: Int) -> Bool {
+  opaque
+
+  first_second <= second <= last_second
+    and @has_day(day_of(second))
+    and @has_time(second.floor_mod(seconds_per_day))
+}
 
 // Whether a part such as BYMONTHDAY allows an item, given how many come before it and after it.
 pub spec fn allows(places: [Int], before: Int, after: Int) -> Bool {
@@ -59,6 +116,12 @@ pub spec fn is_like(rule: Rule, start: DayNumber, day: DayNumber) -> Bool {
   }
 }
 
+pub spec fn Schedule.has_time(self, time: Int) -> Bool {
+  @has_hour(time / 3600) and @has_minute(time / 60 % 60) and @has_second(time % 60)
+}
+
+// Where a part is left out, a period that's short enough has its own value, and any other has the
+// start's.
 pub spec fn Schedule.has_hour(self, hour: Int) -> Bool {
   opaque
 

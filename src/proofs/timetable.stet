@@ -179,3 +179,86 @@ proof fn phase_gives_times(timetable: Timetable, schedule: Schedule, day: DayNum
   phase_begins(schedule, phase)
   prove is_phase(timetable.times_on(day), schedule, phase)
 }
+
+// A long period has the same times on each of its days, and picks among them later.
+pub proof fn times_of_long_period(schedule: Schedule, day: DayNumber, time: SecondOfDay) {
+  require not holds_periods(schedule.rule.frequency)
+
+  claim is_time_on(schedule, day, time) == schedule.has_time(time)
+
+  counting.rounds_to_multiple(day - schedule.start.floor_div(seconds_per_day), 1)
+  slot_and_offset(schedule, 0, time)
+}
+
+// For a short period, the timetable has applied all but the parts that choose days.
+pub proof fn times_of_short_period(schedule: Schedule, day: DayNumber, time: SecondOfDay) {
+  spec second = day * seconds_per_day + time
+
+  require holds_periods(schedule.rule.frequency)
+
+  claim schedule.describes(second)
+      == (schedule.has_day(day) and is_time_on(schedule, day, time)) by {
+    unfold schedule.describes(second)
+    unfold is_time_on(schedule, day, time)
+    unfold is_time(schedule, time)
+  }
+
+  size = slot_seconds(schedule.rule.frequency)
+  (slot, offset) = (time / size, time % size)
+  from = second - offset
+  period = meaning.period_around(schedule.rule, second)
+  prove period.from == from
+      and period.to == from + size
+      and period.number == day * (seconds_per_day / size) + slot by {
+    cases schedule.rule.frequency
+  }
+
+  prove meaning.period_around(schedule.rule, schedule.start).number
+      == schedule.start.floor_div(size) by {
+    cases schedule.rule.frequency
+  }
+
+  prove 0 <= slot * size and slot * size + size <= seconds_per_day by {
+    cases schedule.rule.frequency
+  }
+
+  prove every other in 0..size {
+    schedule.is_candidate(other + from)
+      == (schedule.has_day(day) and is_slot(schedule, slot * size) and is_added(schedule, other))
+  } by {
+    slot_and_offset(schedule, slot, other)
+    unfold schedule.is_candidate(other + from)
+  }
+
+  prove schedule.is_candidate(offset + from)
+    == (schedule.has_day(day) and is_slot(schedule, slot * size) and is_added(schedule, offset))
+  if schedule.is_candidate(second) {
+    counting.tallies_agree(
+      0,
+      offset,
+      other => is_added(schedule, other),
+      from,
+      other => schedule.is_candidate(other),
+    )
+    counting.tallies_agree(
+      offset + 1,
+      size,
+      other => is_added(schedule, other),
+      from,
+      other => schedule.is_candidate(other),
+    )
+  }
+}
+
+proof fn slot_and_offset(schedule: Schedule, slot: Int, offset: Int) {
+  spec size = slot_seconds(schedule.rule.frequency)
+
+  require 0 <= slot * size < seconds_per_day, 0 <= offset < size
+
+  claim schedule.has_time(slot * size + offset)
+      == (is_slot(schedule, slot * size) and is_added(schedule, offset)) by {
+    unfold is_slot(schedule, slot * size)
+    unfold is_added(schedule, offset)
+    cases schedule.rule.frequency
+  }
+}
