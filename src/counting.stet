@@ -60,6 +60,27 @@ pub proof fn tallies_agree(
   claim tally(from, to, passes) == tally(from + shift, to + shift, other)
 }
 
+// If each number that passes a test passes just one of two others, their tallies add up to its own.
+pub proof fn tally_splits(
+  from: Int,
+  to: Int,
+  passes: fn(Int) -> Bool,
+  first: fn(Int) -> Bool,
+  second: fn(Int) -> Bool,
+) {
+  require every number in from..to {
+    Int(passes(number)) == Int(first(number)) + Int(second(number))
+  }
+
+  claim tally(from, to, passes) == tally(from, to, first) + tally(from, to, second)
+}
+
+pub proof fn tally_grows(from: Int, to: Int, passes: fn(Int) -> Bool, wider: fn(Int) -> Bool) {
+  require every number in from..to { not passes(number) or wider(number) }
+
+  claim tally(from, to, passes) <= tally(from, to, wider)
+}
+
 // A place in such a list counts the numbers that pass before it.
 pub proof fn place_is_tally(
   items: [Int],

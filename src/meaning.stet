@@ -26,6 +26,11 @@ pub spec fn Schedule.describes(self, second: Int) -> Bool {
     and allows(@rule.by_position, before, after)
 }
 
+// Counts the seconds that a rule describes from `from` up to `to`, which isn't included.
+pub spec fn Schedule.count_in(self, from: Int, to: Int) -> Int {
+  tally(from, to, second => @describes(second))
+}
+
 // One of the numbered periods of a rule's frequency. It doesn't include `to`.
 pub spec data Stretch { number: Int, from: Int, to: Int }
 
