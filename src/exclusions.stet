@@ -23,14 +23,29 @@ pub fn Exclusion.ends_before(self, cut: LocalTime) -> Bool {
   }
 }
 
+internal spec fn Exclusion.covers(self, second: Second) -> Bool {
+  match self {
+    :at(excluded) => excluded.time.ms == 0 and second_of(excluded) == second
+    :on(date) => date.day_number() == day_of(second)
+  }
+}
+
+pub spec fn is_excluded(exclusions: [Exclusion], second: Second) -> Bool {
+  any exclusion in exclusions { exclusion.covers(second) }
+}
+
 pub type Excluded { seconds: Set<Second>, days: Set<DayNumber> }
 
 pub fn Excluded.new(exclusions: [Exclusion]) -> Excluded {
   claim every exclusion in exclusions { is_listed(exclusion, result.seconds, result.days) }
+  claim every second: Second { result.covers(second) == is_excluded(exclusions, second) }
 
   var seconds = Set<Second>(), days = Set<DayNumber>()
   for index, exclusion in exclusions {
     invariant every done in exclusions[..index] { is_listed(done, seconds, days) }
+    invariant every second: Second {
+      (seconds.has(second) or days.has(day_of(second))) == is_excluded(exclusions[..index], second)
+    }
 
     match exclusion {
       // A time with a fraction of a second isn't that of any occurrence.
@@ -45,6 +60,9 @@ pub fn Excluded.new(exclusions: [Exclusion]) -> Excluded {
 // If a second is excluded, returns where its exclusion ends.
 pub fn Excluded.end_of(self, second: Second) -> Boundary? {
   claim (result is not none) == @covers(second)
+  claim if result is some(end) {
+    every covered in second..end { @covers(covered) }
+  }
 
   if @days.has(day_of(second)) { return after_day(day_of(second)) }
   if @seconds.has(second) { second + 1 } else { none }

@@ -31,6 +31,20 @@ pub spec fn Schedule.count_in(self, from: Int, to: Int) -> Int {
   tally(from, to, second => @describes(second))
 }
 
+pub proof fn Schedule.counts_add(self, from: Int, middle: Int, to: Int) {
+  require from <= middle <= to
+
+  claim @count_in(from, to) == @count_in(from, middle) + @count_in(middle, to)
+
+  counting.tallies_add(from, middle, to, second => @describes(second))
+}
+
+pub proof fn Schedule.counts_none(self, from: Int, middle: Int, to: Int) {
+  require from <= middle <= to, every second in middle..to { not @describes(second) }
+
+  claim @count_in(from, to) == @count_in(from, middle)
+}
+
 // One of the numbered periods of a rule's frequency. It doesn't include `to`.
 pub spec data Stretch { number: Int, from: Int, to: Int }
 

@@ -2,6 +2,7 @@
 
 import zone { LocalTime }
 import ./exclusions { Excluded }
+import ./meaning { Schedule }
 import ./pattern { Pattern }
 import ./wall_clock {
   Boundary, Second, boundary_at, is_before, local_time, second_of, seconds_in_calendar,
@@ -21,7 +22,7 @@ pub type Remaining = Int where it >= 0
 pub type Limit = endless | remaining(Remaining) | before(Boundary)
 
 pub type Occurrences {
-  pattern: Pattern,
+  internal readonly pattern: Pattern,
   internal readonly excluded: Excluded,
   // Everything before this has been dealt with. It only moves forward.
   internal readonly position: Boundary,
@@ -52,20 +53,36 @@ pub fn Occurrences.next(edit self, horizon: LocalTime) -> Next {
       and not @excluded.covers(second_of(occurrence))
   }
 
+  // It passes over nothing that's due, and stops short only at the horizon or the end.
+  claim every second in old @position..@position {
+    (old self).is_due(second) == (result is :found(occurrence) and second_of(occurrence) == second)
+  }
+
+  claim if result == :reached_horizon { @position > second_of(horizon) and not @has_ended() }
+  claim if result == :ended { @has_ended() }
+
   stop = @within_limit(second_of(horizon) + 1)
   while @position < stop and not @has_ended() {
     invariant @follows(old self, 0) and @position <= max(old @position, stop)
+    invariant every passed in old @position..@position { not (old self).is_due(passed) }
     decreases stop - @position
 
+    spec schedule = @pattern.schedule
+    spec from = @position
     second = @pattern.first_in(@position, stop) else {
+      proof schedule.counts_none(old @position, from, stop)
       @position = stop
       break
     }
 
+    proof schedule.counts_none(old @position, from, second)
+    prove schedule.count_in(old @position, second + 1)
+      == schedule.count_in(old @position, second) + 1
     @position = second + 1
     if edit @limit is :remaining(remaining) { remaining -= 1 }
     exclusion_end = @excluded.end_of(second) else return :found(local_time(second))
     @advance(min(exclusion_end, stop))
+    proof schedule.counts_add(old @position, second + 1, @position)
   }
 
   if @has_ended() { :ended } else { :reached_horizon }
@@ -73,7 +90,11 @@ pub fn Occurrences.next(edit self, horizon: LocalTime) -> Next {
 
 // Passes over the occurrences that are earlier than a time, without listing them. They still use up
 // the count. A search never goes back, so this does nothing if it's already past that time.
-pub fn Occurrences.skip_to(edit self, earliest: LocalTime) { @advance(boundary_at(earliest)) }
+pub fn Occurrences.skip_to(edit self, earliest: LocalTime) {
+  claim @follows(old self, 0) and @position == max(old @position, boundary_at(earliest))
+
+  @advance(boundary_at(earliest))
+}
 
 fn Occurrences.advance(edit self, target: Boundary) {
   claim @follows(old self, 0) and @position == max(old @position, target)
@@ -87,11 +108,17 @@ fn Occurrences.advance(edit self, target: Boundary) {
 
 // Returns how much of a count would be used up by skipping to a boundary.
 pub fn count_to(take search: Occurrences, target: Boundary) -> Int {
+  spec passed =
+    (old search).pattern.schedule.count_in((old search).position, (old search).within_limit(target))
+
+  claim result
+    == if (old search).limit is :remaining(remaining) { min(passed, remaining) } else { passed }
+
   most = if search.limit is :remaining(remaining) { remaining } else { seconds_in_calendar }
   search.pattern.count_in(search.position, search.within_limit(target), most)
 }
 
-fn Occurrences.has_ended(self) -> Bool {
+internal fn Occurrences.has_ended(self) -> Bool {
   match @limit {
     :endless => false
     :remaining(remaining) => remaining == 0
@@ -106,15 +133,48 @@ fn Occurrences.within_limit(self, stop: Boundary) -> Boundary {
 // Whether this could be a later state of a search, which has found so many occurrences meanwhile.
 pub spec fn Occurrences.follows(self, earlier: Occurrences, found: Int) -> Bool {
   keeps_limit = match earlier.limit {
-    :remaining(before) => @limit is :remaining(now) and now + found <= before
+    :remaining(before) => @limit is :remaining(now)
+      and now + found <= before
+      and now == max(before - @pattern.schedule.count_in(earlier.position, @position), 0)
     :endless | :before(_) => @limit == earlier.limit
   }
 
-  keeps_limit and @position >= earlier.position and identical(@excluded, earlier.excluded)
+  keeps_limit
+    and @position >= earlier.position
+    and identical(@excluded, earlier.excluded)
+    and @pattern.schedule == earlier.pattern.schedule
+}
+
+// Whether a search has yet to give the occurrence at a second.
+internal spec fn Occurrences.is_due(self, second: Second) -> Bool {
+  is_reached(@pattern.schedule, @position, @limit, second) and not @excluded.covers(second)
+}
+
+// Whether a rule describes a second that's at or after a boundary, and is within a limit from
+// there.
+pub spec fn is_reached(schedule: Schedule, from: Boundary, limit: Limit, second: Second) -> Bool {
+  from <= second and schedule.describes(second) and match limit {
+    :endless => true
+    :remaining(count) => schedule.count_in(from, second) < count
+    :before(end) => second < end
+  }
+}
+
+// However a search gets to a position, what's due from there on is what was due before.
+pub proof fn keeps_the_rest(search: Occurrences, earlier: Occurrences) {
+  require search.follows(earlier, 0)
+
+  claim every second: Second {
+    search.is_due(second) == (earlier.is_due(second) and second >= search.position)
+  } by {
+    if second >= search.position {
+      search.pattern.schedule.counts_add(earlier.position, search.position, second)
+    }
+  }
 }
 
 // The occurrences in a range of time, for a `for` loop.
-pub type Window { search: Occurrences, last: LocalTime }
+pub type Window { internal readonly search: Occurrences, internal readonly last: LocalTime }
 
 // Returns the rest of the occurrences, up to and including a time.
 pub fn Occurrences.through(take self, last: LocalTime) -> Window { Window { search: self, last } }

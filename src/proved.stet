@@ -2,8 +2,9 @@
 // proofs.
 
 import zone { LocalTime }
+import ./occurrences { Next }
 import ./series { Series }
-import ./wall_clock { second_of }
+import ./wall_clock { Second, boundary_at, second_of }
 
 pub type Call = next(horizon: LocalTime) | skip_to(LocalTime)
 
@@ -33,11 +34,109 @@ pub fn found_by(series: Series, calls: [Call]) -> List<LocalTime> {
     invariant if found.last() is some(last) { second_of(last) < search.position }
     invariant every occurrence in found { is_in_bounds(series, occurrence) }
 
+    spec before = search
     match call {
       :skip_to(earliest) => search.skip_to(earliest)
       :next(horizon) => if search.next(horizon) is :found(occurrence) { found.push(occurrence) }
     }
+
+    proof series.schedule().counts_add(fresh.position, before.position, search.position)
   }
 
   found
+}
+
+spec fn occurs(series: Series, at: LocalTime) -> Bool {
+  at.time.ms == 0 and series.occurs_at(second_of(at))
+}
+
+// Whether a caller is still waiting for an occurrence, which it has neither been given nor skipped.
+spec fn is_owed(series: Series, calls: [Call], found: [LocalTime], at: LocalTime) -> Bool {
+  occurs(series, at) and not found.has(at) and every call in calls {
+    call is not :skip_to(earliest) or not is_earlier(at, earliest)
+  }
+}
+
+// Makes some calls, and returns what they found and the answer to one more call of `next`.
+pub fn answer_after(series: Series, calls: [Call], horizon: LocalTime) -> (List<LocalTime>, Next) {
+  spec given = result.0
+
+  claim match result.1 {
+    :found(next) => is_owed(series, calls, given, next)
+      and not is_earlier(horizon, next)
+      and every at: LocalTime {
+        not is_owed(series, calls, given, at) or not is_earlier(at, next)
+      }
+    :reached_horizon => every at: LocalTime {
+      not is_owed(series, calls, given, at) or is_earlier(horizon, at)
+    }
+    :ended => every at: LocalTime { not is_owed(series, calls, given, at) }
+  }
+
+  var search = series.occurrences(), found = List<LocalTime>()
+  for index, call in calls {
+    invariant every at: LocalTime {
+      is_owed(series, calls[..index], found, at)
+        == (at.time.ms == 0 and search.is_due(second_of(at)))
+    }
+
+    spec before = search
+    match call {
+      :skip_to(earliest) => {
+        search.skip_to(earliest)
+        prove every at: LocalTime {
+          if at.time.ms == 0 {
+            is_earlier(at, earliest) == (second_of(at) < boundary_at(earliest))
+          }
+        } by {
+          wall_clock.seconds_keep_order(at, earliest)
+        }
+      }
+      :next(limit) => if search.next(limit) is :found(occurrence) {
+        found.push(occurrence)
+        prove every at: LocalTime {
+          if at.time.ms == 0 {
+            (at == occurrence) == (second_of(at) == second_of(occurrence))
+          }
+        } by {
+          wall_clock.seconds_keep_order(at, occurrence)
+          wall_clock.seconds_keep_order(occurrence, at)
+        }
+      }
+    }
+
+    proof occurrences.keeps_the_rest(search, before)
+  }
+
+  spec before = search
+  next = search.next(horizon)
+  proof occurrences.keeps_the_rest(search, before)
+  (found, next)
+}
+
+pub fn listed_between(series: Series, first: LocalTime, last: LocalTime) -> List<LocalTime> {
+  claim terminates
+  claim every index in 1..result.size { is_earlier(result[index - 1], result[index]) }
+  claim every at: LocalTime {
+    result.has(at)
+      == (occurs(series, at) and not is_earlier(at, first) and not is_earlier(last, at))
+  }
+
+  var window = series.between(first, last), found = List<LocalTime>()
+  loop {
+    invariant window.last == last
+    invariant if found.last() is some(latest) { second_of(latest) < window.search.position }
+    invariant every at in found { not is_earlier(last, at) }
+    invariant every at: LocalTime {
+      (found.has(at) or (at.time.ms == 0 and window.search.is_due(second_of(at))))
+        == (occurs(series, at) and not is_earlier(at, first))
+    }
+
+    decreases wall_clock.last_second + 1 - window.search.position
+
+    spec before = window.search
+    next = window.next()
+    proof occurrences.keeps_the_rest(window.search, before)
+    found.push(next else return found)
+  }
 }

@@ -3,11 +3,12 @@
 part splitting
 
 import zone { LocalTime, Zone }
-import ./exclusions { Excluded, Exclusion }
-import ./occurrences { Limit, Occurrences, Window }
+import ./exclusions { Excluded, Exclusion, is_excluded }
+import ./meaning { Schedule }
+import ./occurrences { Limit, Occurrences, Window, is_reached }
 import ./pattern { Pattern }
 import ./rules { Conflict, End, Rule }
-import ./wall_clock { after_day, boundary_at, is_before, second_of }
+import ./wall_clock { Second, after_day, boundary_at, is_before, second_of }
 
 pub type Series {
   pub readonly rule: Rule,
@@ -74,9 +75,22 @@ fn limit_of(end: End, time_zone: Zone?) -> Limit {
   }
 }
 
+internal spec fn Series.schedule(self) -> Schedule {
+  Schedule { rule: @rule, start: second_of(@start) }
+}
+
+// A series occurs at the seconds that its rule describes, from its start to its end, unless they're
+// excluded. The count goes to those seconds and no others, whether or not they're excluded.
+internal spec fn Series.occurs_at(self, second: Second) -> Bool {
+  is_reached(@schedule(), second_of(@start), @limit, second)
+    and not is_excluded(@exclusions, second)
+}
+
 // Begins a search at the start of the series. Nothing is looked for until `next` is called.
 pub fn Series.occurrences(self) -> Occurrences {
   claim result.limit == @limit
+  claim result.position == second_of(@start) and result.pattern.schedule == @schedule()
+  claim every second: Second { result.is_due(second) == @occurs_at(second) }
 
   start = second_of(@start)
   occurrences.begin(Pattern(@rule, start), Excluded(@exclusions), start, @limit)
@@ -84,7 +98,14 @@ pub fn Series.occurrences(self) -> Occurrences {
 
 // Goes through the occurrences from one time to another, including both.
 pub fn Series.between(self, first: LocalTime, last: LocalTime) -> Window {
+  claim result.last == last
+  claim every second: Second {
+    result.search.is_due(second) == (@occurs_at(second) and second >= boundary_at(first))
+  }
+
   var search = @occurrences()
+  spec fresh = search
   search.skip_to(first)
+  proof occurrences.keeps_the_rest(search, fresh)
   search.through(last)
 }
