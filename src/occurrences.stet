@@ -47,7 +47,8 @@ pub fn Occurrences.next(edit self, horizon: LocalTime) -> Next {
   claim if @limit == :endless { result != :ended }
   claim if result is :found(occurrence) {
     occurrence.time.ms == 0
-      and old @position <= second_of(occurrence) < @position
+      and old @position <= second_of(occurrence)
+      and @position == second_of(occurrence) + 1
       and not is_before(horizon, occurrence)
       and (@limit is not :before(end) or second_of(occurrence) < end)
       and not @excluded.covers(second_of(occurrence))

@@ -3,7 +3,7 @@
 
 import zone { LocalTime }
 import ./occurrences { Next }
-import ./series { Series }
+import ./series { ReachedHorizon, Series }
 import ./wall_clock { Second, boundary_at, second_of }
 
 pub type Call = next(horizon: LocalTime) | skip_to(LocalTime)
@@ -139,4 +139,23 @@ pub fn listed_between(series: Series, first: LocalTime, last: LocalTime) -> List
     proof occurrences.keeps_the_rest(window.search, before)
     found.push(next else return found)
   }
+}
+
+spec fn half_occurs(half: Series?, at: LocalTime) -> Bool {
+  half is some(series) and occurs(series, at)
+}
+
+// Each occurrence is in just one half, on its own side of the cut, and the halves have no others.
+pub proof fn halves_share_out(series: Series, cut: LocalTime, horizon: LocalTime, at: LocalTime) {
+  claim if series.split(cut, horizon) returns halves {
+    half_occurs(halves.earlier, at) == (occurs(series, at) and is_earlier(at, cut))
+      and half_occurs(halves.later, at) == (occurs(series, at) and not is_earlier(at, cut))
+  }
+
+  claim if series.split(cut, horizon) fails ReachedHorizon(_) {
+    not occurs(series, at) or is_earlier(at, cut) or is_earlier(horizon, at)
+  }
+
+  wall_clock.seconds_keep_order(at, cut)
+  wall_clock.seconds_keep_order(horizon, at)
 }

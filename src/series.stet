@@ -1,10 +1,12 @@
 // A repeating event: a rule, and the local time that it starts from.
 
-part splitting
+part splitting, proofs/splitting
 
+import time
 import zone { LocalTime, Zone }
+import ./counting
 import ./exclusions { Excluded, Exclusion, is_excluded }
-import ./meaning { Schedule }
+import ./meaning { Schedule, period_around }
 import ./occurrences { Limit, Occurrences, Window, is_reached }
 import ./pattern { Pattern }
 import ./rules { Conflict, End, Rule }

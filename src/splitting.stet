@@ -18,44 +18,116 @@ pub ReachedHorizon is Shown {
 pub fn Series.split(self, cut: LocalTime, horizon: LocalTime) -> Halves fails ReachedHorizon {
   claim terminates
   claim if succeeds and result.later is some(later) { not is_before(later.start, cut) }
+  claim if succeeds {
+    @is_earlier_half(result.earlier, cut) and @is_later_half(result.later, cut)
+  }
+
+  claim if fails {
+    every second in boundary_at(cut)..second_of(horizon) + 1 { not @occurs_at(second) }
+  }
 
   Halves { earlier: @earlier_half(cut), later: @later_half(cut, horizon) }
+}
+
+spec fn Series.is_earlier_half(self, half: Series?, cut: LocalTime) -> Bool {
+  starts_on_occurrence(half) and every second: Second {
+    half_occurs_at(half, second) == (@occurs_at(second) and second < boundary_at(cut))
+  }
+}
+
+spec fn Series.is_later_half(self, half: Series?, cut: LocalTime) -> Bool {
+  starts_on_occurrence(half) and every second: Second {
+    half_occurs_at(half, second) == (@occurs_at(second) and second >= boundary_at(cut))
+  }
+}
+
+spec fn half_occurs_at(half: Series?, second: Second) -> Bool {
+  half is some(series) and series.occurs_at(second)
+}
+
+spec fn starts_on_occurrence(half: Series?) -> Bool {
+  half is not some(series) or series.occurs_at(second_of(series.start))
 }
 
 // This half ends by a COUNT, which means the same to every reader. An UNTIL would have to be a
 // date, a local time or in UTC, depending on how the caller writes the start.
 fn Series.earlier_half(self, cut: LocalTime) -> Series? {
+  claim @is_earlier_half(result, cut)
+
   var search = @occurrences()
-  :found(start) = search.next(cut) else return none
+  spec fresh = search
+  next = search.next(cut)
+  proof occurrences.keeps_the_rest(search, fresh)
+  :found(start) = next else return none
   if not is_before(start, cut) { return none }
+  prove search.position == second_of(start) + 1
   count = 1 + occurrences.count_to(search, boundary_at(cut))
-  Series {
+  half = Series {
     rule: Rule { ..@rule, end: :count(count) },
     start,
     exclusions: @exclusions.filter(exclusion => exclusion.begins_before(cut)),
     limit: :remaining(count),
   }
+
+  proof counts_from(@schedule(), half.schedule())
+  proof counts_to_cut(@schedule(), @limit, second_of(start), boundary_at(cut), count)
+  prove every second: Second {
+    if second < boundary_at(cut) {
+      is_excluded(half.exclusions, second) == is_excluded(@exclusions, second)
+    }
+  }
+
+  prove every second: Second {
+    if second >= second_of(start) {
+      half.schedule().count_in(second_of(start), second)
+        == @schedule().count_in(second_of(start), second)
+    }
+  } by {
+    @schedule().counts_add(second_of(@start), second_of(start), second)
+  }
+
+  half
 }
 
 // This half has to start on an occurrence, and not at the cut. An occurrence is in a period that
 // the interval visits, and it has all that the rule took from the old start, such as its day and
 // time.
 fn Series.later_half(self, cut: LocalTime, horizon: LocalTime) -> Series? {
+  claim if succeeds { @is_later_half(result, cut) }
+  claim if fails {
+    every second in boundary_at(cut)..second_of(horizon) + 1 { not @occurs_at(second) }
+  }
+
   var search = @occurrences()
+  spec fresh = search
   search.skip_to(cut)
-  start = match search.next(horizon) {
+  proof occurrences.keeps_the_rest(search, fresh)
+  spec at_cut = search
+  next = search.next(horizon)
+  proof occurrences.keeps_the_rest(search, at_cut)
+  start = match next {
     :found(first) => first
     :ended => return none
     :reached_horizon => fail ReachedHorizon { horizon }
   }
 
   kept = @exclusions.filter(exclusion => not exclusion.ends_before(cut))
-  :remaining(rest) = search.limit else return Series { ..self, start, exclusions: kept }
-  count = 1 + rest
-  Series {
-    rule: Rule { ..@rule, end: :count(count) },
-    start,
-    exclusions: kept,
-    limit: :remaining(count),
+  prove every second: Second {
+    if second >= boundary_at(cut) {
+      is_excluded(kept, second) == is_excluded(@exclusions, second)
+    }
   }
+
+  :remaining(rest) = search.limit else {
+    proof counts_from(@schedule(), Schedule { rule: @rule, start: second_of(start) })
+    return Series { ..self, start, exclusions: kept }
+  }
+
+  count = 1 + rest
+  rule = Rule { ..@rule, end: :count(count) }
+  proof counts_from(@schedule(), Schedule { rule, start: second_of(start) })
+  proof @schedule().counts_add(fresh.position, at_cut.position, second_of(start))
+  prove search.position == second_of(start) + 1
+  prove @limit == :remaining(count + @schedule().count_in(second_of(@start), second_of(start)))
+  Series { rule, start, exclusions: kept, limit: :remaining(count) }
 }
