@@ -1,8 +1,10 @@
 // What holds for a whole search, whatever calls it's made of. This file is only here for its
 // proofs.
 
-import zone { LocalTime }
+import zone { LocalTime, Zone }
+import ./exclusions { Exclusion }
 import ./occurrences { Next }
+import ./rules { Rule }
 import ./series { ReachedHorizon, Series }
 import ./wall_clock { Second, boundary_at, second_of }
 
@@ -48,6 +50,49 @@ pub fn found_by(series: Series, calls: [Call]) -> List<LocalTime> {
 
 spec fn occurs(series: Series, at: LocalTime) -> Bool {
   at.time.ms == 0 and series.occurs_at(second_of(at))
+}
+
+// The bounds leave out nothing else. An end in UTC is below, since it needs a zone.
+pub proof fn bounds_are_exact(series: Series, at: LocalTime) {
+  spec counted = series.schedule().count_in(second_of(series.start), second_of(at))
+
+  require at.time.ms == 0, series.rule.end is not :until(:utc(_))
+
+  claim occurs(series, at)
+    == (series.schedule().describes(second_of(at))
+      and is_in_bounds(series, at)
+      and (series.rule.end is not :count(count) or counted < count))
+}
+
+spec fn has_reached(time_zone: Zone, moment: Moment, at: LocalTime) -> Bool {
+  at.date.at(at.time) <= moment + 1s * time_zone.offset_at(moment).seconds
+}
+
+// An end in UTC keeps an occurrence only if the zone's clocks have reached it by then, and always
+// keeps those up to the time that they then show.
+// - What else it keeps, just after the clocks go back, is only tested.
+pub proof fn ends_in_utc(
+  rule: Rule,
+  start: LocalTime,
+  exclusions: List<Exclusion>,
+  time_zone: Zone,
+  last: LocalTime,
+  at: LocalTime,
+) {
+  spec until = last.date.at(last.time)
+
+  require rule.end == :until(:utc(last)), at.time.ms == 0
+
+  claim if Series(rule, start, exclusions, time_zone) returns series {
+    if occurs(series, at) {
+      is_in_bounds(series, at)
+        and any moment: Moment { moment <= until and has_reached(time_zone, moment, at) }
+    } else {
+      not series.schedule().describes(second_of(at))
+        or not is_in_bounds(series, at)
+        or not has_reached(time_zone, until, at)
+    }
+  }
 }
 
 // Whether a caller is still waiting for an occurrence, which it has neither been given nor skipped.

@@ -54,6 +54,9 @@ pub fn Series.new(
     == ((old rule).fits_together()
       and start.time.ms == 0
       and ((old rule).end is not :until(:utc(_)) or time_zone is not none))
+  claim if succeeds {
+    result.rule == old rule and result.start == start and result.exclusions == old exclusions
+  }
 
   if rule.conflict() is some(conflict) { fail conflict }
 

@@ -46,10 +46,16 @@ const widest_change = 2 * 611_999s
 // twice to mean the first.
 pub fn after_instant(instant: Moment, time_zone: Zone) -> Boundary {
   claim terminates
+  claim result > min(shown_at(instant, time_zone), last_second)
+  claim result == first_second or any moment: Moment {
+    moment <= instant and result <= shown_at(moment, time_zone) + 1
+  }
 
   // The clocks may have changed again since they went back, if only in name.
   var latest = shown_at(instant, time_zone), earliest = instant
   while earliest > instant - widest_change {
+    invariant earliest <= instant and latest >= shown_at(instant, time_zone)
+    invariant any moment: Moment { moment <= instant and latest == shown_at(moment, time_zone) }
     decreases earliest.micros() - (instant - widest_change).micros()
 
     change = time_zone.previous_change(earliest + 1ms) else break
