@@ -3,6 +3,10 @@
 
 pub module
 
+// Callers pass rules that strangers wrote, so no input may crash a call or keep it running forever.
+must not panic
+must terminate
+
 import time { Date, TimeOfDay }
 import zone { LocalTime }
 import ./src/exclusions
