@@ -79,7 +79,9 @@ pub fn Occurrences.next(edit self, horizon: LocalTime) -> Next {
     proof schedule.counts_none(old @position, from, second)
     prove schedule.count_in(old @position, second + 1)
       == schedule.count_in(old @position, second) + 1
-    @position = second + 1
+
+    // This is `second + 1`. The max shows that the loop ends to `stet add`, which uses no claims.
+    @position = max(@position, second) + 1
     if edit @limit is :remaining(remaining) { remaining -= 1 }
     exclusion_end = @excluded.end_of(second) else return :found(local_time(second))
     @advance(min(exclusion_end, stop))
@@ -97,7 +99,7 @@ pub fn Occurrences.skip_to(edit self, earliest: LocalTime) {
   @advance(boundary_at(earliest))
 }
 
-fn Occurrences.advance(edit self, target: Boundary) {
+inline fn Occurrences.advance(edit self, target: Boundary) {
   claim @follows(old self, 0) and @position == max(old @position, target)
 
   if edit @limit is :remaining(remaining) {

@@ -74,7 +74,8 @@ fn period_interval(rule: Rule) -> Positive {
 // Returns the earliest time from `from` up to `to`, which isn't included.
 pub fn Pattern.first_in(edit self, from: Boundary, to: Boundary) -> Second? {
   claim @schedule == old @schedule
-  claim if result is some(found) { from <= found < to and @schedule.describes(found) }
+  claim if result is some(found) { from <= found < to }
+  claim if result is some(found) { @schedule.describes(found) }
   claim every second in from..(result else to) { not @schedule.describes(second) }
 
   spec schedule = @schedule
@@ -102,6 +103,7 @@ pub fn Pattern.count_in(edit self, from: Boundary, to: Boundary, most: Int) -> I
   require most >= 0
 
   claim @schedule == old @schedule
+  claim 0 <= result <= most
   claim result == min(@schedule.count_in(from, to), most)
 
   spec schedule = @schedule

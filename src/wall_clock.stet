@@ -39,7 +39,7 @@ pub fn local_time(second: Second) -> LocalTime {
 }
 
 // The most that two of a zone's offsets can differ by.
-const widest_change = 2 * 611_999s
+const widest_change_ms = 2 * 611_999_000
 
 // Returns the boundary after the latest time that a zone's clocks have shown by an instant. Just
 // after they go back, that's the time before the change, since iCalendar takes a time that's shown
@@ -52,15 +52,15 @@ pub fn after_instant(instant: Moment, time_zone: Zone) -> Boundary {
   }
 
   // The clocks may have changed again since they went back, if only in name.
-  var latest = shown_at(instant, time_zone), earliest = instant
-  while earliest > instant - widest_change {
-    invariant earliest <= instant and latest >= shown_at(instant, time_zone)
+  var latest = shown_at(instant, time_zone), looked_back = 0
+  while looked_back < widest_change_ms {
+    invariant looked_back >= 0 and latest >= shown_at(instant, time_zone)
     invariant any moment: Moment { moment <= instant and latest == shown_at(moment, time_zone) }
-    decreases earliest.micros() - (instant - widest_change).micros()
+    decreases widest_change_ms - looked_back
 
-    change = time_zone.previous_change(earliest + 1ms) else break
-    earliest = change - 1ms
-    latest = max(latest, shown_at(earliest, time_zone))
+    change = time_zone.previous_change(instant - 1ms * (looked_back - 1)) else break
+    latest = max(latest, shown_at(change - 1ms, time_zone))
+    looked_back = max(looked_back, (instant - change).ms()) + 1
   }
 
   // An offset can take it outside the calendar, where nothing occurs.
