@@ -21,33 +21,6 @@ pub spec fn lists(items: [Int], from: Int, to: Int, passes: fn(Int) -> Bool) -> 
     and (every number in from..to { not passes(number) or items.has(number) })
 }
 
-pub proof fn lists_join(
-  first: [Int],
-  second: [Int],
-  from: Int,
-  middle: Int,
-  to: Int,
-  passes: fn(Int) -> Bool,
-) {
-  require from <= middle <= to,
-    lists(first, from, middle, passes),
-    lists(second, middle, to, passes)
-
-  claim lists(first + second, from, to, passes)
-}
-
-pub proof fn tallies_add(from: Int, middle: Int, to: Int, passes: fn(Int) -> Bool) {
-  require from <= middle <= to
-
-  claim tally(from, to, passes) == tally(from, middle, passes) + tally(middle, to, passes)
-}
-
-pub proof fn tally_of_none(from: Int, to: Int, passes: fn(Int) -> Bool) {
-  require every number in from..to { not passes(number) }
-
-  claim tally(from, to, passes) == 0
-}
-
 pub proof fn tallies_agree(
   from: Int,
   to: Int,
@@ -58,27 +31,6 @@ pub proof fn tallies_agree(
   require every number in from..to { passes(number) == other(number + shift) }
 
   claim tally(from, to, passes) == tally(from + shift, to + shift, other)
-}
-
-// If each number that passes a test passes just one of two others, their tallies add up to its own.
-pub proof fn tally_splits(
-  from: Int,
-  to: Int,
-  passes: fn(Int) -> Bool,
-  first: fn(Int) -> Bool,
-  second: fn(Int) -> Bool,
-) {
-  require every number in from..to {
-    Int(passes(number)) == Int(first(number)) + Int(second(number))
-  }
-
-  claim tally(from, to, passes) == tally(from, to, first) + tally(from, to, second)
-}
-
-pub proof fn tally_grows(from: Int, to: Int, passes: fn(Int) -> Bool, wider: fn(Int) -> Bool) {
-  require every number in from..to { not passes(number) or wider(number) }
-
-  claim tally(from, to, passes) <= tally(from, to, wider)
 }
 
 // A place in such a list counts the numbers that pass before it.
@@ -99,7 +51,6 @@ pub proof fn place_is_tally(
 
   if limit > from {
     is_last = place > 0 and items[place - 1] == limit - 1
-    prove passes(limit - 1) == is_last
     place_is_tally(items, from, to, passes, place - Int(is_last), limit - 1)
   }
 }
@@ -117,9 +68,7 @@ pub proof fn place_counts_both_sides(
   claim tally(items[place] + 1, to, passes) == items.size - place - 1
 
   place_is_tally(items, from, to, passes, place, items[place])
-  place_is_tally(items, from, to, passes, place + 1, items[place] + 1)
   place_is_tally(items, from, to, passes, items.size, to)
-  tallies_add(from, items[place] + 1, to, passes)
 }
 
 pub spec fn is_multiple(number: Int, step: Int) -> Bool {
@@ -133,21 +82,4 @@ pub proof fn multiples_add(multiple: Int, number: Int, step: Int) {
 
   claim is_multiple(number + multiple, step) == is_multiple(number, step)
   claim is_multiple(number - multiple, step) == is_multiple(number, step)
-}
-
-// Multiples are a step apart, with none between.
-pub proof fn next_multiple(multiple: Int, number: Int, step: Int) {
-  require is_multiple(multiple, step)
-
-  claim is_multiple(multiple + step, step)
-  claim if multiple - step < number < multiple + step {
-    is_multiple(number, step) == (number == multiple)
-  }
-}
-
-pub proof fn rounds_to_multiple(number: Int, step: Int) {
-  require step > 0
-
-  claim is_multiple(number - number.floor_mod(step), step)
-  claim is_multiple(number.floor_mod(step) - number, step)
 }

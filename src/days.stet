@@ -5,9 +5,9 @@
 // out: where nothing adds days, a period has just the one that's like the start.
 
 import time { Date, DayNumber }
-import ./meaning { Schedule, is_like, is_listed_day, is_weekday }
+import ./meaning { Schedule, is_listed_day, is_weekday }
 import ./ordinals { Ordinals }
-import ./periods { Span, Unit }
+import ./periods { Unit }
 import ./rules { Day, Part, Rule, Weekday }
 import ./wall_clock { Second, day_of }
 
@@ -39,8 +39,6 @@ fn filter_of(rule: Rule) -> DayFilter {
   claim every day: DayNumber { result.allows(day) == is_listed_day(rule, day) } by {
     unfold is_listed_day(rule, day)
     prove result.names_weekday(day) == any listed in rule.by_day { is_weekday(rule, listed, day) }
-    prove result.months.is_empty() == (rule.by_month.size == 0)
-    prove result.weekdays.is_empty() == (rule.by_day.size == 0)
     prove result.month_days.is_empty() == (rule.by_month_day.size == 0)
     prove result.year_days.is_empty() == (rule.by_year_day.size == 0)
     prove result.weeks.is_empty() == (rule.by_week_number.size == 0)
@@ -114,13 +112,7 @@ fn whole_weeks_around(day: DayNumber, unit: Unit) -> (Int, Int) {
 }
 
 proof fn completing_keeps_days(rule: Rule, start: Second, day: DayNumber) {
-  claim is_listed_day(completed(rule, day_of(start)), day)
-      == Schedule { rule, start }.has_day(day) by {
-    unfold is_listed_day(completed(rule, day_of(start)), day)
-    unfold is_listed_day(rule, day)
-    unfold Schedule { rule, start }.has_day(day)
-    cases rule.frequency
-  }
+  claim is_listed_day(completed(rule, day_of(start)), day) == Schedule { rule, start }.has_day(day)
 
   prove day - Unit.month.span_around(day).first + 1 == Date.from_day_number(day).day
 }

@@ -35,8 +35,6 @@ pub proof fn Schedule.counts_add(self, from: Int, middle: Int, to: Int) {
   require from <= middle <= to
 
   claim @count_in(from, to) == @count_in(from, middle) + @count_in(middle, to)
-
-  counting.tallies_add(from, middle, to, second => @describes(second))
 }
 
 pub proof fn Schedule.counts_none(self, from: Int, middle: Int, to: Int) {
@@ -120,7 +118,7 @@ pub spec fn is_weekday(rule: Rule, listed: Day, day: DayNumber) -> Bool {
 }
 
 // If no part names days, a period has the one that's like the start.
-pub spec fn is_like(rule: Rule, start: DayNumber, day: DayNumber) -> Bool {
+spec fn is_like(rule: Rule, start: DayNumber, day: DayNumber) -> Bool {
   if rule.by_day.size + rule.by_month_day.size + rule.by_year_day.size > 0 { return true }
   if rule.frequency == :weekly or rule.by_week_number.size > 0 {
     return periods.weekday_of(day) == periods.weekday_of(start)

@@ -65,7 +65,6 @@ pub fn Occurrences.next(edit self, horizon: LocalTime) -> Next {
   stop = @within_limit(second_of(horizon) + 1)
   while @position < stop and not @has_ended() {
     invariant @follows(old self, 0) and @position <= max(old @position, stop)
-    invariant every passed in old @position..@position { not (old self).is_due(passed) }
     decreases stop - @position
 
     spec schedule = @pattern.schedule
@@ -77,8 +76,6 @@ pub fn Occurrences.next(edit self, horizon: LocalTime) -> Next {
     }
 
     proof schedule.counts_none(old @position, from, second)
-    prove schedule.count_in(old @position, second + 1)
-      == schedule.count_in(old @position, second) + 1
 
     // This is `second + 1`. The max shows that the loop ends to `stet add`, which uses no claims.
     @position = max(@position, second) + 1
@@ -169,10 +166,6 @@ pub proof fn keeps_the_rest(search: Occurrences, earlier: Occurrences) {
 
   claim every second: Second {
     search.is_due(second) == (earlier.is_due(second) and second >= search.position)
-  } by {
-    if second >= search.position {
-      search.pattern.schedule.counts_add(earlier.position, search.position, second)
-    }
   }
 }
 

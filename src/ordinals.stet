@@ -54,10 +54,4 @@ pub proof fn picks_by_place(
   } by {
     place_counts_both_sides(all, from, to, passes, index)
   }
-
-  prove every index, item in all {
-    if allows(places, index, all.size - index - 1) { picked.has(item) }
-  } by {
-    prove indexes.has(index)
-  }
 }

@@ -12,7 +12,7 @@ import ./periods { Period, Unit, first_day, last_day }
 import ./rules { Positive, Rule }
 import ./timetable { Timetable, holds_periods, is_time_on }
 import ./wall_clock {
-  Boundary, Second, SecondOfDay, after_day, day_of, first_second, last_second, seconds_per_day,
+  Boundary, Second, after_day, day_of, first_second, last_second, seconds_per_day,
 }
 
 pub type Pattern {
@@ -81,7 +81,6 @@ pub fn Pattern.first_in(edit self, from: Boundary, to: Boundary) -> Second? {
   spec schedule = @schedule
   (first, last) = try @periods_in(from, to)
   for period in first..=last by @interval {
-    invariant @schedule == schedule and is_visited(schedule, period)
     invariant every second in from..to { not is_before_period(schedule, second, period) }
 
     @build(period)
@@ -107,15 +106,9 @@ pub fn Pattern.count_in(edit self, from: Boundary, to: Boundary, most: Int) -> I
   claim result == min(@schedule.count_in(from, to), most)
 
   spec schedule = @schedule
-  (first, last) = @periods_in(from, to) else {
-    proof counting.tally_of_none(from, to, second => schedule.describes(second))
-    return 0
-  }
-
+  (first, last) = @periods_in(from, to) else return 0
   var count = 0
-  proof counting.tally_of_none(from, to, second => is_before_period(schedule, second, first))
   for period in first..=last by @interval {
-    invariant @schedule == schedule and is_visited(schedule, period)
     invariant count == count_before_period(schedule, from, to, period) and count <= most
 
     @build(period)
@@ -147,8 +140,6 @@ fn Pattern.periods_in(self, from: Boundary, to: Boundary) -> (Period, Period)? {
   first = @unit.number_of(day_of(from))
   last = @unit.number_of(day_of(to - 1))
   passed_over = (@start_period - first).floor_mod(@interval)
-  proof counting.rounds_to_multiple(@start_period - first, @interval)
-  prove is_visited(@schedule, first + passed_over)
   prove first == period_at(@unit, from) and last == period_at(@unit, to - 1)
   prove every second in from..to {
     if @schedule.describes(second) { first + passed_over <= period_at(@unit, second) <= last }
@@ -156,11 +147,6 @@ fn Pattern.periods_in(self, from: Boundary, to: Boundary) -> (Period, Period)? {
     periods_keep_order(@unit, from, second)
     periods_keep_order(@unit, second, to - 1)
     only_visits_occur(@schedule, second)
-    counting.next_multiple(
-      first + passed_over - @start_period,
-      period_at(@unit, second) - @start_period,
-      @interval,
-    )
   }
 
   if passed_over > last - first { none } else { (first + passed_over, last) }
@@ -190,7 +176,6 @@ fn Pattern.allowed_days(self, period: Period) -> List<DayNumber> {
   var allowed = List<DayNumber>()
   for day in max(span.first, first_day)..min(span.last, last_day) + 1 {
     invariant lists(allowed, span.first, day, other => is_allowed_day(@schedule, other))
-    invariant allowed.size <= day - span.first
 
     if @day_filter.allows(day) { allowed.push(day) }
   }
@@ -263,33 +248,15 @@ fn Candidates.count_in(self, from: Boundary, to: Boundary, table: Timetable) -> 
   claim result == tally(from, to, second => @has(second, table))
 
   match self {
-    :picked(picks) => {
-      proof counting.tallies_agree(
-        from,
-        to,
-        second => @has(second, table),
-        0,
-        second => is_among(picks, 0, second),
-      )
-      count_between(picks, 0, from, to)
-    }
+    :picked(picks) => count_between(picks, 0, from, to)
     :whole_days(allowed) => {
       var count = 0
-      proof counting.tally_of_none(from, to, second => is_on_days([], table, second))
       for at, day in allowed {
         invariant count == count_on_days(allowed[..at], table, from, to)
 
-        proof counts_day(allowed[..at], day, allowed[..at + 1], table, from, to)
         count += count_between(table.times_on(day), day * seconds_per_day, from, to)
       }
 
-      proof counting.tallies_agree(
-        from,
-        to,
-        second => @has(second, table),
-        0,
-        second => is_on_days(allowed, table, second),
-      )
       count
     }
   }

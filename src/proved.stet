@@ -6,7 +6,7 @@ import ./exclusions { Exclusion }
 import ./occurrences { Next }
 import ./rules { Rule }
 import ./series { ReachedHorizon, Series }
-import ./wall_clock { Second, boundary_at, second_of }
+import ./wall_clock { boundary_at, second_of }
 
 pub type Call = next(horizon: LocalTime) | skip_to(LocalTime)
 
@@ -133,21 +133,9 @@ pub fn answer_after(series: Series, calls: [Call], horizon: LocalTime) -> (List<
           if at.time.ms == 0 {
             is_earlier(at, earliest) == (second_of(at) < boundary_at(earliest))
           }
-        } by {
-          wall_clock.seconds_keep_order(at, earliest)
         }
       }
-      :next(limit) => if search.next(limit) is :found(occurrence) {
-        found.push(occurrence)
-        prove every at: LocalTime {
-          if at.time.ms == 0 {
-            (at == occurrence) == (second_of(at) == second_of(occurrence))
-          }
-        } by {
-          wall_clock.seconds_keep_order(at, occurrence)
-          wall_clock.seconds_keep_order(occurrence, at)
-        }
-      }
+      :next(limit) => if search.next(limit) is :found(occurrence) { found.push(occurrence) }
     }
 
     proof occurrences.keeps_the_rest(search, before)
@@ -169,7 +157,6 @@ pub fn listed_between(series: Series, first: LocalTime, last: LocalTime) -> List
 
   var window = series.between(first, last), found = List<LocalTime>()
   loop {
-    invariant window.last == last
     invariant if found.last() is some(latest) { second_of(latest) < window.search.position }
     invariant every at in found { not is_earlier(last, at) }
     invariant every at: LocalTime {
@@ -200,7 +187,4 @@ pub proof fn halves_share_out(series: Series, cut: LocalTime, horizon: LocalTime
   claim if series.split(cut, horizon) fails ReachedHorizon(_) {
     not occurs(series, at) or is_earlier(at, cut) or is_earlier(horizon, at)
   }
-
-  wall_clock.seconds_keep_order(at, cut)
-  wall_clock.seconds_keep_order(horizon, at)
 }

@@ -2,7 +2,6 @@
 
 part splitting, proofs/splitting
 
-import time
 import zone { LocalTime, Zone }
 import ./counting
 import ./exclusions { Excluded, Exclusion, is_excluded }

@@ -82,8 +82,6 @@ fn Series.earlier_half(self, cut: LocalTime) -> Series? {
       half.schedule().count_in(second_of(start), second)
         == @schedule().count_in(second_of(start), second)
     }
-  } by {
-    @schedule().counts_add(second_of(@start), second_of(start), second)
   }
 
   half

@@ -73,16 +73,8 @@ pub fn Timetable.new(rule: Rule, start: Second) -> Timetable {
   for phase in 0..min(interval, slots_per_day) {
     invariant bounds.size == phase + 1 and bounds[phase] == times.size
     invariant every done in 0..phase { bounds[done] <= bounds[done + 1] <= times.size }
-    invariant every done in 0..phase {
-      is_phase(times[bounds[done]..bounds[done + 1]], schedule, done)
-    }
 
-    spec before = times
     add_phase(edit times, phase, rule, offsets, filters, proof_only(schedule))
-    prove every done in 0..phase {
-      times[bounds[done]..bounds[done + 1]] == before[bounds[done]..bounds[done + 1]]
-    }
-
     bounds.push(times.size)
   }
 
@@ -107,6 +99,7 @@ fn slot_interval(rule: Rule) -> Positive {
   if holds_periods(rule.frequency) { rule.interval } else { 1 }
 }
 
+// Adds the times of the slots that the interval visits in a day, if it visits this one first.
 fn add_phase(
   edit times: List<SecondOfDay>,
   phase: SecondOfDay,
@@ -125,7 +118,6 @@ fn add_phase(
   slots_per_day = seconds_per_day / slot_size
   interval = slot_interval(rule)
   spec var added = List<SecondOfDay>()
-  proof phase_begins(schedule, phase)
   for slot in phase..slots_per_day by interval {
     invariant times == old times + added
     invariant is_multiple(slot - phase, interval) and is_phase_before(added, schedule, phase, slot)
@@ -185,20 +177,10 @@ fn candidates_in_slot(rule: Rule, start: Second) -> List<SecondOfDay> {
   prove every offset in 0..seconds_per_day {
     is_added(schedule, offset)
       == (hours[offset / 3600] and minutes[offset / 60 % 60] and seconds[offset % 60])
-  } by {
-    unfold is_added(schedule, offset)
-  }
-
-  prove every offset in slot_seconds(rule.frequency)..seconds_per_day {
-    not is_added(schedule, offset)
-  } by {
-    unfold is_added(schedule, offset)
   }
 
   var offsets = List<SecondOfDay>()
   for hour in 0..24 {
-    invariant lists(offsets, 0, hour * 3600, offset => is_added(schedule, offset))
-
     if not hours[hour] { continue }
     for minute in 0..60 {
       invariant lists(offsets, 0, hour * 3600 + minute * 60, offset => is_added(schedule, offset))

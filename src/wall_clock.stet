@@ -54,8 +54,6 @@ pub fn after_instant(instant: Moment, time_zone: Zone) -> Boundary {
   // The clocks may have changed again since they went back, if only in name.
   var latest = shown_at(instant, time_zone), looked_back = 0
   while looked_back < widest_change_ms {
-    invariant looked_back >= 0 and latest >= shown_at(instant, time_zone)
-    invariant any moment: Moment { moment <= instant and latest == shown_at(moment, time_zone) }
     decreases widest_change_ms - looked_back
 
     change = time_zone.previous_change(instant - 1ms * (looked_back - 1)) else break

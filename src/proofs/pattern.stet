@@ -122,19 +122,11 @@ proof fn only_visits_occur(schedule: Schedule, second: Second) {
   require schedule.describes(second)
 
   claim is_visited(schedule, period_at(unit_of(schedule.rule), second))
-
-  if holds_periods(schedule.rule.frequency) {
-    counting.rounds_to_multiple(period_at(:day, second) - period_at(:day, schedule.start), 1)
-  } else {
-    long_period_around(schedule.rule, second)
-    long_period_around(schedule.rule, schedule.start)
-  }
 }
 
 // Nothing occurs in the periods that the interval passes over.
 proof fn next_visit(schedule: Schedule, period: Int) {
   spec next = period + period_interval(schedule.rule)
-  spec origin = period_at(unit_of(schedule.rule), schedule.start)
 
   require is_visited(schedule, period)
 
@@ -143,16 +135,7 @@ proof fn next_visit(schedule: Schedule, period: Int) {
     if is_before_period(schedule, second, next) {
       period_at(unit_of(schedule.rule), second) <= period
     }
-  } by {
-    only_visits_occur(schedule, second)
-    counting.next_multiple(
-      period - origin,
-      period_at(unit_of(schedule.rule), second) - origin,
-      period_interval(schedule.rule),
-    )
   }
-
-  counting.next_multiple(period - origin, 0, period_interval(schedule.rule))
 }
 
 proof fn counts_period(
@@ -176,54 +159,9 @@ proof fn counts_period(
     not schedule.describes(second) or period_at(unit_of(schedule.rule), second) < next
   } {
     count == schedule.count_in(from, to)
-  } by {
-    counting.tally_grows(
-      from,
-      to,
-      second => schedule.describes(second),
-      second => is_before_period(schedule, second, next),
-    )
   }
 
   next_visit(schedule, period)
-  counting.tally_splits(
-    from,
-    to,
-    second => is_before_period(schedule, second, next),
-    second => is_before_period(schedule, second, period),
-    second => candidates.has(second, table),
-  )
-  counting.tally_grows(
-    from,
-    to,
-    second => is_before_period(schedule, second, next),
-    second => schedule.describes(second),
-  )
-}
-
-proof fn counts_day(
-  earlier: [DayNumber],
-  day: DayNumber,
-  both: [DayNumber],
-  table: Timetable,
-  from: Int,
-  to: Int,
-) {
-  require both == earlier + [day], every other in earlier { other < day }
-
-  spec times = table.times_on(day)
-
-  claim count_on_days(both, table, from, to)
-    == count_on_days(earlier, table, from, to)
-      + tally(from, to, second => is_among(times, day * seconds_per_day, second))
-
-  counting.tally_splits(
-    from,
-    to,
-    second => is_on_days(both, table, second),
-    second => is_on_days(earlier, table, second),
-    second => is_among(times, day * seconds_per_day, second),
-  )
 }
 
 proof fn places_give_tally(offsets: [Int], origin: Int, from: Int, to: Int, first: Int, end: Int) {
@@ -238,7 +176,6 @@ proof fn places_give_tally(offsets: [Int], origin: Int, from: Int, to: Int, firs
 
   if from < to {
     is_last = end > 0 and offsets[end - 1] == to - 1 - origin
-    prove is_among(offsets, origin, to - 1) == is_last
     places_give_tally(offsets, origin, from, to - 1, first, end - Int(is_last))
   }
 }
@@ -275,7 +212,6 @@ proof fn whole_days_are_period(
     } else {
       timetable.times_of_long_period(schedule, day, time)
       describes_in_long_period(schedule, second, period)
-      prove schedule.is_candidate(second) == (schedule.has_day(day) and schedule.has_time(time))
     }
   }
 }
@@ -302,8 +238,6 @@ proof fn describes_in_long_period(schedule: Schedule, second: Second, period: Pe
   }
 
   periods.periods_tile(unit, day_of(second), period)
-  prove (period_at(unit, second) == period) == (from <= second < to)
-  long_period_around(schedule.rule, second)
   long_period_around(schedule.rule, schedule.start)
 }
 
@@ -339,36 +273,14 @@ proof fn grid_lists_candidates(
     second => schedule.is_candidate(second),
   )
 
-  prove every at in 0..all.size {
-    0 <= at / times.size < allowed.size and 0 <= at % times.size < times.size
-  }
-
-  prove every j in 0..all.size {
-    every i in 0..j { all[i] < all[j] }
-  } by {
-    prove i / times.size < j / times.size
-      or (i / times.size == j / times.size and i % times.size < j % times.size)
-  }
-
-  prove every at in 0..all.size {
-    schedule.is_candidate(all[at]) and first * seconds_per_day <= all[at] < end * seconds_per_day
-  } by {
-    unfold schedule.is_candidate(all[at])
-  }
-
   prove every second in first * seconds_per_day..end * seconds_per_day {
     if schedule.is_candidate(second) { all.has(second) }
   } by {
     (day, time) = (second.floor_div(seconds_per_day), second.floor_mod(seconds_per_day))
-    prove is_allowed_day(schedule, day) and schedule.has_time(time) by {
-      unfold schedule.is_candidate(second)
-    }
 
-    prove allowed.has(day) and times.has(time)
     if allowed.find(day) is some(row) and times.find(time) is some(column) {
       at = row * times.size + column
       prove 0 <= at < all.size and at / times.size == row and at % times.size == column
-      prove all[at] == second
     }
   }
 }

@@ -4,16 +4,12 @@ part of series
 
 // A rule describes the same seconds from any start that it describes, whatever its end.
 proof fn restarts(original: Schedule, moved: Schedule) {
-  spec periods_between = period_around(moved.rule, moved.start).number
-    - period_around(original.rule, original.start).number
-
   require moved.rule == Rule { ..original.rule, end: moved.rule.end },
     original.describes(moved.start)
 
   claim every second: Int { moved.describes(second) == original.describes(second) } by {
     if wall_clock.first_second <= second <= wall_clock.last_second {
       period = period_around(original.rule, second)
-      prove period_around(moved.rule, second) == period
       counting.tallies_agree(
         period.from,
         second,
@@ -28,20 +24,7 @@ proof fn restarts(original: Schedule, moved: Schedule) {
         0,
         other => moved.is_candidate(other),
       )
-      counting.multiples_add(
-        periods_between,
-        period.number - period_around(moved.rule, moved.start).number,
-        original.rule.interval,
-      )
     }
-
-    unfold moved.describes(second)
-    unfold original.describes(second)
-  }
-
-  prove original.is_candidate(moved.start)
-      and counting.is_multiple(periods_between, original.rule.interval) by {
-    unfold original.describes(moved.start)
   }
 
   keeps_candidates(original, moved)
@@ -54,26 +37,12 @@ proof fn keeps_candidates(original: Schedule, moved: Schedule) {
 
   claim every second: Int { moved.is_candidate(second) == original.is_candidate(second) } by {
     unfold moved.is_candidate(second)
-    unfold original.is_candidate(second)
-  }
-
-  prove original.has_day(wall_clock.day_of(moved.start))
-      and original.has_time(moved.start.floor_mod(86_400)) by {
-    unfold original.is_candidate(moved.start)
-  }
-
-  prove every day: time.DayNumber { moved.has_day(day) == original.has_day(day) } by {
-    unfold moved.has_day(day)
-    unfold original.has_day(day)
-    unfold original.has_day(wall_clock.day_of(moved.start))
-    unfold meaning.is_listed_day(moved.rule, day)
-    unfold meaning.is_listed_day(original.rule, day)
   }
 
   prove every time in 0..86_400 { moved.has_time(time) == original.has_time(time) }
 }
 
-// A half reaches what the original does, if its count is shared out as the seconds are.
+// Counting from a later start leaves out just the seconds before it.
 proof fn counts_from(original: Schedule, moved: Schedule) {
   require moved.rule == Rule { ..original.rule, end: moved.rule.end },
     original.describes(moved.start)
@@ -85,15 +54,6 @@ proof fn counts_from(original: Schedule, moved: Schedule) {
       original.count_in(original.start, second)
         == original.count_in(original.start, moved.start) + moved.count_in(moved.start, second)
     }
-  } by {
-    original.counts_add(original.start, moved.start, second)
-    counting.tallies_agree(
-      moved.start,
-      second,
-      other => original.describes(other),
-      0,
-      other => moved.describes(other),
-    )
   }
 
   restarts(original, moved)

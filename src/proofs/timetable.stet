@@ -94,21 +94,6 @@ spec fn is_phase(times: [Int], schedule: Schedule, phase: Int) -> Bool {
   is_phase_before(times, schedule, phase, seconds_per_day / slot_seconds(schedule.rule.frequency))
 }
 
-proof fn phase_begins(schedule: Schedule, phase: Int) {
-  spec interval = slot_interval(schedule.rule)
-
-  require 0 <= phase < interval
-
-  claim is_multiple(0, interval) and is_phase_before([], schedule, phase, phase)
-
-  counting.rounds_to_multiple(0, interval)
-  prove every time in 0..phase * slot_seconds(schedule.rule.frequency) {
-    not is_in_phase(schedule, phase, time)
-  } by {
-    counting.next_multiple(0, time / slot_seconds(schedule.rule.frequency) - phase, interval)
-  }
-}
-
 proof fn phase_goes_on(
   earlier: [Int],
   in_slot: [Int],
@@ -133,25 +118,14 @@ proof fn phase_goes_on(
     is_phase(earlier + in_slot, schedule, phase)
   }
 
-  counting.next_multiple(slot - phase, 0, interval)
-  prove begins + size <= end
   prove every time in begins..end {
     is_in_phase(schedule, phase, time)
       == (time < begins + size and is_slot(schedule, begins) and is_offset(schedule, time - begins))
-  } by {
-    counting.next_multiple(slot - phase, time / size - phase, interval)
-    unfold is_time(schedule, time)
-    cases schedule.rule.frequency
   }
 
   prove every time in begins..end {
     if is_in_phase(schedule, phase, time) { in_slot.has(time) }
-  } by {
-    prove offsets.has(time - begins)
   }
-
-  prove lists(in_slot, begins, end, time => is_in_phase(schedule, phase, time))
-  counting.lists_join(earlier, in_slot, 0, begins, end, time => is_in_phase(schedule, phase, time))
 }
 
 proof fn phase_gives_times(timetable: Timetable, schedule: Schedule, day: DayNumber) {
@@ -168,16 +142,11 @@ proof fn phase_gives_times(timetable: Timetable, schedule: Schedule, day: DayNum
 
   claim lists(timetable.times_on(day), 0, seconds_per_day, time => is_time_on(schedule, day, time))
 
-  counting.rounds_to_multiple(lag, interval)
   prove every time in 0..seconds_per_day {
     is_time_on(schedule, day, time) == is_in_phase(schedule, phase, time)
   } by {
     counting.multiples_add(phase - lag, time / size - phase, interval)
-    unfold is_time_on(schedule, day, time)
   }
-
-  phase_begins(schedule, phase)
-  prove is_phase(timetable.times_on(day), schedule, phase)
 }
 
 // A long period has the same times on each of its days, and picks among them later.
@@ -185,9 +154,6 @@ pub proof fn times_of_long_period(schedule: Schedule, day: DayNumber, time: Seco
   require not holds_periods(schedule.rule.frequency)
 
   claim is_time_on(schedule, day, time) == schedule.has_time(time)
-
-  counting.rounds_to_multiple(day - schedule.start.floor_div(seconds_per_day), 1)
-  slot_and_offset(schedule, 0, time)
 }
 
 // For a short period, the timetable has applied all but the parts that choose days.
@@ -196,42 +162,21 @@ pub proof fn times_of_short_period(schedule: Schedule, day: DayNumber, time: Sec
 
   require holds_periods(schedule.rule.frequency)
 
-  claim schedule.describes(second)
-      == (schedule.has_day(day) and is_time_on(schedule, day, time)) by {
-    unfold schedule.describes(second)
-    unfold is_time_on(schedule, day, time)
-    unfold is_time(schedule, time)
-  }
+  claim schedule.describes(second) == (schedule.has_day(day) and is_time_on(schedule, day, time))
 
   size = slot_seconds(schedule.rule.frequency)
   (slot, offset) = (time / size, time % size)
   from = second - offset
   period = meaning.period_around(schedule.rule, second)
   prove period.from == from
-      and period.to == from + size
-      and period.number == day * (seconds_per_day / size) + slot by {
-    cases schedule.rule.frequency
-  }
-
-  prove meaning.period_around(schedule.rule, schedule.start).number
-      == schedule.start.floor_div(size) by {
-    cases schedule.rule.frequency
-  }
-
-  prove 0 <= slot * size and slot * size + size <= seconds_per_day by {
-    cases schedule.rule.frequency
-  }
+    and period.to == from + size
+    and period.number == day * (seconds_per_day / size) + slot
 
   prove every other in 0..size {
     schedule.is_candidate(other + from)
       == (schedule.has_day(day) and is_slot(schedule, slot * size) and is_added(schedule, other))
-  } by {
-    slot_and_offset(schedule, slot, other)
-    unfold schedule.is_candidate(other + from)
   }
 
-  prove schedule.is_candidate(offset + from)
-    == (schedule.has_day(day) and is_slot(schedule, slot * size) and is_added(schedule, offset))
   if schedule.is_candidate(second) {
     counting.tallies_agree(
       0,
@@ -247,18 +192,5 @@ pub proof fn times_of_short_period(schedule: Schedule, day: DayNumber, time: Sec
       from,
       other => schedule.is_candidate(other),
     )
-  }
-}
-
-proof fn slot_and_offset(schedule: Schedule, slot: Int, offset: Int) {
-  spec size = slot_seconds(schedule.rule.frequency)
-
-  require 0 <= slot * size < seconds_per_day, 0 <= offset < size
-
-  claim schedule.has_time(slot * size + offset)
-      == (is_slot(schedule, slot * size) and is_added(schedule, offset)) by {
-    unfold is_slot(schedule, slot * size)
-    unfold is_added(schedule, offset)
-    cases schedule.rule.frequency
   }
 }
