@@ -83,6 +83,18 @@ pub proof fn periods_tile(unit: Unit, day: DayNumber, number: Period) {
   claim (unit.number_of(day) > number) == (day > unit.span(number).last)
 }
 
+// Months and years are those of the standard library's dates.
+pub proof fn spans_match_dates(day: DayNumber) {
+  spec date = Date.from_day_number(day)
+  spec month = Unit.month.span_around(day)
+  spec year = Unit.year.span_around(day)
+
+  claim month.first == Date { ..date, day: 1 }.day_number()
+  claim month.last - month.first + 1 == time.days_in_month(date.year, date.month)
+  claim year.first == Date { year: date.year, month: 1, day: 1 }.day_number()
+  claim year.last == Date { year: date.year, month: 12, day: 31 }.day_number()
+}
+
 // A week begins on its weekday, and a year of weeks with the week that holds January 4.
 pub proof fn weeks_begin_on(start: Weekday, day: DayNumber, year: time.Year) {
   spec week = Unit.week(start).span_around(day)

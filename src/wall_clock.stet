@@ -69,6 +69,12 @@ fn shown_at(instant: Moment, time_zone: Zone) -> Int {
   instant.ms().floor_div(1000) + time_zone.offset_at(instant).seconds
 }
 
+// A second has the date and the time that it stands for, as the standard library counts them.
+pub proof fn seconds_match_clock(at: LocalTime) {
+  claim second_of(at) == at.date.at(at.time).ms().floor_div(1000)
+  claim Date.from_day_number(day_of(second_of(at))) == at.date
+}
+
 // Seconds are in the same order as the times that they stand for, so a claim can use either.
 pub proof fn seconds_keep_order(a: LocalTime, b: LocalTime) {
   claim is_before(a, b) == ((second_of(a), a.time.ms) < (second_of(b), b.time.ms))
