@@ -4,7 +4,7 @@
 SPEC.md names no standard. Its example is an iCalendar RRULE, so the package follows RFC 5545, section 3.3.10. These are the choices that the owner may want to change.
 - **Is a start that doesn't match its rule an occurrence?** Here it isn't, and it uses none of the count. The RFC leaves such a series undefined.
 - **Does an excluded occurrence use up the count?** Here it does, as in the RFC, so canceling one of ten lessons doesn't add an eleventh.
-- **Is a time that a clock change skips a "date that doesn't exist"?** Here it isn't. Occurrences are wall-clock times, so a daily 02:30 is listed and counted on every day, and the caller turns it into an instant.
+- **Is a time that a clock change skips a "date that doesn't exist"?** Here it isn't. Occurrences are wall-clock times, so a daily 02:30 is listed and counted on every day, and the caller turns it into an instant. Against an `UNTIL` in UTC, such a time is taken to pass as the clocks jump. A caller that moves it to 03:30 could find it up to an hour after that end.
 
 ## Rules that must always hold
 1. I get every date that my rule describes, and no other.
@@ -14,6 +14,7 @@ SPEC.md names no standard. Its example is an iCalendar RRULE, so the package fol
 5. The two halves of a split together give exactly the original occurrences.
 6. A search that finds nothing stops at my horizon and says so. It never says that a series has ended while more is to come.
 7. A rule whose parts don't fit together is refused, with the reason.
+8. No rule, whoever wrote it, can make a call crash or run forever.
 
 ## Other rules that a user would notice
 - What a rule leaves out comes from its start: the time, the weekday of a weekly rule, the day of a monthly one, and the day and month of a yearly one. `FREQ=YEARLY;BYMONTHDAY=15` names its days, so it occurs in every month.
@@ -24,5 +25,6 @@ SPEC.md names no standard. Its example is an iCalendar RRULE, so the package fol
 - `BYSECOND=60` is accepted, and skipped as a time that doesn't exist. Days outside the years 0 to 9999 don't exist either. Neither takes a position.
 - A rule that can never occur, such as February 30, is accepted. Its search reaches the horizon or the end date.
 - `UNTIL` is included. It may be a date whatever the start's time is, and then includes all of that day. If it's before the start, the series is empty.
+- Against an `UNTIL` in UTC, a time that the clocks show twice means the first.
 - A rule's text may be in either case and any order, with a leading `RRULE:`, spaces around values and spare semicolons. Unknown parts such as `RSCALE`, repeated parts, `COUNT` with `UNTIL`, and a `COUNT` or an `INTERVAL` of 0 are refused.
 - Each half of a split starts on its own first occurrence, and gets the exclusions on its side of the cut. The earlier half always ends by a `COUNT`. The later one keeps the original's `UNTIL`, or what's left of its `COUNT`.

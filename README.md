@@ -52,20 +52,30 @@ Searching, skipping and splitting take time for each day that they pass, and not
 [NOTES.md](NOTES.md) says what the package does where calendars disagree.
 
 ## What's proved
-For any series, and any sequence of calls to `next` and `skip_to` ([src/proved.stet](src/proved.stet)):
+[src/meaning.stet](src/meaning.stet) says which times a rule describes, as a plain test of each second of the calendar. A series' occurrences are those times, from its start to its end and without its exclusions. The search and the split are proved against that, and [src/proved.stet](src/proved.stet) has the claims in a caller's terms.
+
+For any series, and any sequence of calls to `next` and `skip_to`:
+- `next` gives the earliest occurrence that you haven't been given or skipped. It says `:reached_horizon` only if none is due by the horizon, and `:ended` only if none is left. A rule with no `COUNT` or `UNTIL` is never said to have ended.
 - Each occurrence is later than the one before it.
 - None is before the start, after the horizon, after an `UNTIL` that's a date or a local time, or at an excluded time or date.
-- There are never more than `COUNT`.
-- No search or split runs forever, and a rule with no `COUNT` or `UNTIL` is never said to have ended.
+- There are never more than `COUNT`. Only the times that the rule describes use it up, including excluded and skipped ones, so a date that doesn't exist uses none.
+- An `UNTIL` in UTC keeps an occurrence only if the zone's clocks have reached it by then, and keeps all those up to the time that they then show.
+
+For any split:
+- The earlier half has exactly the occurrences before the cut, and the later half has exactly the rest. Each starts on its own first occurrence, or is none if it has none.
+- It fails only if nothing occurs from the cut to the horizon.
 
 Also:
+- `between` gives exactly the occurrences from one time to the other, in order.
+- No call panics or runs forever, whatever the rule or its text. That doesn't cover running out of memory, or say how long a call takes.
 - `Series(…)` succeeds exactly when the rule's BY parts fit its frequency and each other by the RFC's conditions, the start is a whole second, and an `UNTIL` in UTC has a zone.
-- `Rule.parse` never panics, and returns only rules whose parts fit together.
-- The later half of a split never starts before the cut.
+- `Rule.parse` returns only rules whose parts fit together.
+
+The proofs take the claims of Stet's `time` and `zone` as given.
 
 ## What's only tested
-- That the occurrences are the right dates with none missing, that dates which don't exist use none of the count, and that a series doesn't end early. These are compared with examples from the RFC and with a plain model ([tests/model.tests](tests/model.tests)). [slow/against_dateutil.py](slow/against_dateutil.py) also compares them with python-dateutil.
-- That the two halves of a split together give exactly the original occurrences, even after their rules are written as text and read back.
-- That a rule's text is read and written correctly, and that an `UNTIL` in UTC is put on the local clock correctly.
-
-Some of the calendar's arithmetic and indexes are checked at run time, and not proved.
+- That src/meaning.stet is a right reading of the RFC. The occurrences are compared with examples from the RFC and with a separate, plain model ([tests/model.tests](tests/model.tests)). [slow/against_dateutil.py](slow/against_dateutil.py) also compares them with python-dateutil.
+- That a rule's text is read and written correctly, and so that a half still has its occurrences after it's saved as text and read back. So is the reason that a refusal gives.
+- That an `UNTIL` in UTC just after the clocks go back keeps what occurred before they did.
+- That a search says `:ended`, and not `:reached_horizon`, once it has got to the end, and that a split past the end succeeds.
+- That each half gets only the exclusions on its side of the cut.

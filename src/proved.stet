@@ -1,5 +1,5 @@
-// What holds for a whole search, whatever calls it's made of. This file is only here for its
-// proofs.
+// What holds for a whole search, whatever calls it's made of, and for a split. This file is only
+// here for its proofs.
 
 import zone { LocalTime, Zone }
 import ./exclusions { Exclusion }
