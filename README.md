@@ -41,10 +41,10 @@ fn main() {
 | `rule.role(:by_day)` | Says whether a part `:adds` candidates, `:filters` them or is `:not_allowed`. |
 | `Series(rule, start, exclusions, time_zone)` | Checks a rule, and gives it a start, which has to be a whole second. The last two are optional. An exclusion is `:at(time)` or `:on(date)`. The zone is needed only if `UNTIL` is in UTC, as in `20270301T140000Z`. |
 | `series.between(first, last)` | Gives a `for` loop the occurrences between two times, including both. |
-| `series.occurrences()` | Begins a search. |
+| `series.occurrences()` | Begins a search. It can't be copied, so begin another to go through the occurrences again. |
 | `search.next(horizon)` | Returns `:found(time)`, `:ended` or `:reached_horizon`. The horizon is included, and you can carry on with a later one. |
 | `search.skip_to(time)` | Passes over what's earlier, without listing it. |
-| `search.through(last)` | Gives a `for` loop the rest, up to and including a time. |
+| `search.through(last)` | Gives a `for` loop the rest, up to and including a time, and uses up the search. To carry on afterward, call `next` instead. |
 | `series.split(cut, horizon)` | Returns `earlier`, with what's before the cut, and `later`, with the rest. Each is a series with its own `rule`, `start` and `exclusions`, or none if it's empty. It fails with `ReachedHorizon` if it gets that far without finding the later half's first occurrence or the series' end. |
 
 Searching, skipping and splitting take time for each day that they pass, and not for each second. A rule that never occurs is searched through all 10,000 years in under a second.

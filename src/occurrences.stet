@@ -21,7 +21,8 @@ pub type Remaining = Int where it >= 0
 // What ends a series.
 pub type Limit = endless | remaining(Remaining) | before(Boundary)
 
-pub type Occurrences {
+// A search can't be copied, since the copy and the original would both give the same occurrences.
+pub unique type Occurrences {
   internal readonly pattern: Pattern,
   internal readonly excluded: Excluded,
   // Everything before this has been dealt with. It only moves forward.
@@ -172,7 +173,8 @@ pub proof fn keeps_the_rest(search: Occurrences, earlier: Occurrences) {
 // The occurrences in a range of time, for a `for` loop.
 pub type Window { internal readonly search: Occurrences, internal readonly last: LocalTime }
 
-// Returns the rest of the occurrences, up to and including a time.
+// Returns the rest of the occurrences, up to and including a time. This uses up the search, so to
+// carry on afterward, or to learn why it stopped, call `next` instead.
 pub fn Occurrences.through(take self, last: LocalTime) -> Window { Window { search: self, last } }
 
 pub Window is Iterator {
