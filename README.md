@@ -59,7 +59,7 @@ For any series, and any sequence of calls to `next` and `skip_to`:
 - Each occurrence is later than the one before it.
 - None is before the start, after the horizon, after an `UNTIL` that's a date or a local time, or at an excluded time or date.
 - There are never more than `COUNT`. Only the times that the rule describes use it up, including excluded and skipped ones, so a date that doesn't exist uses none.
-- An `UNTIL` in UTC keeps an occurrence only if the zone's clocks have reached it by then, and keeps all those up to the time that they then show.
+- An `UNTIL` in UTC keeps exactly the occurrences that the zone's clocks have reached or jumped over by then, even if they have since gone back.
 
 For any split:
 - The earlier half has exactly the occurrences before the cut, and the later half has exactly the rest. Each starts on its own first occurrence, or is none if it has none.
@@ -76,6 +76,5 @@ The proofs take the claims of Stet's `time` and `zone` as given.
 ## What's only tested
 - That src/meaning.stet is a right reading of the RFC. The occurrences are compared with examples from the RFC and with a separate, plain model ([tests/model.tests](tests/model.tests)). [slow/against_dateutil.py](slow/against_dateutil.py) also compares them with python-dateutil.
 - That a rule's text is read and written correctly, and so that a half still has its occurrences after it's saved as text and read back. So is the reason that a refusal gives.
-- That an `UNTIL` in UTC just after the clocks go back keeps what occurred before they did.
 - That a search says `:ended`, and not `:reached_horizon`, once it has got to the end, and that a split past the end succeeds.
 - That each half gets only the exclusions on its side of the cut.

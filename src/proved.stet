@@ -68,9 +68,8 @@ spec fn has_reached(time_zone: Zone, moment: Moment, at: LocalTime) -> Bool {
   at.date.at(at.time) <= moment + 1s * time_zone.offset_at(moment).seconds
 }
 
-// An end in UTC keeps an occurrence only if the zone's clocks have reached it by then, and always
-// keeps those up to the time that they then show.
-// - What else it keeps, just after the clocks go back, is only tested.
+// An end in UTC keeps exactly the occurrences that the zone's clocks have reached by then, even if
+// they have since gone back.
 pub proof fn ends_in_utc(
   rule: Rule,
   start: LocalTime,
@@ -90,7 +89,7 @@ pub proof fn ends_in_utc(
     } else {
       not series.schedule().describes(second_of(at))
         or not is_in_bounds(series, at)
-        or not has_reached(time_zone, until, at)
+        or every moment: Moment { moment > until or not has_reached(time_zone, moment, at) }
     }
   }
 }

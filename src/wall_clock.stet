@@ -39,26 +39,32 @@ pub fn local_time(second: Second) -> LocalTime {
 }
 
 // The most that two of a zone's offsets can differ by.
-const widest_change_ms = 2 * 611_999_000
+const widest_change = 2 * 611_999s
 
 // Returns the boundary after the latest time that a zone's clocks have shown by an instant. Just
 // after they go back, that's the time before the change, since iCalendar takes a time that's shown
 // twice to mean the first.
 pub fn after_instant(instant: Moment, time_zone: Zone) -> Boundary {
   claim terminates
-  claim result > min(shown_at(instant, time_zone), last_second)
+  claim every moment: Moment {
+    if moment <= instant { result > min(shown_at(moment, time_zone), last_second) }
+  }
+
   claim result == first_second or any moment: Moment {
     moment <= instant and result <= shown_at(moment, time_zone) + 1
   }
 
   // The clocks may have changed again since they went back, if only in name.
-  var latest = shown_at(instant, time_zone), looked_back = 0
-  while looked_back < widest_change_ms {
-    decreases widest_change_ms - looked_back
+  var latest = shown_at(instant, time_zone), reached = instant - widest_change
+  while time_zone.next_change(reached) is some(change) and change <= instant {
+    invariant every moment: Moment {
+      if moment < reached { shown_at(moment, time_zone) <= latest }
+    }
 
-    change = time_zone.previous_change(instant - 1ms * (looked_back - 1)) else break
-    latest = max(latest, shown_at(change - 1ms, time_zone))
-    looked_back = max(looked_back, (instant - change).ms()) + 1
+    decreases instant.micros() - reached.micros()
+
+    latest = max(latest, shown_at(change - 1us, time_zone))
+    reached = change
   }
 
   // An offset can take it outside the calendar, where nothing occurs.

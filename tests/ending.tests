@@ -72,6 +72,17 @@ test "an end in the repeated hour keeps those even if the zone has changed again
     == "2027-11-06 2027-11-07"
 }
 
+test "an end keeps those even if the clocks went back by a whole day" {
+  went_back = time.Date { year: 1892, month: 7, day: 4 }.start_of_day() + 12h
+  time_zone = Zone.from_changes(Offset { seconds: 12 * 3600, name: "+12" }, [
+    (went_back, Offset { seconds: -12 * 3600, name: "-12" }),
+  ])
+
+  rule = Rule.parse("FREQ=DAILY;UNTIL=18920705T100000Z")
+  expect dates(first(Series(rule, at("1892-07-03T23:00"), [], time_zone), 9))
+    == "1892-07-03 1892-07-04"
+}
+
 test "a time that the clocks skip is within an end in UTC once they have jumped" {
   expect count_in(new_york, "20270314T065959Z", "2027-03-13T02:30") == 1
   expect count_in(new_york, "20270314T070000Z", "2027-03-13T02:30") == 2
