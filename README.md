@@ -63,7 +63,7 @@ For any series, and any sequence of calls to `next` and `skip_to`:
 
 For any split:
 - The earlier half has exactly the occurrences before the cut, and the later half has exactly the rest. Each starts on its own first occurrence, or is none if it has none.
-- It fails only if nothing occurs from the cut to the horizon.
+- It fails exactly when nothing occurs from the cut to the horizon, and the series hasn't reached its count or its end date by the later of the two. The later half never starts after the horizon.
 
 Also:
 - `between` gives exactly the occurrences from one time to the other, in order.
@@ -76,5 +76,5 @@ The proofs take the claims of Stet's `time` and `zone` as given.
 ## What's only tested
 - That src/meaning.stet is a right reading of the RFC. The occurrences are compared with examples from the RFC and with a separate, plain model ([tests/model.tests](tests/model.tests)). [slow/against_dateutil.py](slow/against_dateutil.py) also compares them with python-dateutil.
 - That a rule's text is read and written correctly, and so that a half still has its occurrences after it's saved as text and read back. So is the reason that a refusal gives.
-- That a search says `:ended`, and not `:reached_horizon`, once it has got to the end, and that a split past the end succeeds.
+- That a search says `:ended`, and not `:reached_horizon`, once it has got to the end.
 - That each half gets only the exclusions on its side of the cut.

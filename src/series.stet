@@ -90,6 +90,15 @@ internal spec fn Series.occurs_at(self, second: Second) -> Bool {
     and not is_excluded(@exclusions, second)
 }
 
+// Whether a series' count is used up, or its end date has passed, before a boundary.
+internal spec fn Series.is_over_at(self, boundary: Int) -> Bool {
+  match @limit {
+    :endless => false
+    :remaining(count) => @schedule().count_in(second_of(@start), boundary) >= count
+    :before(end) => end <= max(second_of(@start), boundary)
+  }
+}
+
 // Begins a search at the start of the series. Nothing is looked for until `next` is called.
 pub fn Series.occurrences(self) -> Occurrences {
   claim result.limit == @limit

@@ -17,16 +17,23 @@ pub ReachedHorizon is Shown {
 // only the search for the later half's start, and that half carries on past it.
 pub fn Series.split(self, cut: LocalTime, horizon: LocalTime) -> Halves fails ReachedHorizon {
   claim terminates
-  claim if succeeds and result.later is some(later) { not is_before(later.start, cut) }
+  claim if succeeds and result.later is some(later) {
+    not is_before(later.start, cut) and not is_before(horizon, later.start)
+  }
+
   claim if succeeds {
     @is_earlier_half(result.earlier, cut) and @is_later_half(result.later, cut)
   }
 
-  claim if fails {
-    every second in boundary_at(cut)..second_of(horizon) + 1 { not @occurs_at(second) }
-  }
+  claim fails == @is_undecided(cut, horizon)
 
   Halves { earlier: @earlier_half(cut), later: @later_half(cut, horizon) }
+}
+
+// Whether it would take a later horizon to tell if there's a later half.
+spec fn Series.is_undecided(self, cut: LocalTime, horizon: LocalTime) -> Bool {
+  not @is_over_at(max(boundary_at(cut), second_of(horizon) + 1))
+    and every second in boundary_at(cut)..second_of(horizon) + 1 { not @occurs_at(second) }
 }
 
 spec fn Series.is_earlier_half(self, half: Series?, cut: LocalTime) -> Bool {
@@ -92,9 +99,7 @@ fn Series.earlier_half(self, cut: LocalTime) -> Series? {
 // time.
 fn Series.later_half(self, cut: LocalTime, horizon: LocalTime) -> Series? {
   claim if succeeds { @is_later_half(result, cut) }
-  claim if fails {
-    every second in boundary_at(cut)..second_of(horizon) + 1 { not @occurs_at(second) }
-  }
+  claim fails == @is_undecided(cut, horizon)
 
   var search = @occurrences()
   spec fresh = search

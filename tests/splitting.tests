@@ -74,9 +74,13 @@ test "the largest count can be split" {
 }
 
 test "a split says when its horizon is too near to tell whether there's a later half" {
-  series = series_of("FREQ=YEARLY", "2024-02-29")
+  end = each("", ";COUNT=3", ";UNTIL=20320229", ";UNTIL=20320229T000000")
+  series = series_of("FREQ=YEARLY{end}", "2024-02-29")
   horizon = at("2028-02-28")
   expect series.split(at("2025-01-01"), horizon) fails ReachedHorizon { .. }
+  _ = series.split(at("2025-01-01"), horizon) catch failure {
+    expect "{failure}" == "nothing occurs between the cut and the horizon, 2028-02-28T00:00:00"
+  }
 
   later = series.split(at("2025-01-01"), at("2028-02-29")).later
   expect dates(saved_and_listed(later, at("2033-01-01"))) == "2028-02-29 2032-02-29"
