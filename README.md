@@ -55,7 +55,7 @@ Searching, skipping and splitting take time for each day that they pass, and not
 [src/meaning.stet](src/meaning.stet) says which times a rule describes, as a plain test of each second of the calendar. A series' occurrences are those times, from its start to its end and without its exclusions. The search and the split are proved against that, and [src/proved.stet](src/proved.stet) has the claims in a caller's terms.
 
 For any series, and any sequence of calls to `next` and `skip_to`:
-- `next` gives the earliest occurrence that you haven't been given or skipped. It says `:reached_horizon` only if none is due by the horizon, and `:ended` only if none is left. A rule with no `COUNT` or `UNTIL` is never said to have ended.
+- `next` gives the earliest occurrence that you haven't been given or skipped. It says `:reached_horizon` only if none is due by the horizon and the series hasn't reached its count or its end date by then, and `:ended` only if none is left. A rule with no `COUNT` or `UNTIL` is never said to have ended.
 - Each occurrence is later than the one before it.
 - None is before the start, after the horizon, after an `UNTIL` that's a date or a local time, or at an excluded time or date.
 - There are never more than `COUNT`. Only the times that the rule describes use it up, including excluded and skipped ones, so a date that doesn't exist uses none.
@@ -76,5 +76,4 @@ The proofs take the claims of Stet's `time` and `zone` as given.
 ## What's only tested
 - That src/meaning.stet is a right reading of the RFC. The occurrences are compared with examples from the RFC and with a separate, plain model ([tests/model.tests](tests/model.tests)). [slow/against_dateutil.py](slow/against_dateutil.py) also compares them with python-dateutil.
 - That a rule's text is read and written correctly, and so that a half still has its occurrences after it's saved as text and read back. So is the reason that a refusal gives.
-- That a search says `:ended`, and not `:reached_horizon`, once it has got to the end.
 - That each half gets only the exclusions on its side of the cut.

@@ -117,8 +117,12 @@ pub fn answer_after(series: Series, calls: [Call], horizon: LocalTime) -> (List<
     :ended => every at: LocalTime { not is_owed(series, calls, given, at) }
   }
 
+  claim if series.is_over_at(second_of(horizon) + 1) { result.1 != :reached_horizon }
+
   var search = series.occurrences(), found = List<LocalTime>()
+  spec fresh = search
   for index, call in calls {
+    invariant search.follows(fresh, 0)
     invariant every at: LocalTime {
       is_owed(series, calls[..index], found, at)
         == (at.time.ms == 0 and search.is_due(second_of(at)))
@@ -138,11 +142,13 @@ pub fn answer_after(series: Series, calls: [Call], horizon: LocalTime) -> (List<
     }
 
     proof occurrences.keeps_the_rest(search, before)
+    proof series.schedule().counts_add(fresh.position, before.position, search.position)
   }
 
   spec before = search
   next = search.next(horizon)
   proof occurrences.keeps_the_rest(search, before)
+  proof series.schedule().counts_add(fresh.position, before.position, search.position)
   (found, next)
 }
 
