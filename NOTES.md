@@ -4,7 +4,8 @@
 SPEC.md names no standard. Its example is an iCalendar RRULE, so the package follows RFC 5545, section 3.3.10. These are the choices that the owner may want to change.
 - **Is a start that doesn't match its rule an occurrence?** Here it isn't, and it uses none of the count. The RFC leaves such a series undefined.
 - **Does an excluded occurrence use up the count?** Here it does, as in the RFC, so canceling one of ten lessons doesn't add an eleventh.
-- **Is a time that a clock change skips a "date that doesn't exist"?** Here it isn't. Occurrences are wall-clock times, so a daily 02:30 is listed and counted on every day, and the caller turns it into an instant. Against an `UNTIL` in UTC, such a time is taken to pass as the clocks jump. A caller that moves it to 03:30 could find it up to an hour after that end.
+- **Is a time that a clock change skips a "date that doesn't exist"?** Here it isn't. Occurrences are wall-clock times, so a daily 02:30 is listed and counted on every day, and the caller turns it into an instant. Against an `UNTIL` in UTC, such a time is taken to pass as the clocks jump. The RFC reads it as 03:30, which can be up to an hour after that end. So a daily 02:30 in New York with `UNTIL=20270314T072959Z` occurs on March 14, though by the RFC that's 07:30Z. The alternative is to leave it out, and then either to stop there or still to list a 03:15 that's within the end.
+- **Should the package move a later half for the caller?** Here the caller builds the changed series, and its exclusions and `UNTIL` stay where they were. Moving 09:00 to 18:00 brings back a lesson that was canceled `:at` 09:00, and loses a last one whose `UNTIL` is 09:00. The alternative is a call that moves those too.
 
 ## Rules that must always hold
 1. I get every date that my rule describes, and no other.

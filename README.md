@@ -27,7 +27,7 @@ fn main() {
 }
 ```
 
-[examples/lessons.stet](examples/lessons.stet) cancels one lesson and moves the later ones, and [examples/dates.stet](examples/dates.stet) lists any rule:
+[examples/lessons.stet](examples/lessons.stet) cancels one lesson and moves the later ones, and [examples/dates.stet](examples/dates.stet) lists any rule that needs no time zone:
 
     stet run examples/lessons.stet
     stet run examples/dates.stet -- 'FREQ=MONTHLY;BYDAY=FR;BYMONTHDAY=13' 2027-01-01 2030-01-01
@@ -46,6 +46,8 @@ fn main() {
 | `search.skip_to(time)` | Passes over what's earlier, without listing it. |
 | `search.through(last)` | Gives a `for` loop the rest, up to and including a time, and uses up the search. To carry on afterward, call `next` instead. |
 | `series.split(cut, horizon)` | Returns `earlier`, with what's before the cut, and `later`, with the rest. Each is a series with its own `rule`, `start` and `exclusions`, or none if it's empty. It fails with `ReachedHorizon` if it gets that far without finding the later half's first occurrence or the series' end. |
+
+If you move a later half to another time or day, move its exclusions and its `UNTIL` too. Otherwise a canceled occurrence can come back, and the last one can be lost.
 
 Searching, skipping and splitting take time for each day that they pass, and not for each second. A rule that never occurs is searched through all 10,000 years in under a second.
 
@@ -71,7 +73,7 @@ Also:
 - `Series(…)` succeeds exactly when the rule's BY parts fit its frequency and each other by the RFC's conditions, the start is a whole second, and an `UNTIL` in UTC has a zone.
 - `Rule.parse` returns only rules whose parts fit together.
 
-The proofs take the claims of Stet's `time` and `zone` as given.
+The proofs take the claims of Stet's `time` and `zone` as given. A program's own `must not panic` doesn't use them, and rejects calls that search or split. `must only panic explicitly` accepts those.
 
 ## What's only tested
 - That src/meaning.stet is a right reading of the RFC. The occurrences are compared with examples from the RFC and with a separate, plain model ([tests/model.tests](tests/model.tests)). [slow/against_dateutil.py](slow/against_dateutil.py) also compares them with python-dateutil.

@@ -1,4 +1,5 @@
-// A command that prints any rule's occurrences, and then why the search stopped.
+// A command that prints a rule's occurrences, and then why the search stopped. It has no time zone,
+// so it refuses an UNTIL in UTC.
 
 import cli
 import recurrence { Rule, Series }

@@ -13,7 +13,7 @@ fn main() {
   if halves.earlier is some(earlier) { print("Kept", earlier, horizon) }
   if halves.later is some(later) {
     // Starting at midnight keeps the first lesson, even if its new hour is earlier than the old
-    // one.
+    // one. An UNTIL with a time, or an exclusion that's `:at` one, would have to move too.
     start = recurrence.start_of(later.start.date)
     evenings = Series(Rule { ..later.rule, by_hour: [18] }, start, later.exclusions)
     print("Moved", evenings, horizon)
