@@ -148,7 +148,6 @@ pub fn answer_after(series: Series, calls: [Call], horizon: LocalTime) -> (List<
   spec before = search
   next = search.next(horizon)
   proof occurrences.keeps_the_rest(search, before)
-  proof series.schedule().counts_add(fresh.position, before.position, search.position)
   (found, next)
 }
 
