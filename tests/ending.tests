@@ -1,4 +1,4 @@
-import recurrence { Rule, Series, SeriesError }
+import recurrence { Exclusion, Rule, Series, SeriesError }
 import time
 import zone { Offset, Zone }
 import ./helpers { at, dates, end_of_time, first, series_of }
@@ -83,9 +83,36 @@ test "an end keeps those even if the clocks went back by a whole day" {
     == "1892-07-03 1892-07-04"
 }
 
-test "a time that the clocks skip is within an end in UTC once they have jumped" {
+test "against an end in UTC, a time that the clocks skip has the offset from before the jump" {
   expect count_in(new_york, "20270314T065959Z", "2027-03-13T02:30") == 1
-  expect count_in(new_york, "20270314T070000Z", "2027-03-13T02:30") == 2
+  expect count_in(new_york, "20270314T070000Z", "2027-03-13T02:30") == 1
+  expect count_in(new_york, "20270314T072959Z", "2027-03-13T02:30") == 1
+  expect count_in(new_york, "20270314T073000Z", "2027-03-13T02:30") == 2
+  expect count_in(new_york, "20270314T070000Z", "2027-03-13T03:00") == 2
+}
+
+// The clocks skip 02:15 and 02:30. The end is after 02:15 and 03:15, and before 02:30.
+fn around_the_jump(start: Str, take exclusions: List<Exclusion> = []) -> Series {
+  rule = Rule.parse("FREQ=DAILY;BYHOUR=2,3;BYMINUTE=15,30;UNTIL=20270314T072000Z")
+  Series(rule, at(start), exclusions, zone.parse_posix(new_york))
+}
+
+test "nothing follows a skipped time that's after the end, even if that time is excluded" {
+  var exclusions = List<Exclusion>()
+  if each(false, true) { exclusions.push(:at(at("2027-03-14T02:30"))) }
+  var search = around_the_jump("2027-03-14", exclusions).occurrences()
+  expect search.next(at("2027-03-20")) == :found(at("2027-03-14T02:15"))
+  expect search.next(at("2027-03-20")) == :ended
+}
+
+test "skipping or splitting past such a time finds nothing either" {
+  series = around_the_jump("2027-03-14")
+  expect series.between(at("2027-03-14T03:00"), end_of_time).list() == []
+  expect series.split(at("2027-03-14T03:00"), end_of_time).later is none
+}
+
+test "a skipped time that's before the start doesn't end a series" {
+  expect first(around_the_jump("2027-03-14T02:31"), 9) == [at("2027-03-14T03:15")]
 }
 
 test "an end in UTC may be outside the local calendar" {
