@@ -3,6 +3,7 @@
 // calendar with the code: its periods and its clock.
 
 import time { Date, DayNumber }
+import zone { Zone }
 import ./counting { is_multiple, tally }
 import ./periods { Unit }
 import ./rules { Day, Rule }
@@ -167,4 +168,42 @@ pub spec fn Schedule.has_second(self, second: Int) -> Bool {
   }
 
   @rule.frequency == :secondly or second == @start.floor_mod(60)
+}
+
+// Whether a local second's instant is after an end in UTC. A time that the clocks show twice means
+// the first, and one that they skip is read with the offset from before the jump.
+pub spec fn is_after_end(second: Second, end: Second, time_zone: Zone) -> Bool {
+  opaque
+
+  (local, until) = (Moment.from_seconds(second), Moment.from_seconds(end))
+  if any moment: Moment { clock_at(moment, time_zone) == local } {
+    return every moment: Moment { moment > until or clock_at(moment, time_zone) != local }
+  }
+
+  any jump: Moment {
+    first_passes(jump, local, time_zone) and local > until + offset_at(jump - 1us, time_zone)
+  }
+}
+
+// Whether this is the moment at which a zone's clocks first get past a time.
+pub spec fn first_passes(jump: Moment, local: Moment, time_zone: Zone) -> Bool {
+  clock_at(jump, time_zone) > local
+    and every moment: Moment { moment >= jump or clock_at(moment, time_zone) < local }
+}
+
+// What a zone's clocks show, as the moment at which UTC shows the same.
+pub spec fn clock_at(moment: Moment, time_zone: Zone) -> Moment {
+  moment + offset_at(moment, time_zone)
+}
+
+spec fn offset_at(moment: Moment, time_zone: Zone) -> Duration {
+  1s * time_zone.offset_at(moment).seconds
+}
+
+// Whether a series gets as far as a second, since it stops at the first one that its rule
+// describes, from its start on, that's after its end in UTC.
+pub spec fn Schedule.gets_to(self, second: Second, end: Second, time_zone: Zone) -> Bool {
+  every earlier in @start..second + 1 {
+    not @describes(earlier) or not is_after_end(earlier, end, time_zone)
+  }
 }

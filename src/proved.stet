@@ -3,6 +3,7 @@
 
 import zone { LocalTime, Zone }
 import ./exclusions { Exclusion }
+import ./meaning { is_after_end }
 import ./occurrences { Next }
 import ./rules { Rule }
 import ./series { ReachedHorizon, Series }
@@ -64,12 +65,8 @@ pub proof fn bounds_are_exact(series: Series, at: LocalTime) {
       and (series.rule.end is not :count(count) or counted < count))
 }
 
-spec fn has_reached(time_zone: Zone, moment: Moment, at: LocalTime) -> Bool {
-  at.date.at(at.time) <= moment + 1s * time_zone.offset_at(moment).seconds
-}
-
-// An end in UTC keeps exactly the occurrences that the zone's clocks have reached by then, even if
-// they have since gone back.
+// Nothing occurs after an end in UTC, and it leaves out nothing before the first time that's after
+// it.
 pub proof fn ends_in_utc(
   rule: Rule,
   start: LocalTime,
@@ -78,19 +75,17 @@ pub proof fn ends_in_utc(
   last: LocalTime,
   at: LocalTime,
 ) {
-  spec until = last.date.at(last.time)
-
   require rule.end == :until(:utc(last)), at.time.ms == 0
 
   claim if Series(rule, start, exclusions, time_zone) returns series {
-    if occurs(series, at) {
-      is_in_bounds(series, at)
-        and any moment: Moment { moment <= until and has_reached(time_zone, moment, at) }
-    } else {
-      not series.schedule().describes(second_of(at))
-        or not is_in_bounds(series, at)
-        or every moment: Moment { moment > until or not has_reached(time_zone, moment, at) }
-    }
+    not occurs(series, at) or not is_after_end(second_of(at), second_of(last), time_zone)
+  }
+
+  claim if Series(rule, start, exclusions, time_zone) returns series {
+    occurs(series, at)
+      == (series.schedule().describes(second_of(at))
+        and is_in_bounds(series, at)
+        and series.schedule().gets_to(second_of(at), second_of(last), time_zone))
   }
 }
 

@@ -17,6 +17,16 @@ test "a series has the model's occurrences" (seed: Int) {
   expect first(sample.series, sample.expected.size + 1, sample.horizon) == sample.expected
 }
 
+test "an end in UTC leaves the model's occurrences, and none after it, however the clocks change" (
+  seed: Int,
+) {
+  sample = samples.draw_among_changes(seed)
+  :until(:utc(last)) = sample.series.rule.end else panic("these samples end in UTC")
+  found = sample.series.occurrences().through(end_of_time).list()
+  expect found.all(one => model.instant_of(one, sample.time_zone) <= moment(last))
+  expect found == sample.expected
+}
+
 test "skipping ahead gives the rest of the model's occurrences" (seed: Int) {
   sample = samples.draw(seed)
   for cut in sample.cuts() {

@@ -27,7 +27,9 @@ pub fn occurrences(
     :count(count) => found.truncate(min(count, found.size))
     :until(:date(last)) => found.retain(one => one.date <= last)
     :until(:local(last)) => found.retain(one => moment(one) <= moment(last))
-    :until(:utc(last)) => found.retain(one => instant_of(one, time_zone) <= moment(last))
+    :until(:utc(last)) => found.truncate(
+      found.find_where(one => instant_of(one, time_zone) > moment(last)) else found.size
+    )
   }
 
   found.filter(one => not exclusions.has(:at(one)) and not exclusions.has(:on(one.date)))
@@ -35,11 +37,11 @@ pub fn occurrences(
 
 pub fn moment(local: LocalTime) -> Moment { local.date.at(local.time) }
 
-// A time that's shown twice means the first, and one that's skipped is passed as the clocks jump.
-fn instant_of(local: LocalTime, time_zone: Zone) -> Moment {
+// A time that's shown twice means the first, and one that's skipped has the offset from before the
+// jump.
+pub fn instant_of(local: LocalTime, time_zone: Zone) -> Moment {
   match time_zone.to_moment(local) {
-    :unique(instant) | :ambiguous(instant, _) => instant
-    :skipped(before, _) => time_zone.next_change(before) else panic("only a change skips a time")
+    :unique(instant) | :ambiguous(instant, _) | :skipped(_, instant) => instant
   }
 }
 

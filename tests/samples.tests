@@ -56,6 +56,38 @@ pub fn draw(seed: Int) -> Sample {
   Sample { series: Series(rule, start, exclusions, time_zone), time_zone, horizon, expected }
 }
 
+// Draws a series that occurs often, and has an end in UTC among several changes of the clocks.
+pub fn draw_among_changes(seed: Int) -> Sample {
+  var rng = random.new(u64.wrap(seed))
+  step = [20m, 8h][rng.below(2)]
+  middle = at("2027-03-14")
+  time_zone = draw_zone(edit rng, middle, step)
+  last = plus(middle, step * rng.below(8) - 1s * rng.below(2))
+  rule = Rule {
+    frequency: :minutely,
+    interval: step.seconds() / 60 * (1 + rng.below(3)),
+    end: :until(:utc(last)),
+  }
+
+  start = plus(middle, step * (rng.below(12) - 8))
+  exclusions = List.filled_by(rng.below(4), _ => Exclusion.at(plus(start, step * rng.below(12))))
+  horizon = plus(middle, step * 20)
+  expected = model.occurrences(rule, start, exclusions, time_zone, horizon)
+  Sample { series: Series(rule, start, exclusions, time_zone), time_zone, horizon, expected }
+}
+
+// Draws a zone whose changes are so close that they can skip a time twice, or skip it and then show
+// it.
+fn draw_zone(edit rng: Rng, near: LocalTime, step: Duration) -> Zone {
+  offsets = List.filled_by(2 + rng.below(3), _ => Offset {
+    seconds: step.seconds() * (rng.below(7) - 3),
+    name: "ANY",
+  })
+
+  changes = offsets[1..].map(offset => (model.moment(near) + step * rng.below(6), offset))
+  Zone.from_changes(offsets[0], changes)
+}
+
 // Returns times to cut a series at: on, beside and between its occurrences and its exclusions.
 pub fn Sample.cuts(self) -> List<LocalTime> {
   var landmarks: List<LocalTime> = [@series.start]

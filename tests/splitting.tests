@@ -96,7 +96,11 @@ fn saved_and_listed(half: Series?, horizon: LocalTime, time_zone: Zone? = none) 
 }
 
 test "the halves together give exactly the model's occurrences" (seed: Int) {
-  sample = samples.draw(seed)
+  expect_exact_halves(samples.draw(seed))
+  expect_exact_halves(samples.draw_among_changes(seed))
+}
+
+fn expect_exact_halves(sample: samples.Sample) {
   for cut in sample.cuts() {
     size = sample.expected.count(one => moment(one) < moment(cut))
     halves = sample.series.split(cut, sample.horizon) catch ReachedHorizon(_) {
