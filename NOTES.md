@@ -1,23 +1,23 @@
 # Notes
 
 ## Open questions
-SPEC.md names no standard. Its example is an iCalendar RRULE, so the package follows RFC 5545, section 3.3.10. These are the choices that the owner may want to change.
-- **Is a start that doesn't match its rule an occurrence?** Here it isn't, and it uses none of the count. The RFC leaves such a series undefined.
-- **Does an excluded occurrence use up the count?** Here it does, as in the RFC, so canceling one of ten lessons doesn't add an eleventh.
-- **Is a time that a clock change skips a "date that doesn't exist"?** Here it isn't. Occurrences are wall-clock times, so a daily 02:30 is listed and counted on every day, and the caller turns it into an instant. Against an `UNTIL` in UTC, such a time is taken to pass as the clocks jump. The RFC reads it as 03:30, which can be up to an hour after that end. So a daily 02:30 in New York with `UNTIL=20270314T072959Z` occurs on March 14, though by the RFC that's 07:30Z. The alternative is to leave it out, and then either to stop there or still to list a 03:15 that's within the end.
 - **Should the package move a later half for the caller?** Here the caller builds the changed series, and its exclusions and `UNTIL` stay where they were. Moving 09:00 to 18:00 brings back a lesson that was canceled `:at` 09:00, and loses a last one whose `UNTIL` is 09:00. The alternative is a call that moves those too.
 
 ## Rules that must always hold
 1. I get every date that my rule describes, and no other.
 2. Each occurrence is later than the one before it, so nothing happens twice.
 3. A date that doesn't exist, such as February 30, is skipped, and doesn't use up the count.
-4. Nothing occurs before the start, after the end date, beyond the count, or at a time that I excluded.
+4. Nothing occurs before the start, after the end date (even one in UTC, when the clocks change), beyond the count, or at a time that I excluded.
 5. The two halves of a split together give exactly the original occurrences.
 6. A search that finds nothing stops at my horizon and says so. It never says that a series has ended while more is to come.
 7. A rule whose parts don't fit together is refused, with the reason.
 8. No rule, whoever wrote it, can make a call crash or run forever.
 
 ## Other rules that a user would notice
+- SPEC.md names no standard. Its example is an iCalendar RRULE, so the package follows RFC 5545, section 3.3.10.
+- A start that doesn't match its rule isn't an occurrence, and uses none of the count.
+- An excluded occurrence uses up the count, so canceling one of ten lessons doesn't add an eleventh.
+- A time that a clock change skips is listed and counted, if it's within the end. Occurrences are wall-clock times, and the caller turns them into instants.
 - What a rule leaves out comes from its start: the time, the weekday of a weekly rule, the day of a monthly one, and the day and month of a yearly one. `FREQ=YEARLY;BYMONTHDAY=15` names its days, so it occurs in every month.
 - `BYWEEKNO` with no part that names days gives the start's weekday, and not the whole week.
 - With `BYWEEKNO`, a year runs from its week 1 to its last week, for both `INTERVAL` and `BYSETPOS`. So a start on 2027-01-01, which is in week 53 of 2026, counts its interval from 2026.
@@ -26,6 +26,7 @@ SPEC.md names no standard. Its example is an iCalendar RRULE, so the package fol
 - `BYSECOND=60` is accepted, and skipped as a time that doesn't exist. Days outside the years 0 to 9999 don't exist either. Neither takes a position.
 - A rule that can never occur, such as February 30, is accepted. Its search reaches the horizon or the end date.
 - `UNTIL` is included. It may be a date whatever the start's time is, and then includes all of that day. If it's before the start, the series is empty.
-- Against an `UNTIL` in UTC, a time that the clocks show twice means the first.
+- Against an `UNTIL` in UTC, a time that the clocks show twice means the first, and one that they skip is read with the offset from before the jump. If they jump over a time and then go back and show it, it means when it's shown.
+- An `UNTIL` in UTC stops a series at the first time that its rule describes, from its start on, whose instant is after that end, whether or not that time is excluded. Nothing follows it, not even a 03:15 whose instant is earlier than a skipped 02:30's.
 - A rule's text may be in either case and any order, with a leading `RRULE:`, spaces around values and spare semicolons. Unknown parts such as `RSCALE`, repeated parts, `COUNT` with `UNTIL`, and a `COUNT` or an `INTERVAL` of 0 are refused.
 - Each half of a split starts on its own first occurrence, and gets the exclusions on its side of the cut. The earlier half always ends by a `COUNT`. The later one keeps the original's `UNTIL`, or what's left of its `COUNT`.

@@ -61,7 +61,7 @@ For any series, and any sequence of calls to `next` and `skip_to`:
 - Each occurrence is later than the one before it.
 - None is before the start, after the horizon, after an `UNTIL` that's a date or a local time, or at an excluded time or date.
 - There are never more than `COUNT`. Only the times that the rule describes use it up, including excluded and skipped ones, so a date that doesn't exist uses none.
-- An `UNTIL` in UTC keeps exactly the occurrences that the zone's clocks have reached or jumped over by then, even if they have since gone back.
+- None is after an `UNTIL` in UTC, in any zone. The series stops exactly at the first time that its rule describes whose instant is after that end. A time that the clocks show twice means the first, and one that they skip has the offset from before the jump.
 
 For any split:
 - The earlier half has exactly the occurrences before the cut, and the later half has exactly the rest. Each starts on its own first occurrence, or is none if it has none.

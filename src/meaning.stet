@@ -207,3 +207,12 @@ pub spec fn Schedule.gets_to(self, second: Second, end: Second, time_zone: Zone)
     not @describes(earlier) or not is_after_end(earlier, end, time_zone)
   }
 }
+
+// Whether a boundary is where an end in UTC stops a series.
+pub spec fn Schedule.stops_at(self, stop: Int, end: Second, time_zone: Zone) -> Bool {
+  every second: Second {
+    if second >= @start and @describes(second) {
+      (second < stop) == @gets_to(second, end, time_zone)
+    }
+  }
+}

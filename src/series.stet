@@ -5,10 +5,11 @@ part splitting, proofs/splitting
 import zone { LocalTime, Zone }
 import ./counting
 import ./exclusions { Excluded, Exclusion, is_excluded }
+import ./instants
 import ./meaning { Schedule, period_around }
 import ./occurrences { Limit, Occurrences, Window, is_reached }
 import ./pattern { Pattern }
-import ./rules { Conflict, End, Rule }
+import ./rules { Conflict, Rule }
 import ./wall_clock { Second, after_day, boundary_at, is_before, second_of }
 
 pub type Series {
@@ -61,12 +62,12 @@ pub fn Series.new(
 
   // Occurrences are whole seconds, so the one that was meant to be first would be before the start.
   if start.time.ms != 0 { fail SeriesError.fractional_start }
-  limit = limit_of(rule.end, time_zone)
+  limit = limit_of(rule, second_of(start), time_zone)
   Series { rule, start, exclusions, limit }
 }
 
-fn limit_of(end: End, time_zone: Zone?) -> Limit {
-  match end {
+fn limit_of(rule: Rule, start: Second, time_zone: Zone?) -> Limit {
+  match rule.end {
     :endless => :endless
     :count(count) => :remaining(count)
     :until(:date(date)) => :before(after_day(date.day_number()))
@@ -74,7 +75,7 @@ fn limit_of(end: End, time_zone: Zone?) -> Limit {
     :until(:utc(last)) => {
       // Taking it for a local time would add or lose a last occurrence.
       known = time_zone else fail SeriesError.zone_needed
-      :before(wall_clock.after_instant(last.date.at(last.time), known))
+      :before(instants.stop_at(second_of(last), rule, start, known))
     }
   }
 }

@@ -38,8 +38,9 @@ pub fn local_time(second: Second) -> LocalTime {
   }
 }
 
-// The most that two of a zone's offsets can differ by.
-const widest_change = 2 * 611_999s
+// The most seconds that a zone can be from UTC, and the most that two of its offsets can differ by.
+pub const widest_offset = 611_999
+pub const widest_change = 2s * widest_offset
 
 // Returns the boundary after the latest time that a zone's clocks have shown by an instant. Just
 // after they go back, that's the time before the change, since iCalendar takes a time that's shown
@@ -71,7 +72,7 @@ pub fn after_instant(instant: Moment, time_zone: Zone) -> Boundary {
   (latest + 1).clamp(first_second, last_second + 1)
 }
 
-fn shown_at(instant: Moment, time_zone: Zone) -> Int {
+pub fn shown_at(instant: Moment, time_zone: Zone) -> Int {
   instant.ms().floor_div(1000) + time_zone.offset_at(instant).seconds
 }
 

@@ -1,0 +1,109 @@
+// Finds where an end in UTC stops a series. Later local times can have earlier instants: when the
+// clocks jump from 02:00 to 03:00, a skipped 02:30 comes after 03:15. An instant is counted here as
+// the second that UTC shows.
+
+part proofs/instants
+
+import zone { Zone }
+import ./meaning { Schedule, clock_at, first_passes, is_after_end }
+import ./pattern { Pattern }
+import ./rules { Rule }
+import ./wall_clock { Boundary, Second, first_second, last_second, widest_change, widest_offset }
+
+// Returns the boundary before the first time that a rule describes, from its start on, whose
+// instant is after an end. If the clocks haven't got to that time by the end, it's where they have
+// got to.
+pub fn stop_at(end: Second, rule: Rule, start: Second, time_zone: Zone) -> Boundary {
+  claim terminates
+  claim Schedule { rule, start }.stops_at(result, end, time_zone)
+
+  unreached = wall_clock.after_instant(Moment.from_seconds(end), time_zone)
+  least = least_offset_near(end, time_zone)
+  var from = max(start, end + least + 1)
+  proof only_near_end_varies(end, unreached, least, time_zone)
+  if from >= unreached { return unreached }
+
+  var pattern = Pattern(rule, start)
+  while pattern.first_in(from, unreached) is some(second) {
+    invariant every passed in start..from {
+      not Schedule { rule, start }.describes(passed) or not is_after_end(passed, end, time_zone)
+    }
+
+    decreases unreached - from
+
+    if instant_of(second, time_zone) > end { return second }
+    from = second + 1
+  }
+
+  unreached
+}
+
+// No time that's near an end is read with a lower offset than this.
+fn least_offset_near(end: Second, time_zone: Zone) -> zone.OffsetSeconds {
+  claim terminates
+  claim every moment: Moment {
+    if Moment.from_seconds(end) - widest_change
+        <= moment
+        <= Moment.from_seconds(end) + widest_change {
+      result <= time_zone.offset_at(moment).seconds
+    }
+  }
+
+  until = Moment.from_seconds(end)
+  var reached = until - widest_change, least = time_zone.offset_at(reached).seconds
+  while time_zone.next_change(reached) is some(change) and change <= until + widest_change {
+    invariant every moment: Moment {
+      if until - widest_change <= moment <= reached { least <= time_zone.offset_at(moment).seconds }
+    }
+
+    decreases (until + widest_change).micros() - reached.micros()
+
+    least = min(least, time_zone.offset_at(change).seconds)
+    reached = change
+  }
+
+  least
+}
+
+// This is what `Zone.to_moment` gives, but that claims nothing about a skipped time's instant.
+pub fn instant_of(second: Second, time_zone: Zone) -> Int {
+  claim terminates
+  claim never panics
+  claim second - widest_offset <= result <= second + widest_offset
+  claim every end: Second { is_after_end(second, end, time_zone) == (result > end) } by {
+    decides_end(second, result, end, time_zone)
+  }
+
+  claim is_instant(second, result, time_zone)
+
+  local = Moment.from_seconds(second)
+  earliest = local - 1s * widest_offset
+  too_late = local + 1s * widest_offset + 1s
+  var reached = earliest, before_jump = second, has_jumped = false
+  while reached < too_late {
+    invariant reached >= earliest
+      and second - widest_offset <= before_jump <= second + widest_offset
+    invariant every moment: Moment { moment >= reached or clock_at(moment, time_zone) != local }
+    invariant if has_jumped {
+      is_skipped_at(second, before_jump, time_zone)
+    } else {
+      (every moment: Moment { moment >= reached or clock_at(moment, time_zone) < local })
+        and (reached == earliest
+          or before_jump == second - time_zone.offset_at(reached - 1us).seconds)
+    }
+
+    decreases too_late.micros() - reached.micros()
+
+    instant = second - time_zone.offset_at(reached).seconds
+    change = time_zone.next_change(reached) else too_late
+    if reached <= Moment.from_seconds(instant) < change { return instant }
+
+    // Clocks that have jumped over a time may yet go back and show it.
+    if Moment.from_seconds(instant) < reached { has_jumped = true }
+    if not has_jumped { before_jump = instant }
+    reached = change
+  }
+
+  prove if not has_jumped { first_passes(reached, local, time_zone) }
+  before_jump
+}
