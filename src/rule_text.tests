@@ -67,6 +67,14 @@ expect refusal("FREQ=DAILY;BYWEEKNO=3") == "BYWEEKNO can't be used with FREQ=DAI
 expect refusal("FREQ=DAILY;BYDAY") == `"" isn't a valid value for BYDAY`
 expect refusal("FREQ=DAILY;BYHOUR=9,,10") == `"" isn't a valid value for BYHOUR`
 
+test "an end date that has lost a digit is refused" {
+  value = each("202703 1", "202703 1T090000Z")
+  expect refusal("FREQ=DAILY;UNTIL={value}") == "\"{value}\" isn't a valid value for UNTIL"
+}
+
+expect Rule.parse("FREQ=DAILY;UNTIL= 20270301t090000z ").text()
+  == "FREQ=DAILY;UNTIL=20270301T090000Z"
+
 test "a value that's malformed or out of range is named" {
   (key, values) = each(
     ("FREQ", "FORTNIGHTLY"),
