@@ -75,6 +75,38 @@ test "an end date that has lost a digit is refused" {
 expect Rule.parse("FREQ=DAILY;UNTIL= 20270301t090000z ").text()
   == "FREQ=DAILY;UNTIL=20270301T090000Z"
 
+// Lists what a text can become by losing a character, gaining one or having one replaced.
+fn damaged(text: Str) -> List<Text> {
+  var found = List<Text>()
+  for at in 0..=text.size {
+    for other in ["", " ", "\t", "\u{a0}", "+", "-", ":", ".", "0", "1", "T", "Z", "٣"] {
+      found.push("{text[..at]}{other}{text[at..]}")
+      if at < text.size { found.push("{text[..at]}{other}{text[at + 1..]}") }
+    }
+  }
+
+  found
+}
+
+test "a damaged end is either refused, or is another that's written in full" (until: Until) {
+  for value in damaged("{until}") {
+    written = value.trim()
+    rule = Rule.parse("FREQ=DAILY;UNTIL={value}") catch problem {
+      expect "{problem}" == "\"{written}\" isn't a valid value for UNTIL"
+      continue
+    }
+
+    // A leap second is the one thing that's written back differently.
+    expected = if written.slice(13, 15) == "60" {
+      "{written[..13]}59{written[15..]}"
+    } else {
+      "{written}"
+    }
+
+    expect rule.text() == "FREQ=DAILY;UNTIL={expected}"
+  }
+}
+
 test "a value that's malformed or out of range is named" {
   (key, values) = each(
     ("FREQ", "FORTNIGHTLY"),
