@@ -12,6 +12,7 @@
 6. A search that finds nothing stops at my horizon and says so. It never says that a series has ended while more is to come.
 7. A rule whose parts don't fit together is refused, with the reason.
 8. No rule, whoever wrote it, can make a call crash or run forever.
+9. An end date that isn't written in full is refused, never guessed.
 
 ## Other rules that a user would notice
 - SPEC.md names no standard. Its example is an iCalendar RRULE, so the package follows RFC 5545, section 3.3.10.
@@ -25,6 +26,7 @@
 - `BYDAY` may mix plain and numbered weekdays, and a day needs to match only one of them. A yearly rule counts numbered ones within the month if it has `BYMONTH`, and otherwise within the year.
 - `BYSECOND=60` is accepted, and skipped as a time that doesn't exist. Days outside the years 0 to 9999 don't exist either. Neither takes a position.
 - A rule that can never occur, such as February 30, is accepted. Its search reaches the horizon or the end date.
+- After the spaces around it, an `UNTIL` is eight digits, or eight digits, `T`, six digits and an optional `Z`, in either case. Anything else is a bad value.
 - `UNTIL` is included. It may be a date whatever the start's time is, and then includes all of that day. If it's before the start, the series is empty.
 - Against an `UNTIL` in UTC, a time that the clocks show twice means the first, and one that they skip is read with the offset from before the jump. If they jump over a time and then go back and show it, it means when it's shown.
 - An `UNTIL` in UTC stops a series at the first time that its rule describes, from its start on, whose instant is after that end, whether or not that time is excluded. Nothing follows it, not even a 03:15 whose instant is earlier than a skipped 02:30's.

@@ -77,5 +77,5 @@ The proofs take the claims of Stet's `time` and `zone` as given. A program's own
 
 ## What's only tested
 - That src/meaning.stet is a right reading of the RFC. The occurrences are compared with examples from the RFC and with a separate, plain model ([tests/model.tests](tests/model.tests)). [slow/against_dateutil.py](slow/against_dateutil.py) also compares them with python-dateutil.
-- That a rule's text is read and written correctly, and so that a half still has its occurrences after it's saved as text and read back. So is the reason that a refusal gives.
+- That a rule's text is read and written correctly, and so that a half still has its occurrences after it's saved as text and read back. So is the reason that a refusal gives, and that an `UNTIL` that isn't written in full is refused.
 - That each half gets only the exclusions on its side of the cut.

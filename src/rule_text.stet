@@ -85,6 +85,8 @@ fn read_day(word: Str) -> Day? {
 }
 
 fn read_until(word: Str) -> Until? {
+  // zone.parse lets a space stand for a digit, and would take 202703 1 for March 1.
+  if not is_written_in_full(word) { return none }
   if zone.parse(date_format, word) is some(parsed) { return :date(parsed.local_time().date) }
   is_utc = word.ends_with("Z")
   var digits: Text = word.trim_suffix("Z")
@@ -93,6 +95,15 @@ fn read_until(word: Str) -> Until? {
   if digits.ends_with("60") { digits = digits.trim_suffix("60") + "59" }
   last = (try zone.parse(local_format, digits)).local_time()
   if is_utc { :utc(last) } else { :local(last) }
+}
+
+fn is_written_in_full(until: Str) -> Bool {
+  (date, rest) = until.cut('T')
+  are_digits(date, 8) and (rest is not some(clock) or are_digits(clock.trim_suffix("Z"), 6))
+}
+
+fn are_digits(text: Str, count: Int) -> Bool {
+  text.size == count and text.bytes.all(byte => byte.is_digit())
 }
 
 const date_format = "%Y%m%d"
