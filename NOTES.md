@@ -1,7 +1,7 @@
 # Notes
 
 ## Open questions
-- **Should the package move a later half for the caller?** Here the caller builds the changed series, and its exclusions and `UNTIL` stay where they were. Moving 09:00 to 18:00 brings back a lesson that was canceled `:at` 09:00, and loses a last one whose `UNTIL` is 09:00. The alternative is a call that moves those too.
+None.
 
 ## Rules that must always hold
 1. I get every date that my rule describes, and no other.
@@ -13,6 +13,7 @@
 7. A rule whose parts don't fit together is refused, with the reason.
 8. No rule, whoever wrote it, can make a call crash or run forever.
 9. An end date that isn't written in full is refused, never guessed.
+10. A series that I move to another time of day has exactly the dates that it had. Nothing canceled comes back, and nothing is lost or gained.
 
 ## Other rules that a user would notice
 - SPEC.md names no standard. Its example is an iCalendar RRULE, so the package follows RFC 5545, section 3.3.10.
@@ -32,3 +33,7 @@
 - An `UNTIL` in UTC stops a series at the first time that its rule describes, from its start on, whose instant is after that end, whether or not that time is excluded. Nothing follows it, not even a 03:15 whose instant is earlier than a skipped 02:30's.
 - A rule's text may be in either case and any order, with a leading `RRULE:`, spaces around values and spare semicolons. Unknown parts such as `RSCALE`, repeated parts, `COUNT` with `UNTIL`, and a `COUNT` or an `INTERVAL` of 0 are refused.
 - Each half of a split starts on its own first occurrence, and gets the exclusions on its side of the cut. The earlier half always ends by a `COUNT`. The later one keeps the original's `UNTIL`, or what's left of its `COUNT`.
+- A series that's moved to another time of day starts at that time, and any `BYHOUR`, `BYMINUTE` or `BYSECOND` that it has names that time. It starts on the same date, unless the old start was later in the day than the old time. Then it starts on the next date that its rule describes, or if there's none, its start's date is excluded.
+- In a move, an exclusion at the old time of day moves too, and one of a whole date stays. One at any other time canceled nothing, and is dropped.
+- A moved series' end keeps its form. One with a time changes by as little as keeps the same dates within it. That includes canceled dates where it can, so that one can be restored.
+- A move is refused for a time with a fraction of a second, for a rule that's more frequent than `DAILY`, and for one whose `BYHOUR`, `BYMINUTE` and `BYSECOND` give several times that exist, or none, whatever `BYSETPOS` picks. It's also refused if no end of the same form gives the same dates, which can happen at either end of the calendar, or where the clocks skip a whole day.
