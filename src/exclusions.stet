@@ -3,7 +3,8 @@
 import time { Date, DayNumber }
 import zone { LocalTime }
 import ./wall_clock {
-  Boundary, Second, after_day, boundary_at, day_of, is_before, second_of, seconds_per_day,
+  Boundary, Second, SecondOfDay, after_day, boundary_at, day_of, is_before, local_time, second_of,
+  second_on, seconds_per_day,
 }
 
 // Leaves out the occurrence at one time, or all of those on a date.
@@ -20,6 +21,17 @@ pub fn Exclusion.ends_before(self, cut: LocalTime) -> Bool {
   match self {
     :at(excluded) => is_before(excluded, cut)
     :on(date) => date < cut.date
+  }
+}
+
+// Follows a series to another time of day. One that was at some other time canceled nothing, and is
+// dropped in case that's the new time.
+internal fn Exclusion.moved(self, old_time: SecondOfDay, new_time: SecondOfDay) -> Exclusion? {
+  match self {
+    :at(excluded) if excluded.time.ms_since_midnight() == old_time * 1000 =>
+      :at(local_time(second_on(excluded.date.day_number(), new_time)))
+    :at(_) => none
+    :on(_) => self
   }
 }
 

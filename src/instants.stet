@@ -5,10 +5,13 @@
 part proofs/instants
 
 import zone { Zone }
+import ./exclusions { Excluded }
 import ./meaning { Schedule, clock_at, first_passes, is_after_end }
 import ./pattern { Pattern }
 import ./rules { Rule }
-import ./wall_clock { Boundary, Second, first_second, last_second, widest_change, widest_offset }
+import ./wall_clock {
+  Boundary, Second, first_second, last_second, seconds_per_day, widest_change, widest_offset,
+}
 
 // Returns the boundary before the first time that a rule describes, from its start on, whose
 // instant is after an end. If the clocks haven't got to that time by the end, it's where they have
@@ -24,7 +27,7 @@ pub fn stop_at(end: Second, rule: Rule, start: Second, time_zone: Zone) -> Bound
   if from >= unreached { return unreached }
 
   var pattern = Pattern(rule, start)
-  while pattern.first_in(from, unreached) is some(second) {
+  while from < unreached and pattern.first_in(from, unreached) is some(second) {
     invariant every passed in start..from {
       not Schedule { rule, start }.describes(passed) or not is_after_end(passed, end, time_zone)
     }
@@ -32,7 +35,7 @@ pub fn stop_at(end: Second, rule: Rule, start: Second, time_zone: Zone) -> Bound
     decreases unreached - from
 
     if instant_of(second, time_zone) > end { return second }
-    from = second + 1
+    from = max(from, second) + 1  // The max is for `stet add`, as in Occurrences.next.
   }
 
   unreached
@@ -63,6 +66,45 @@ fn least_offset_near(end: Second, time_zone: Zone) -> zone.OffsetSeconds {
   }
 
   least
+}
+
+// How far an end can be from where it stops a series, once that has moved to another time of day.
+const farthest_end = widest_offset + seconds_per_day
+
+// Returns the end that's nearest to an old one, of those that keep a rule's times before a boundary
+// and none from there on. A time that's excluded may be on either side.
+pub fn nearest_end(
+  old_end: Second,
+  stop: Boundary,
+  rule: Rule,
+  start: Second,
+  excluded: Excluded,
+  time_zone: Zone,
+) -> Second? {
+  // Every end in this range keeps what's before `from`, and nothing from `to` on.
+  var earliest = max(stop - farthest_end, first_second)
+  var latest = min(stop + farthest_end, last_second)
+  var from = max(stop - farthest_end - widest_offset, start)
+  to = min(stop + farthest_end + widest_offset, last_second) + 1
+
+  // To keep a time, an end has to be at or after its instant and those of all the times before it.
+  var pattern = Pattern(rule, start), needed = stop - farthest_end
+  while from < to and pattern.first_in(from, to) is some(second) {
+    decreases to - from
+
+    needed = max(needed, instant_of(second, time_zone))
+    if excluded.end_of(second) is none {
+      if second < stop {
+        earliest = max(earliest, needed)
+      } else {
+        latest = min(latest, needed - 1)
+      }
+    }
+
+    from = max(from, second) + 1  // The max is for `stet add`, as in Occurrences.next.
+  }
+
+  if earliest > latest { none } else { old_end.clamp(earliest, latest) }
 }
 
 // This is what `Zone.to_moment` gives, but that claims nothing about a skipped time's instant.

@@ -1,7 +1,8 @@
 // A repeating event: a rule, and the local time that it starts from.
 
-part splitting, proofs/splitting
+part moving, splitting, proofs/splitting
 
+import time { TimeOfDay }
 import zone { LocalTime, Zone }
 import ./counting
 import ./exclusions { Excluded, Exclusion, is_excluded }
@@ -9,8 +10,12 @@ import ./instants
 import ./meaning { Schedule, period_around }
 import ./occurrences { Limit, Occurrences, Window, is_reached }
 import ./pattern { Pattern }
-import ./rules { Conflict, Rule }
-import ./wall_clock { Second, after_day, boundary_at, is_before, second_of }
+import ./rules { Conflict, End, Frequency, Rule }
+import ./timetable
+import ./wall_clock {
+  Boundary, Second, SecondOfDay, after_day, boundary_at, day_of, first_second, is_before,
+  last_second, local_time, second_of, second_on, seconds_per_day,
+}
 
 pub type Series {
   pub readonly rule: Rule,

@@ -166,7 +166,7 @@ fn offsets_in_slot(rule: Rule, start: Second) -> List<SecondOfDay> {
 }
 
 // A slot's candidates come from the parts that add times.
-fn candidates_in_slot(rule: Rule, start: Second) -> List<SecondOfDay> {
+pub fn candidates_in_slot(rule: Rule, start: Second) -> List<SecondOfDay> {
   spec schedule = Schedule { rule, start }
 
   claim lists(result, 0, slot_seconds(rule.frequency), offset => is_added(schedule, offset))

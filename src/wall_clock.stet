@@ -27,6 +27,10 @@ pub fn boundary_at(at: LocalTime) -> Boundary { second_of(at) + Int(at.time.ms >
 
 pub fn day_of(second: Second) -> DayNumber { second.floor_div(seconds_per_day) }
 
+pub fn second_on(day: DayNumber, time_of_day: SecondOfDay) -> Second {
+  day * seconds_per_day + time_of_day
+}
+
 pub fn after_day(day: DayNumber) -> Boundary { (day + 1) * seconds_per_day }
 
 pub fn local_time(second: Second) -> LocalTime {
