@@ -60,15 +60,21 @@ pub fn draw(seed: Int) -> Sample {
 pub fn draw_among_changes(seed: Int) -> Sample {
   var rng = random.new(u64.wrap(seed))
   step = [20m, 8h][rng.below(2)]
+  rule = Rule { frequency: :minutely, interval: step.seconds() / 60 * (1 + rng.below(3)) }
+  end_among_changes(edit rng, rule, step)
+}
+
+pub fn draw_daily_among_changes(seed: Int) -> Sample {
+  var rng = random.new(u64.wrap(seed))
+  end_among_changes(edit rng, Rule { frequency: :daily }, 8h)
+}
+
+// The start, the exclusions, the changes and the offsets are all multiples of the step.
+fn end_among_changes(edit rng: Rng, endless: Rule, step: Duration) -> Sample {
   middle = at("2027-03-14")
   time_zone = draw_zone(edit rng, middle, step)
   last = plus(middle, step * rng.below(8) - 1s * rng.below(2))
-  rule = Rule {
-    frequency: :minutely,
-    interval: step.seconds() / 60 * (1 + rng.below(3)),
-    end: :until(:utc(last)),
-  }
-
+  rule = Rule { ..endless, end: :until(:utc(last)) }
   start = plus(middle, step * (rng.below(12) - 8))
   exclusions = List.filled_by(rng.below(4), _ => Exclusion.at(plus(start, step * rng.below(12))))
   horizon = plus(middle, step * 20)
@@ -158,6 +164,6 @@ fn within(edit rng: Rng, from: LocalTime, length: Duration) -> LocalTime {
   plus(from, 1s * rng.below(length.seconds()))
 }
 
-fn plus(from: LocalTime, shift: Duration) -> LocalTime {
+pub fn plus(from: LocalTime, shift: Duration) -> LocalTime {
   from.plus(shift) else panic("samples keep off the calendar's ends")
 }
