@@ -27,7 +27,7 @@ fn main() {
 }
 ```
 
-[examples/lessons.stet](examples/lessons.stet) cancels one lesson and moves the later ones, and [examples/dates.stet](examples/dates.stet) lists any rule that needs no time zone:
+[examples/lessons.stet](examples/lessons.stet) cancels two lessons and moves the later ones, and [examples/dates.stet](examples/dates.stet) lists any rule that needs no time zone:
 
     stet run examples/lessons.stet
     stet run examples/dates.stet -- 'FREQ=MONTHLY;BYDAY=FR;BYMONTHDAY=13' 2027-01-01 2030-01-01
@@ -37,7 +37,7 @@ fn main() {
 | Call | What it does |
 |-|-|
 | `Rule.parse(text)` | Reads a rule, or fails with a `ParseError` or a `Conflict` that says what's wrong. `"{rule}"` writes it again. |
-| `Rule { ..rule, by_hour: [18] }` | A rule is plain data, which you can build or change. [src/rules.stet](src/rules.stet) has its fields. |
+| `Rule { ..rule, interval: 2 }` | A rule is plain data, which you can build or change. [src/rules.stet](src/rules.stet) has its fields. |
 | `rule.role(:by_day)` | Says whether a part `:adds` candidates, `:filters` them or is `:not_allowed`. |
 | `Series(rule, start, exclusions, time_zone)` | Checks a rule, and gives it a start, which has to be a whole second. The last two are optional. An exclusion is `:at(time)` or `:on(date)`. The zone is needed only if `UNTIL` is in UTC, as in `20270301T140000Z`. |
 | `series.between(first, last)` | Gives a `for` loop the occurrences between two times, including both. |
@@ -46,8 +46,9 @@ fn main() {
 | `search.skip_to(time)` | Passes over what's earlier, without listing it. |
 | `search.through(last)` | Gives a `for` loop the rest, up to and including a time, and uses up the search. To carry on afterward, call `next` instead. |
 | `series.split(cut, horizon)` | Returns `earlier`, with what's before the cut, and `later`, with the rest. Each is a series with its own `rule`, `start` and `exclusions`, or none if it's empty. It fails with `ReachedHorizon` if it gets that far without finding the later half's first occurrence or the series' end. |
+| `series.moved_to(time_of_day, time_zone)` | Returns a series with exactly the same dates, at another time of day. Its exclusions move with it, and its end keeps its form. The zone is needed only if `UNTIL` is in UTC. It fails with a `MoveError` if the time isn't a whole second, the rule hasn't exactly one time of day, or no end of that form gives the same dates. |
 
-If you move a later half to another time or day, move its exclusions and its `UNTIL` too. Otherwise a canceled occurrence can come back, and the last one can be lost.
+Moving a series to another day is up to you. If you do that, or change its time without `moved_to`, move its exclusions and its `UNTIL` too. Otherwise a canceled occurrence can come back, and the last one can be lost.
 
 Searching, skipping and splitting take time for each day that they pass, and not for each second. A rule that never occurs is searched through all 10,000 years in under a second.
 

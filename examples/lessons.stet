@@ -1,21 +1,20 @@
-// Books six monthly lessons, cancels one, and moves those from April onward to the evening.
+// Books six monthly lessons, cancels two, and moves those from April onward to the evening.
 
-import recurrence { Rule, Series }
+import recurrence { Exclusion, Rule, Series }
+import time { TimeOfDay }
 import zone { LocalTime }
 
 fn main() {
   rule = Rule.parse("FREQ=MONTHLY;COUNT=6;BYDAY=TU,TH;BYSETPOS=-1")
-  lessons = Series(rule, at("2027-01-01T09:00"), exclusions: [:on(at("2027-02-25").date)])
+  canceled: List<Exclusion> = [:on(at("2027-02-25").date), :at(at("2027-05-27T09:00"))]
+  lessons = Series(rule, at("2027-01-01T09:00"), exclusions: canceled)
   horizon = at("2030-01-01")
   print("Booked", lessons, horizon)
 
   halves = lessons.split(at("2027-04-01"), horizon)
   if halves.earlier is some(earlier) { print("Kept", earlier, horizon) }
   if halves.later is some(later) {
-    // Starting at midnight keeps the first lesson, even if its new hour is earlier than the old
-    // one. An UNTIL with a time, or an exclusion that's `:at` one, would have to move too.
-    start = recurrence.start_of(later.start.date)
-    evenings = Series(Rule { ..later.rule, by_hour: [18] }, start, later.exclusions)
+    evenings = later.moved_to(TimeOfDay { hour: 18, minute: 0, second: 0, ms: 0 })
     print("Moved", evenings, horizon)
   }
 }

@@ -9,14 +9,12 @@ test "only the later lessons move" {
       2027-01-28T09:00:00
       2027-03-30T09:00:00
       2027-04-29T09:00:00
-      2027-05-27T09:00:00
       2027-06-29T09:00:00
     Kept: FREQ=MONTHLY;COUNT=3;BYDAY=TU,TH;BYSETPOS=-1
       2027-01-28T09:00:00
       2027-03-30T09:00:00
-    Moved: FREQ=MONTHLY;COUNT=3;BYDAY=TU,TH;BYHOUR=18;BYSETPOS=-1
+    Moved: FREQ=MONTHLY;COUNT=3;BYDAY=TU,TH;BYSETPOS=-1
       2027-04-29T18:00:00
-      2027-05-27T18:00:00
       2027-06-29T18:00:00
 
     """
