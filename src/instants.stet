@@ -71,8 +71,21 @@ fn least_offset_near(end: Second, time_zone: Zone) -> zone.OffsetSeconds {
 // How far an end can be from where it stops a series, once that has moved to another time of day.
 const farthest_end = widest_offset + seconds_per_day
 
-// Returns the end that's nearest to an old one, of those that keep a rule's times before a boundary
-// and none from there on. A time that's excluded may be on either side.
+// What an end has to do: keep a schedule's times before a boundary, and none from there on. A time
+// that's excluded may be on either side.
+pub spec data Goal { schedule: Schedule, stop: Boundary, excluded: Excluded, time_zone: Zone }
+
+pub spec fn Goal.is_met_by(self, end: Second) -> Bool { @is_met_before(last_second + 1, end) }
+
+spec fn Goal.is_met_before(self, to: Boundary, end: Second) -> Bool {
+  every second in @schedule.start..to {
+    if @schedule.describes(second) and not @excluded.covers(second) {
+      (second < @stop) == @schedule.gets_to(second, end, @time_zone)
+    }
+  }
+}
+
+// Returns the end that's nearest to an old one, of those that meet such a goal.
 pub fn nearest_end(
   old_end: Second,
   stop: Boundary,
@@ -81,6 +94,14 @@ pub fn nearest_end(
   excluded: Excluded,
   time_zone: Zone,
 ) -> Second? {
+  spec goal = Goal { schedule: Schedule { rule, start }, stop, excluded, time_zone }
+
+  claim terminates
+  claim match result {
+    some(end) => goal.is_met_by(end)
+    none => every end: Second { not goal.is_met_by(end) }
+  }
+
   // Every end in this range keeps what's before `from`, and nothing from `to` on.
   var earliest = max(stop - farthest_end, first_second)
   var latest = min(stop + farthest_end, last_second)
@@ -89,9 +110,15 @@ pub fn nearest_end(
 
   // To keep a time, an end has to be at or after its instant and those of all the times before it.
   var pattern = Pattern(rule, start), needed = stop - farthest_end
+  proof begins_far_enough(goal, from)
   while from < to and pattern.first_in(from, to) is some(second) {
+    invariant from >= start and pattern.schedule == goal.schedule
+    invariant earliest >= max(stop - farthest_end, first_second)
+      and latest <= min(stop + farthest_end, last_second)
+    invariant is_narrowed(goal, from, needed, earliest, latest)
     decreases to - from
 
+    proof narrows(goal, from, second, instant_of(second, time_zone), needed, earliest, latest)
     needed = max(needed, instant_of(second, time_zone))
     if excluded.end_of(second) is none {
       if second < stop {
@@ -104,6 +131,7 @@ pub fn nearest_end(
     from = max(from, second) + 1  // The max is for `stet add`, as in Occurrences.next.
   }
 
+  proof ends_far_enough(goal, from, needed, earliest, latest)
   if earliest > latest { none } else { old_end.clamp(earliest, latest) }
 }
 
