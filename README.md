@@ -1,6 +1,6 @@
 # recurrence
 
-A Stet package that reads calendar recurrence rules, such as `FREQ=MONTHLY;BYDAY=TU,TH;BYSETPOS=-1`, lists their dates one at a time, and splits them so that you can change only the later ones. It has every part of an iCalendar RRULE (RFC 5545), from `SECONDLY` to `YEARLY`, for the years 0 to 9999. Times are local, as `zone.LocalTime`, and the package does no input or output.
+A Stet package that reads calendar recurrence rules, such as `FREQ=MONTHLY;BYDAY=TU,TH;BYSETPOS=-1`, lists their dates one at a time, splits them so that you can change only the later ones, and moves them to another time of day. It has every part of an iCalendar RRULE (RFC 5545), from `SECONDLY` to `YEARLY`, for the years 0 to 9999. Times are local, as `zone.LocalTime`, and the package does no input or output.
 
 Add it to your project, where DIR is this folder:
 
@@ -50,12 +50,12 @@ fn main() {
 
 Moving a series to another day is up to you. If you do that, or change its time without `moved_to`, move its exclusions and its `UNTIL` too. Otherwise a canceled occurrence can come back, and the last one can be lost.
 
-Searching, skipping and splitting take time for each day that they pass, and not for each second. A rule that never occurs is searched through all 10,000 years in under a second.
+Searching, skipping and splitting take time for each day that they pass, and not for each second. A rule that never occurs is searched through all 10,000 years in under a second. A move searches for a new start only if the old one was later in the day than the rule's time, and has no horizon.
 
 [NOTES.md](NOTES.md) says what the package does where calendars disagree.
 
 ## What's proved
-[src/meaning.stet](src/meaning.stet) says which times a rule describes, as a plain test of each second of the calendar. A series' occurrences are those times, from its start to its end and without its exclusions. The search and the split are proved against that, and [src/proved.stet](src/proved.stet) has the claims in a caller's terms.
+[src/meaning.stet](src/meaning.stet) says which times a rule describes, as a plain test of each second of the calendar. A series' occurrences are those times, from its start to its end and without its exclusions. The search, the split and the move are proved against that, and [src/proved.stet](src/proved.stet) has the claims in a caller's terms.
 
 For any series, and any sequence of calls to `next` and `skip_to`:
 - `next` gives the earliest occurrence that you haven't been given or skipped. It says `:reached_horizon` only if none is due by the horizon and the series hasn't reached its count or its end date by then, and `:ended` only if none is left. A rule with no `COUNT` or `UNTIL` is never said to have ended.
@@ -68,15 +68,21 @@ For any split:
 - The earlier half has exactly the occurrences before the cut, and the later half has exactly the rest. Each starts on its own first occurrence, or is none if it has none.
 - It fails exactly when nothing occurs from the cut to the horizon, and the series hasn't reached its count or its end date by the later of the two. The later half never starts after the horizon.
 
+For any move:
+- The result occurs at the new time on exactly the dates that the original had, and at no other time.
+- Its end has the same form, and a count or a date is unchanged. Nothing occurs after an end in UTC.
+- It's refused exactly when the time has a fraction of a second, the rule hasn't exactly one time of day, an end in UTC has no zone, or no end of the same form gives the same dates from the new start.
+
 Also:
 - `between` gives exactly the occurrences from one time to the other, in order.
 - No call panics or runs forever, whatever the rule or its text. That doesn't cover running out of memory, or say how long a call takes.
 - `Series(…)` succeeds exactly when the rule's BY parts fit its frequency and each other by the RFC's conditions, the start is a whole second, and an `UNTIL` in UTC has a zone.
 - `Rule.parse` returns only rules whose parts fit together.
 
-The proofs take the claims of Stet's `time` and `zone` as given. A program's own `must not panic` doesn't accept this package's proof, and so rejects calls that search or split. Use `must only panic explicitly` there.
+The proofs take the claims of Stet's `time` and `zone` as given. A program's own `must not panic` doesn't accept this package's proof, and so rejects calls that search, split or move. Use `must only panic explicitly` there.
 
 ## What's only tested
 - That src/meaning.stet is a right reading of the RFC. The occurrences are compared with examples from the RFC and with a separate, plain model ([tests/model.tests](tests/model.tests)). [slow/against_dateutil.py](slow/against_dateutil.py) also compares them with python-dateutil.
-- That a rule's text is read and written correctly, and so that a half still has its occurrences after it's saved as text and read back. So is the reason that a refusal gives, and that an `UNTIL` that isn't written in full is refused.
+- That a rule's text is read and written correctly, and so that a half or a moved series still has its occurrences after it's saved as text and read back. So is the reason that a refusal gives, and that an `UNTIL` that isn't written in full is refused.
 - That each half gets only the exclusions on its side of the cut.
+- Which start, exclusions and `UNTIL` a moved series gets, of all those that would give the right dates.

@@ -33,6 +33,14 @@ pub proof fn tallies_agree(
   claim tally(from, to, passes) == tally(from + shift, to + shift, other)
 }
 
+// The ends of a range can be left off if nothing in them passes.
+pub proof fn tally_trims(from: Int, first: Int, end: Int, to: Int, passes: fn(Int) -> Bool) {
+  require from <= first <= end <= to
+  require every number in from..to { first <= number < end or not passes(number) }
+
+  claim tally(from, to, passes) == tally(first, end, passes)
+}
+
 // A place in such a list counts the numbers that pass before it.
 pub proof fn place_is_tally(
   items: [Int],

@@ -27,6 +27,11 @@ pub fn Exclusion.ends_before(self, cut: LocalTime) -> Bool {
 // Follows a series to another time of day. One that was at some other time canceled nothing, and is
 // dropped in case that's the new time.
 internal fn Exclusion.moved(self, old_time: SecondOfDay, new_time: SecondOfDay) -> Exclusion? {
+  claim every second: Second {
+    (result is some(kept) and kept.covers(wall_clock.at_time(second, new_time)))
+      == @covers(wall_clock.at_time(second, old_time))
+  }
+
   match self {
     :at(excluded) if excluded.time.ms_since_midnight() == old_time * 1000 =>
       :at(local_time(second_on(excluded.date.day_number(), new_time)))

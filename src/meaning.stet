@@ -1,6 +1,6 @@
-// What a rule means, as a test of each second of the calendar. This is what the search and the
-// split are proved against, so it's written to be read, and is never run. It shares only the
-// calendar with the code: its periods and its clock.
+// What a rule means, as a test of each second of the calendar. This is what the search, the
+// split and the move are proved against, so it's written to be read, and is never run. It shares
+// only the calendar with the code: its periods and its clock.
 
 import time { Date, DayNumber }
 import zone { Zone }
@@ -136,6 +136,12 @@ spec fn is_like(rule: Rule, start: DayNumber, day: DayNumber) -> Bool {
 
 pub spec fn Schedule.has_time(self, time: Int) -> Bool {
   @has_hour(time / 3600) and @has_minute(time / 60 % 60) and @has_second(time % 60)
+}
+
+// Whether a rule has just this time of day.
+pub spec fn Schedule.is_only_at(self, only: Int) -> Bool {
+  @rule.frequency is :daily | :weekly | :monthly | :yearly
+    and every time in 0..seconds_per_day { @has_time(time) == (time == only) }
 }
 
 // Where a part is left out, a period that's short enough has its own value, and any other has the

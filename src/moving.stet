@@ -27,14 +27,62 @@ pub MoveError is Shown {
 // is used only for an UNTIL that's in UTC.
 pub fn Series.moved_to(self, time_of_day: TimeOfDay, time_zone: Zone? = none) -> Series
     fails MoveError | SeriesError {
+  spec wanted = time_of_day.ms_since_midnight() / 1000
+
+  claim terminates
+  claim if succeeds {
+    time_of_day.ms == 0 and @has_one_time() and has_same_form(result.rule.end, @rule.end)
+  }
+
+  claim every only: SecondOfDay {
+    if time_of_day.ms == 0 and @schedule().is_only_at(only) {
+      if succeeds {
+        @is_moved(result, only, wanted)
+      } else {
+        @has_no_end(@endless_at(only, wanted), wanted - only, time_zone)
+      }
+    }
+  }
+
+  claim if succeeds and result.rule.end is :until(:utc(last)) {
+    time_zone is some(known) and every second: Second {
+      not result.occurs_at(second) or not is_after_end(second, second_of(last), known)
+    }
+  }
+
   if time_of_day.ms != 0 { fail MoveError.fractional_time }
   (old_time, new_time) = (@only_time(), time_of_day.ms_since_midnight() / 1000)
   endless = @endless_at(old_time, new_time)
+  spec without_end = endless
   rule = Rule { ..endless.rule, end: @moved_end(endless, new_time - old_time, time_zone) }
-  Series { ..endless, rule, limit: limit_of(rule, second_of(endless.start), time_zone) }
+  moved = Series { ..endless, rule, limit: limit_of(rule, second_of(endless.start), time_zone) }
+  proof ends_alike(self, without_end, moved, old_time, new_time, time_zone)
+  moved
+}
+
+// Whether another series occurs at a new time on just the dates that this one occurs at the old.
+spec fn Series.is_moved(self, moved: Series, old_time: SecondOfDay, new_time: SecondOfDay) -> Bool {
+  every second: Second {
+    moved.occurs_at(second)
+      == (second == at_time(second, new_time) and @occurs_at(at_time(second, old_time)))
+  }
+}
+
+spec fn has_same_form(end: End, other: End) -> Bool {
+  match end {
+    :endless | :count(_) | :until(:date(_)) => other == end
+    :until(:local(_)) => other is :until(:local(_))
+    :until(:utc(_)) => other is :until(:utc(_))
+  }
+}
+
+spec fn Series.has_one_time(self) -> Bool {
+  any only: SecondOfDay { @schedule().is_only_at(only) }
 }
 
 fn Series.only_time(self) -> SecondOfDay {
+  claim if succeeds { @schedule().is_only_at(result) } else { not @has_one_time() }
+
   if @rule.frequency is :secondly | :minutely | :hourly {
     fail MoveError.too_frequent(@rule.frequency)
   }
@@ -46,9 +94,18 @@ fn Series.only_time(self) -> SecondOfDay {
 
 // Moves all but the end, which it leaves off.
 fn Series.endless_at(self, old_time: SecondOfDay, new_time: SecondOfDay) -> Series {
+  proved require @schedule().is_only_at(old_time)
+  claim @is_endless_at(result, old_time, new_time)
+
   old_start = second_of(@start)
   var day = day_of(old_start)
   var exclusions = @exclusions.filter_map(exclusion => exclusion.moved(old_time, new_time))
+  prove every second: Second {
+    is_excluded(exclusions, at_time(second, new_time))
+      == is_excluded(@exclusions, at_time(second, old_time))
+  }
+
+  proof describes_only_at(@schedule(), old_time)
 
   // The start's date has been missed, and mustn't come back. A later start on that date won't
   // always do, since none is later than 23:59:59.
@@ -61,7 +118,9 @@ fn Series.endless_at(self, old_time: SecondOfDay, new_time: SecondOfDay) -> Seri
   }
 
   start = local_time(second_on(day, new_time))
-  Series { rule: endless_rule_at(@rule, new_time), start, exclusions, limit: :endless }
+  endless = Series { rule: endless_rule_at(@rule, new_time), start, exclusions, limit: :endless }
+  proof starts_alike(self, endless, old_time, new_time)
+  endless
 }
 
 // A part that the rule has is kept, since BYSETPOS may need it. The rest come from the start.
@@ -80,8 +139,26 @@ type Shift = Int where -seconds_per_day < it < seconds_per_day
 
 // Returns the end to give an endless series whose times are this one's, shifted.
 fn Series.moved_end(self, endless: Series, shift: Shift, time_zone: Zone?) -> End {
+  proved require endless.limit == :endless
+  claim if succeeds {
+    has_same_form(result, @rule.end) and @is_right_end(endless, result, shift, time_zone)
+  }
+
+  claim if fails { @has_no_end(endless, shift, time_zone) }
+
   :before(old_stop) = @limit else return @rule.end
+  proof instants.utc_keeps_order(endless.schedule())
   stop = (old_stop + shift).clamp(first_second, last_second + 1)
+  prove every last: LocalTime {
+    @is_right_end(endless, :until(:local(last)), shift, time_zone)
+      == endless.is_cut_at(stop, second_of(last), Zone.new_utc())
+  }
+
+  prove every last: LocalTime {
+    @is_right_end(endless, :until(:utc(last)), shift, time_zone)
+      == (time_zone is some(known) and endless.is_cut_at(stop, second_of(last), known))
+  }
+
   match @rule.end {
     :endless | :count(_) | :until(:date(_)) => @rule.end
     :until(:local(last)) => :until(:local(endless.nearest_end(last, stop, Zone.new_utc())))
@@ -92,7 +169,43 @@ fn Series.moved_end(self, endless: Series, shift: Shift, time_zone: Zone?) -> En
   }
 }
 
+// Whether an end with a time keeps just those of an endless series' times that this one had,
+// shifted.
+spec fn Series.is_right_end(self, endless: Series, end: End, shift: Int, time_zone: Zone?) -> Bool {
+  :before(old_stop) = @limit else return true
+  match end {
+    :endless | :count(_) | :until(:date(_)) => true
+    :until(:local(last)) => every second: Second {
+      if endless.occurs_at(second) { (second < old_stop + shift) == (second <= second_of(last)) }
+    }
+    :until(:utc(last)) =>
+      time_zone is some(known) and endless.is_cut_at(old_stop + shift, second_of(last), known)
+  }
+}
+
+spec fn Series.has_no_end(self, endless: Series, shift: Int, time_zone: Zone?) -> Bool {
+  every end: End {
+    not has_same_form(end, @rule.end) or not @is_right_end(endless, end, shift, time_zone)
+  }
+}
+
+// Whether an end in UTC would keep just the occurrences before a boundary.
+spec fn Series.is_cut_at(self, stop: Int, end: Second, time_zone: Zone) -> Bool {
+  every second: Second {
+    if @occurs_at(second) {
+      (second < stop) == @schedule().gets_to(second, end, time_zone)
+    }
+  }
+}
+
 fn Series.nearest_end(self, last: LocalTime, stop: Boundary, time_zone: Zone) -> LocalTime {
+  proved require @limit == :endless
+  claim if succeeds {
+    @is_cut_at(stop, second_of(result), time_zone)
+  } else {
+    every end: Second { not @is_cut_at(stop, end, time_zone) }
+  }
+
   // Canceled dates keep their side of the end too if they can, since a caller may restore one.
   (old_end, start) = (second_of(last), second_of(@start))
   end = instants.nearest_end(old_end, stop, @rule, start, Excluded([]), time_zone)

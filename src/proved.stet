@@ -1,13 +1,14 @@
-// What holds for a whole search, whatever calls it's made of, and for a split. This file is only
-// here for its proofs.
+// What holds for a whole search, whatever calls it's made of, for a split and for a move. This file
+// is only here for its proofs.
 
+import time { Date, TimeOfDay }
 import zone { LocalTime, Zone }
 import ./exclusions { Exclusion }
 import ./meaning { is_after_end }
 import ./occurrences { Next }
 import ./rules { Rule }
-import ./series { ReachedHorizon, Series }
-import ./wall_clock { boundary_at, second_of }
+import ./series { ReachedHorizon, Series, describes_only_at }
+import ./wall_clock { SecondOfDay, at_time, boundary_at, second_of }
 
 pub type Call = next(horizon: LocalTime) | skip_to(LocalTime)
 
@@ -185,5 +186,32 @@ pub proof fn halves_share_out(series: Series, cut: LocalTime, horizon: LocalTime
 
   claim if series.split(cut, horizon) fails ReachedHorizon(_) {
     not occurs(series, at) or is_earlier(at, cut) or is_earlier(horizon, at)
+  }
+}
+
+spec fn occurs_on(series: Series, date: Date) -> Bool {
+  any clock: TimeOfDay { occurs(series, LocalTime { date, time: clock }) }
+}
+
+// A moved series occurs at the new time on each date that the original had, and at no other time.
+pub proof fn moves_keep_dates(
+  series: Series,
+  new_time: TimeOfDay,
+  time_zone: Zone?,
+  at: LocalTime,
+) {
+  claim if series.moved_to(new_time, time_zone) returns moved {
+    occurs(moved, at) == (at.time == new_time and occurs_on(series, at.date))
+  }
+
+  prove every only: SecondOfDay {
+    if series.schedule().is_only_at(only) {
+      occurs_on(series, at.date) == series.occurs_at(at_time(second_of(at), only))
+    }
+  } by {
+    describes_only_at(series.schedule(), only)
+    old_time = TimeOfDay.from_ms_since_midnight(only * 1000)
+    prove occurs(series, LocalTime { ..at, time: old_time })
+      == series.occurs_at(at_time(second_of(at), only))
   }
 }

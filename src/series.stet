@@ -1,19 +1,19 @@
 // A repeating event: a rule, and the local time that it starts from.
 
-part moving, splitting, proofs/splitting
+part moving, splitting, proofs/moving, proofs/splitting
 
 import time { TimeOfDay }
 import zone { LocalTime, Zone }
-import ./counting
+import ./counting { tally }
 import ./exclusions { Excluded, Exclusion, is_excluded }
 import ./instants
-import ./meaning { Schedule, period_around }
+import ./meaning { Schedule, is_after_end, period_around }
 import ./occurrences { Limit, Occurrences, Window, is_reached }
 import ./pattern { Pattern }
 import ./rules { Conflict, End, Frequency, Rule }
 import ./timetable
 import ./wall_clock {
-  Boundary, Second, SecondOfDay, after_day, boundary_at, day_of, first_second, is_before,
+  Boundary, Second, SecondOfDay, after_day, at_time, boundary_at, day_of, first_second, is_before,
   last_second, local_time, second_of, second_on, seconds_per_day,
 }
 

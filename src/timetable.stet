@@ -170,6 +170,9 @@ pub fn candidates_in_slot(rule: Rule, start: Second) -> List<SecondOfDay> {
   spec schedule = Schedule { rule, start }
 
   claim lists(result, 0, slot_seconds(rule.frequency), offset => is_added(schedule, offset))
+  claim if rule.frequency is :daily | :weekly | :monthly | :yearly {
+    lists(result, 0, seconds_per_day, time => schedule.has_time(time))
+  }
 
   hours = Field.hour.added_values(rule, start)
   minutes = Field.minute.added_values(rule, start)

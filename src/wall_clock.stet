@@ -31,6 +31,11 @@ pub fn second_on(day: DayNumber, time_of_day: SecondOfDay) -> Second {
   day * seconds_per_day + time_of_day
 }
 
+// The second with another time of day, on the same date.
+pub spec fn at_time(second: Second, time_of_day: SecondOfDay) -> Second {
+  second_on(day_of(second), time_of_day)
+}
+
 pub fn after_day(day: DayNumber) -> Boundary { (day + 1) * seconds_per_day }
 
 pub fn local_time(second: Second) -> LocalTime {

@@ -199,3 +199,22 @@ proof fn ends_far_enough(goal: Goal, from: Boundary, needed: Int, earliest: Int,
     if is_near(goal, end) { goal.is_met_by(end) == goal.is_met_before(from, end) }
   }
 }
+
+// On UTC's own clocks, an end keeps just the times up to it. So it serves for a local end too.
+pub proof fn utc_keeps_order(schedule: Schedule) {
+  claim every second: Second {
+    every end: Second {
+      if second >= schedule.start and schedule.describes(second) {
+        schedule.gets_to(second, end, Zone.new_utc()) == (second <= end)
+      }
+    }
+  }
+
+  prove every moment: Moment { Zone.new_utc().offset_at(moment).seconds == 0 }
+  prove every second: Second {
+    every end: Second { is_after_end(second, end, Zone.new_utc()) == (second > end) }
+  } by {
+    has_nearby_offset(second, instant_of(second, Zone.new_utc()), Zone.new_utc())
+    prove instant_of(second, Zone.new_utc()) == second
+  }
+}

@@ -2,10 +2,10 @@
 
 part of series
 
-// A rule describes the same seconds from any start that it describes, whatever its end.
+// A rule describes the same seconds from its start or any that it describes, whatever its end.
 proof fn restarts(original: Schedule, moved: Schedule) {
   require moved.rule == Rule { ..original.rule, end: moved.rule.end },
-    original.describes(moved.start)
+    moved.start == original.start or original.describes(moved.start)
 
   claim every second: Int { moved.describes(second) == original.describes(second) } by {
     if wall_clock.first_second <= second <= wall_clock.last_second {
@@ -33,7 +33,7 @@ proof fn restarts(original: Schedule, moved: Schedule) {
 // A candidate has all that the rule took from the old start, such as its day and its time.
 proof fn keeps_candidates(original: Schedule, moved: Schedule) {
   require moved.rule == Rule { ..original.rule, end: moved.rule.end },
-    original.is_candidate(moved.start)
+    moved.start == original.start or original.is_candidate(moved.start)
 
   claim every second: Int { moved.is_candidate(second) == original.is_candidate(second) } by {
     unfold moved.is_candidate(second)
