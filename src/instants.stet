@@ -118,7 +118,6 @@ pub fn nearest_end(
     invariant is_narrowed(goal, from, needed, earliest, latest)
     decreases to - from
 
-    proof narrows(goal, from, second, instant_of(second, time_zone), needed, earliest, latest)
     needed = max(needed, instant_of(second, time_zone))
     if excluded.end_of(second) is none {
       if second < stop {
@@ -151,8 +150,6 @@ pub fn instant_of(second: Second, time_zone: Zone) -> Int {
   too_late = local + 1s * widest_offset + 1s
   var reached = earliest, before_jump = second, has_jumped = false
   while reached < too_late {
-    invariant reached >= earliest
-      and second - widest_offset <= before_jump <= second + widest_offset
     invariant every moment: Moment { moment >= reached or clock_at(moment, time_zone) != local }
     invariant if has_jumped {
       is_skipped_at(second, before_jump, time_zone)
@@ -174,6 +171,5 @@ pub fn instant_of(second: Second, time_zone: Zone) -> Int {
     reached = change
   }
 
-  prove if not has_jumped { first_passes(reached, local, time_zone) }
   before_jump
 }

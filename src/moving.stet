@@ -147,8 +147,10 @@ fn Series.moved_end(self, endless: Series, shift: Shift, time_zone: Zone?) -> En
   claim if fails { @has_no_end(endless, shift, time_zone) }
 
   :before(old_stop) = @limit else return @rule.end
-  proof instants.utc_keeps_order(endless.schedule())
   stop = (old_stop + shift).clamp(first_second, last_second + 1)
+
+  // A local end is like one in UTC whose zone is UTC, so the same search finds both.
+  proof instants.utc_keeps_order(endless.schedule())
   prove every last: LocalTime {
     @is_right_end(endless, :until(:local(last)), shift, time_zone)
       == endless.is_cut_at(stop, second_of(last), Zone.new_utc())

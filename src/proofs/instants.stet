@@ -27,30 +27,12 @@ proof fn has_nearby_offset(second: Second, instant: Int, time_zone: Zone) {
     local - 1s * widest_offset <= moment <= local + 1s * widest_offset
       and instant == second - time_zone.offset_at(moment).seconds
   }
-
-  prove every jump: Moment {
-    if first_passes(jump, local, time_zone) {
-      clock_at(jump - 1us, time_zone) < local
-        and local - 1s * widest_offset <= jump - 1us <= local + 1s * widest_offset
-    }
-  }
 }
 
 proof fn decides_end(second: Second, instant: Int, end: Second, time_zone: Zone) {
   require is_instant(second, instant, time_zone)
 
-  claim is_after_end(second, end, time_zone) == (instant > end) by {
-    unfold is_after_end(second, end, time_zone)
-  }
-
-  local = Moment.from_seconds(second)
-  prove every jump: Moment {
-    every other: Moment {
-      if first_passes(jump, local, time_zone) and first_passes(other, local, time_zone) {
-        jump == other
-      }
-    }
-  }
+  claim is_after_end(second, end, time_zone) == (instant > end)
 }
 
 // Every time that the clocks haven't reached is after an end, and none that even the least offset
@@ -83,9 +65,6 @@ proof fn only_near_end_varies(
 
   claim every second: Second {
     if second <= end + least { not is_after_end(second, end, time_zone) }
-  } by {
-    has_nearby_offset(second, instant_of(second, time_zone), time_zone)
-    prove instant_of(second, time_zone) <= end
   }
 }
 
@@ -135,45 +114,6 @@ proof fn begins_far_enough(goal: Goal, from: Boundary) {
     max(lowest, first_second),
     min(goal.stop + farthest_end, last_second),
   )
-
-  far_times_are_decided(goal.time_zone)
-}
-
-proof fn narrows(
-  goal: Goal,
-  from: Boundary,
-  second: Second,
-  instant: Int,
-  needed: Int,
-  earliest: Int,
-  latest: Int,
-) {
-  spec now = max(needed, instant)
-  spec counts = not goal.excluded.covers(second)
-
-  require goal.schedule.start <= from <= second, goal.schedule.describes(second)
-  require every passed in from..second { not goal.schedule.describes(passed) }
-  require every end: Second { is_after_end(second, end, goal.time_zone) == (instant > end) }
-  require is_narrowed(goal, from, needed, earliest, latest)
-
-  claim is_narrowed(
-    goal,
-    second + 1,
-    now,
-    if counts and second < goal.stop { max(earliest, now) } else { earliest },
-    if counts and second >= goal.stop { min(latest, now - 1) } else { latest },
-  )
-
-  prove every end: Second {
-    keeps_all_before(goal, second + 1, end)
-      == (keeps_all_before(goal, from, end) and end >= instant)
-  }
-
-  prove every end: Second {
-    goal.is_met_before(second + 1, end)
-      == (goal.is_met_before(from, end)
-        and (not counts or (second < goal.stop) == keeps_all_before(goal, second + 1, end)))
-  }
 }
 
 // Later times don't matter to a nearby end, and if any end meets the goal, a nearby one does.
@@ -195,9 +135,6 @@ proof fn ends_far_enough(goal: Goal, from: Boundary, needed: Int, earliest: Int,
   }
 
   far_times_are_decided(goal.time_zone)
-  prove every end: Second {
-    if is_near(goal, end) { goal.is_met_by(end) == goal.is_met_before(from, end) }
-  }
 }
 
 // On UTC's own clocks, an end keeps just the times up to it. So it serves for a local end too.

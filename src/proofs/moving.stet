@@ -38,10 +38,13 @@ proof fn shifts_candidates(
 
   prove day_of(moved.start) == day_of(original.start)
   prove every day: time.DayNumber { moved.has_day(day) == original.has_day(day) }
-  prove every hour in 0..24 { moved.has_hour(hour) == (hour == new_time / 3600) }
-  prove every minute in 0..60 { moved.has_minute(minute) == (minute == new_time / 60 % 60) }
-  prove every second in 0..60 { moved.has_second(second) == (second == new_time % 60) }
-  prove moved.is_only_at(new_time)
+
+  // The rule's parts and the new start leave just the new time.
+  prove moved.is_only_at(new_time) by {
+    prove every hour in 0..24 { moved.has_hour(hour) == (hour == new_time / 3600) }
+    prove every minute in 0..60 { moved.has_minute(minute) == (minute == new_time / 60 % 60) }
+    prove every second in 0..60 { moved.has_second(second) == (second == new_time % 60) }
+  }
 }
 
 // Between a midnight and a second, there are as many candidates at one time of day as at the other.
@@ -155,9 +158,6 @@ internal proof fn describes_only_at(schedule: Schedule, only: SecondOfDay) {
 
   claim every second: Second {
     if schedule.describes(second) { second == at_time(second, only) }
-  } by {
-    unfold schedule.describes(second)
-    unfold schedule.is_candidate(second)
   }
 }
 
@@ -171,7 +171,6 @@ proof fn shifts(original: Schedule, moved: Schedule, old_time: SecondOfDay, new_
     shifts_day(original, moved, old_time, new_time, day_of(second))
     prove if moved.describes(second) { second == at_time(second, new_time) } by {
       shifts_candidates(original, moved, old_time, new_time)
-      unfold moved.describes(second)
     }
   }
 }
@@ -197,18 +196,10 @@ proof fn shifts_count(
 
   claim moved.count_in(moved.start, second) == original.count_in(original.start, last)
 
-  describes_only_at(original, old_time)
   prove every other in first..last {
     original.describes(other) == moved.describes(other + new_time - old_time)
   }
 
-  counting.tallies_agree(
-    first,
-    last,
-    other => original.describes(other),
-    new_time - old_time,
-    other => moved.describes(other),
-  )
   counting.tally_trims(original.start, first, last, last, other => original.describes(other))
 }
 
@@ -291,10 +282,6 @@ proof fn starts_alike(
   claim series.is_endless_at(endless, old_time, new_time)
 
   moves(original, moved, old_time, new_time)
-  prove every second: Second {
-    endless.occurs_at(second)
-      == (second == at_time(second, new_time) and series.would_occur_at(at_time(second, old_time)))
-  }
 
   prove every second: Second {
     if endless.occurs_at(second) {
