@@ -19,6 +19,7 @@ import ./wall_clock {
 pub fn stop_at(end: Second, rule: Rule, start: Second, time_zone: Zone) -> Boundary {
   claim terminates
   claim Schedule { rule, start }.stops_at(result, end, time_zone)
+  claim result <= wall_clock.after_instant(Moment.from_seconds(end), time_zone)
 
   unreached = wall_clock.after_instant(Moment.from_seconds(end), time_zone)
   least = least_offset_near(end, time_zone)

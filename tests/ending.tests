@@ -115,6 +115,14 @@ test "a skipped time that's before the start doesn't end a series" {
   expect first(around_the_jump("2027-03-14T02:31"), 9) == [at("2027-03-14T03:15")]
 }
 
+test "a series has ended once the search has got to its end in UTC, even near a change" {
+  (until, last) = each(("20270313T170000Z", "2027-03-13"), ("20270314T160000Z", "2027-03-14"))
+  rule = Rule.parse("FREQ=MONTHLY;BYMONTHDAY=1;UNTIL={until}")
+  var search = Series(rule, at("2027-03-02"), [], zone.parse_posix(new_york)).occurrences()
+  expect search.next(at("{last}T11:59:59")) == :reached_horizon
+  expect search.next(at("{last}T12:00")) == :ended
+}
+
 test "an end in UTC may be outside the local calendar" {
   expect count_in(tokyo, "99991231T235959Z", "9999-12-31T23:59:59") == 1
   expect count_in(new_york, "00000101T000000Z", "0000-01-01") == 0
