@@ -79,7 +79,7 @@ Also:
 - `Series(…)` succeeds exactly when the rule's BY parts fit its frequency and each other by the RFC's conditions, the start is a whole second, and an `UNTIL` in UTC has a zone.
 - `Rule.parse` returns only rules whose parts fit together.
 
-The proofs take the claims of Stet's `time` and `zone` as given. A program's own `must not panic` doesn't accept this package's proof, and so rejects calls that search, split or move. Use `must only panic explicitly` there.
+The proofs take the claims of Stet's `time` and `zone` as given. A program's own `must not panic` doesn't accept this package's proof, and so rejects calls that make, search, split or move a series. Use `must only panic explicitly` there.
 
 ## What's only tested
 - That src/meaning.stet is a right reading of the RFC. The occurrences are compared with examples from the RFC and with a separate, plain model ([tests/model.tests](tests/model.tests)). [slow/against_dateutil.py](slow/against_dateutil.py) also compares them with python-dateutil.

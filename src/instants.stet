@@ -1,6 +1,6 @@
-// Finds where an end in UTC stops a series. Later local times can have earlier instants: when the
-// clocks jump from 02:00 to 03:00, a skipped 02:30 comes after 03:15. An instant is counted here as
-// the second that UTC shows.
+// Finds where an end in UTC stops a series, and which end would stop it in a given place. Later
+// local times can have earlier instants: when the clocks jump from 02:00 to 03:00, a skipped 02:30
+// comes after 03:15. An instant is counted here as the second that UTC shows.
 
 part proofs/instants
 
