@@ -1,19 +1,23 @@
 # Notes
 
 ## Open questions
-None.
+- Should writing in the UTC form convert a series' times? It doesn't: a series' times are on its own clock, so 09:00 is written as `T090000Z`. Converting the start would shift the later occurrences whenever the clocks change.
+- Can a date carry a rule such as `FREQ=HOURLY` or `BYHOUR=9` that starts at midnight? Such lines are read, but that form is refused in writing, since other calendars would show whole days.
 
 ## Rules that must always hold
-1. I get every date that my rule describes, and no other.
-2. Each occurrence is later than the one before it, so nothing happens twice.
+1. I get every date that my rule describes and every extra time that I gave, and no other.
+2. Each occurrence is later than the one before it, so nothing happens twice, even if an extra time is repeated or my rule gives it too.
 3. A date that doesn't exist, such as February 30, is skipped, and doesn't use up the count.
-4. Nothing occurs before the start, after the end date (even one in UTC, when the clocks change), beyond the count, or at a time that I excluded.
-5. The two halves of a split together give exactly the original occurrences.
+4. My rule gives nothing before the start, after the end date (even one in UTC, when the clocks change) or beyond the count. Nothing occurs at a time that I excluded, not even an extra time.
+5. The two halves of a split together give exactly the original occurrences, including the extra ones.
 6. A search that finds nothing stops at my horizon and says so. It never says that a series has ended while more is to come.
 7. A rule whose parts don't fit together is refused, with the reason.
-8. No rule, whoever wrote it, can make a call crash or run forever.
-9. An end date that isn't written in full is refused, never guessed.
+8. No rule or event, whoever wrote it, can make a call crash or run forever.
+9. A date or a time that isn't written in full is refused, never guessed.
 10. A series that I move to another time of day has exactly the dates that it had. Nothing canceled comes back, and nothing is lost or gained.
+11. Rescheduling takes away exactly one occurrence and adds exactly one.
+12. A series that's written and read back, in the same zone, has exactly the same occurrences.
+13. A line that isn't understood is refused, never skipped.
 
 ## Other rules that a user would notice
 - SPEC.md names no standard. Its example is an iCalendar RRULE, so the package follows RFC 5545, section 3.3.10.
@@ -32,8 +36,20 @@ None.
 - Against an `UNTIL` in UTC, a time that the clocks show twice means the first, and one that they skip is read with the offset from before the jump. If they jump over a time and then go back and show it, it means when it's shown.
 - An `UNTIL` in UTC stops a series at the first time that its rule describes, from its start on, whose instant is after that end, whether or not that time is excluded. Nothing follows it, not even a 03:15 whose instant is earlier than a skipped 02:30's.
 - A rule's text may be in either case and any order, with a leading `RRULE:`, spaces around values and spare semicolons. Unknown parts such as `RSCALE`, repeated parts, `COUNT` with `UNTIL`, and a `COUNT` or an `INTERVAL` of 0 are refused.
-- Each half of a split starts on its own first occurrence, and gets the exclusions on its side of the cut. The earlier half always ends by a `COUNT`. The later one keeps the original's `UNTIL`, or what's left of its `COUNT`.
-- A series that's moved to another time of day starts at that time, and any `BYHOUR`, `BYMINUTE` or `BYSECOND` that it has names that time. It starts on the same date, unless the old start was later in the day than the old time. Then it starts on the next date that its rule describes, or if there's none, its start's date is excluded.
-- In a move, an exclusion at the old time of day moves too, and one of a whole date stays. One at any other time canceled nothing, and is dropped.
+- Extra times are whole seconds. They use none of the count, and may be before the start or after the end. A series has ended when its rule has, and no uncanceled extra time remains.
+- Each half of a split starts on its rule's first occurrence, and gets the exclusions and extra times on its side of the cut. The earlier half always ends by a `COUNT`. The later one keeps the original's `UNTIL`, or what's left of its `COUNT`.
+- A half with only extra times is `FREQ=DAILY;COUNT=1` from the first that isn't canceled, even if that's past the horizon. If all are canceled, it's none. Extra times never change whether a split fails.
+- A series that's moved to another time of day starts at that time, and any `BYHOUR`, `BYMINUTE` or `BYSECOND` that it has names that time. It starts on the same date, unless the old start was later in the day than the old time. Then it starts on the next date that its rule describes, or if there's none, its start's date is excluded (or just its start, if it has extra times).
+- In a move, an exclusion at the old time of day moves too, and one of a whole date stays. One at any other time is dropped, unless it cancels an extra time that stays.
+- In a move, extra times at the old time of day move, and the others stay. It's refused if an occurrence would land on one that stays. A canceled extra time that's already at the new time is dropped, and so is an exclusion that would land on an uncanceled one.
 - A moved series' end keeps its form. One with a time changes by as little as keeps the same dates within it. That includes canceled dates where it can, so that one can be restored.
 - A move is refused for a time with a fraction of a second, for a rule that's more frequent than `DAILY`, and for one whose `BYHOUR`, `BYMINUTE` and `BYSECOND` give several times that exist, or none, whatever `BYSETPOS` picks. It's also refused if no end of the same form gives the same dates, which can happen at either end of the calendar, or where the clocks skip a whole day.
+- Rescheduling excludes the old time if the rule gives it, and takes it out of the extra times. It lifts any exclusion at the new time, and adds an extra time only if it has to. So undoing it leaves nothing behind. An occurrence can't be rescheduled to its own time.
+- In an event's lines, an excluded date cancels that whole day, and an extra date takes the start's time of day. A time without `Z` is on the start's clock. A missing `RRULE` means `FREQ=DAILY;COUNT=1`.
+- Reading needs a zone only for a value or an `UNTIL` in UTC, whatever the start's form. If the start is in UTC, a zone that's supplied is ignored.
+- An exclusion in UTC is read as one for each local time that has that instant. Just after the clocks go forward there are two, and in the second showing of a repeated hour there's none. An extra time in UTC is refused if it's such a second showing, or is outside the years 0 to 9999 on the start's clock.
+- A `TZID` has to be the start's, in the same case. It's refused on a time in UTC, and on a start that's a date. A zone's name can't be empty, or have a double quote or a control character.
+- A repeated parameter is refused, and so is any on an `RRULE`. So is second 60 in a `DTSTART`, an `RDATE` or an `EXDATE`, since no occurrence can be at that time. Spaces around a value are accepted.
+- A refusal gives a line's number in the text, counting blank and folded lines. A folded line has the number of its first piece.
+- Writing gives each value once, leaves `UNTIL` as it is, and quotes a name only if it has `:`, `;` or `,`. It leaves out an exclusion that the form can't show, which canceled nothing: one with a fraction of a second, or in the date form, one that isn't at midnight.
+- The date form is refused unless the start and every extra time are at midnight, and that's the rule's one time of day, as a move counts them. The UTC form is refused if an `UNTIL` in UTC would then give other occurrences, because the series was made in another zone.
