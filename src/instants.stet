@@ -36,7 +36,7 @@ pub fn stop_at(end: Second, rule: Rule, start: Second, time_zone: Zone) -> Bound
     decreases unreached - from
 
     if instant_of(second, time_zone) > end { return second }
-    from = max(from, second) + 1  // The max is for `stet add`, as in Occurrences.next.
+    from = max(from, second) + 1  // The max is for `stet add`, as in RuleSearch.next.
   }
 
   unreached
@@ -128,7 +128,7 @@ pub fn nearest_end(
       }
     }
 
-    from = max(from, second) + 1  // The max is for `stet add`, as in Occurrences.next.
+    from = max(from, second) + 1  // The max is for `stet add`, as in RuleSearch.next.
   }
 
   proof ends_far_enough(goal, from, needed, earliest, latest)

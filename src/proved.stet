@@ -6,6 +6,7 @@ import zone { LocalTime, Zone }
 import ./exclusions { Exclusion }
 import ./meaning { is_after_end }
 import ./occurrences { Next }
+import ./rule_search
 import ./rules { Rule }
 import ./series { ReachedHorizon, Series, describes_only_at }
 import ./wall_clock { SecondOfDay, at_time, boundary_at, second_of }
@@ -32,19 +33,19 @@ pub fn found_by(series: Series, calls: [Call]) -> List<LocalTime> {
   claim if series.rule.end is :count(count) { result.size <= count }
 
   var search = series.occurrences(), found = List<LocalTime>()
-  spec fresh = search
+  spec fresh = search.of_rule
   for call in calls {
-    invariant search.follows(fresh, found.size)
-    invariant if found.last() is some(last) { second_of(last) < search.position }
+    invariant search.of_rule.follows(fresh, found.size)
+    invariant if found.last() is some(last) { second_of(last) < search.of_rule.position }
     invariant every occurrence in found { is_in_bounds(series, occurrence) }
 
-    spec before = search
+    spec before = search.of_rule
     match call {
       :skip_to(earliest) => search.skip_to(earliest)
       :next(horizon) => if search.next(horizon) is :found(occurrence) { found.push(occurrence) }
     }
 
-    proof series.schedule().counts_add(fresh.position, before.position, search.position)
+    proof series.schedule().counts_add(fresh.position, before.position, search.of_rule.position)
   }
 
   found
@@ -116,15 +117,15 @@ pub fn answer_after(series: Series, calls: [Call], horizon: LocalTime) -> (List<
   claim if series.is_over_at(second_of(horizon) + 1) { result.1 != :reached_horizon }
 
   var search = series.occurrences(), found = List<LocalTime>()
-  spec fresh = search
+  spec fresh = search.of_rule
   for index, call in calls {
-    invariant search.follows(fresh, 0)
+    invariant search.of_rule.follows(fresh, 0)
     invariant every at: LocalTime {
       is_owed(series, calls[..index], found, at)
         == (at.time.ms == 0 and search.is_due(second_of(at)))
     }
 
-    spec before = search
+    spec before = search.of_rule
     match call {
       :skip_to(earliest) => {
         search.skip_to(earliest)
@@ -137,13 +138,13 @@ pub fn answer_after(series: Series, calls: [Call], horizon: LocalTime) -> (List<
       :next(limit) => if search.next(limit) is :found(occurrence) { found.push(occurrence) }
     }
 
-    proof occurrences.keeps_the_rest(search, before)
-    proof series.schedule().counts_add(fresh.position, before.position, search.position)
+    proof rule_search.keeps_the_rest(search.of_rule, before)
+    proof series.schedule().counts_add(fresh.position, before.position, search.of_rule.position)
   }
 
-  spec before = search
+  spec before = search.of_rule
   next = search.next(horizon)
-  proof occurrences.keeps_the_rest(search, before)
+  proof rule_search.keeps_the_rest(search.of_rule, before)
   (found, next)
 }
 
@@ -157,18 +158,18 @@ pub fn listed_between(series: Series, first: LocalTime, last: LocalTime) -> List
 
   var window = series.between(first, last), found = List<LocalTime>()
   loop {
-    invariant if found.last() is some(latest) { second_of(latest) < window.search.position }
+    invariant if found.last() is some(latest) { second_of(latest) < window.search.of_rule.position }
     invariant every at in found { not is_earlier(last, at) }
     invariant every at: LocalTime {
       (found.has(at) or (at.time.ms == 0 and window.search.is_due(second_of(at))))
         == (occurs(series, at) and not is_earlier(at, first))
     }
 
-    decreases wall_clock.last_second + 1 - window.search.position
+    decreases wall_clock.last_second + 1 - window.search.of_rule.position
 
-    spec before = window.search
+    spec before = window.search.of_rule
     next = window.next()
-    proof occurrences.keeps_the_rest(window.search, before)
+    proof rule_search.keeps_the_rest(window.search.of_rule, before)
     found.push(next else return found)
   }
 }

@@ -8,8 +8,9 @@ import ./counting { tally }
 import ./exclusions { Excluded, Exclusion, is_excluded }
 import ./instants
 import ./meaning { Schedule, is_after_end, period_around }
-import ./occurrences { Limit, Occurrences, Window, is_reached }
+import ./occurrences { Occurrences, Window }
 import ./pattern { Pattern }
+import ./rule_search { Limit, RuleSearch, is_reached }
 import ./rules { Conflict, End, Frequency, Rule }
 import ./timetable
 import ./wall_clock {
@@ -107,12 +108,18 @@ internal spec fn Series.is_over_at(self, boundary: Int) -> Bool {
 
 // Begins a search at the start of the series. Nothing is looked for until `next` is called.
 pub fn Series.occurrences(self) -> Occurrences {
+  claim every second: Second { result.is_due(second) == @occurs_at(second) }
+
+  occurrences.begin(@search_rule())
+}
+
+fn Series.search_rule(self) -> RuleSearch {
   claim result.limit == @limit
   claim result.position == second_of(@start) and result.pattern.schedule == @schedule()
   claim every second: Second { result.is_due(second) == @occurs_at(second) }
 
   start = second_of(@start)
-  occurrences.begin(Pattern(@rule, start), Excluded(@exclusions), start, @limit)
+  rule_search.begin(Pattern(@rule, start), Excluded(@exclusions), start, @limit)
 }
 
 // Goes through the occurrences from one time to another, including both.
@@ -123,8 +130,8 @@ pub fn Series.between(self, first: LocalTime, last: LocalTime) -> Window {
   }
 
   var search = @occurrences()
-  spec fresh = search
+  spec fresh = search.of_rule
   search.skip_to(first)
-  proof occurrences.keeps_the_rest(search, fresh)
+  proof rule_search.keeps_the_rest(search.of_rule, fresh)
   search.through(last)
 }

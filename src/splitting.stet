@@ -61,14 +61,14 @@ spec fn starts_on_occurrence(half: Series?) -> Bool {
 fn Series.earlier_half(self, cut: LocalTime) -> Series? {
   claim @is_earlier_half(result, cut)
 
-  var search = @occurrences()
+  var search = @search_rule()
   spec fresh = search
   next = search.next(cut)
-  proof occurrences.keeps_the_rest(search, fresh)
+  proof rule_search.keeps_the_rest(search, fresh)
   :found(start) = next else return none
   if not is_before(start, cut) { return none }
   prove search.position == second_of(start) + 1
-  count = 1 + occurrences.count_to(search, boundary_at(cut))
+  count = 1 + rule_search.count_to(search, boundary_at(cut))
   half = Series {
     rule: Rule { ..@rule, end: :count(count) },
     start,
@@ -101,13 +101,13 @@ fn Series.later_half(self, cut: LocalTime, horizon: LocalTime) -> Series? {
   claim if succeeds { @is_later_half(result, cut) }
   claim fails == @is_undecided(cut, horizon)
 
-  var search = @occurrences()
+  var search = @search_rule()
   spec fresh = search
   search.skip_to(cut)
-  proof occurrences.keeps_the_rest(search, fresh)
+  proof rule_search.keeps_the_rest(search, fresh)
   spec at_cut = search
   next = search.next(horizon)
-  proof occurrences.keeps_the_rest(search, at_cut)
+  proof rule_search.keeps_the_rest(search, at_cut)
   start = match next {
     :found(first) => first
     :ended => return none
