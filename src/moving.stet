@@ -46,7 +46,7 @@ pub fn Series.moved_to(self, time_of_day: TimeOfDay, time_zone: Zone? = none) ->
 
   claim if succeeds and result.rule.end is :until(:utc(last)) {
     time_zone is some(known) and every second: Second {
-      not result.occurs_at(second) or not is_after_end(second, second_of(last), known)
+      not result.rule_occurs_at(second) or not is_after_end(second, second_of(last), known)
     }
   }
 
@@ -63,8 +63,8 @@ pub fn Series.moved_to(self, time_of_day: TimeOfDay, time_zone: Zone? = none) ->
 // Whether another series occurs at a new time on just the dates that this one occurs at the old.
 spec fn Series.is_moved(self, moved: Series, old_time: SecondOfDay, new_time: SecondOfDay) -> Bool {
   every second: Second {
-    moved.occurs_at(second)
-      == (second == at_time(second, new_time) and @occurs_at(at_time(second, old_time)))
+    moved.rule_occurs_at(second)
+      == (second == at_time(second, new_time) and @rule_occurs_at(at_time(second, old_time)))
   }
 }
 
@@ -118,7 +118,8 @@ fn Series.endless_at(self, old_time: SecondOfDay, new_time: SecondOfDay) -> Seri
   }
 
   start = local_time(second_on(day, new_time))
-  endless = Series { rule: endless_rule_at(@rule, new_time), start, exclusions, limit: :endless }
+  rule = endless_rule_at(@rule, new_time)
+  endless = Series { rule, start, exclusions, extra_times: [], limit: :endless }
   proof starts_alike(self, endless, old_time, new_time)
   endless
 }
@@ -178,7 +179,9 @@ spec fn Series.is_right_end(self, endless: Series, end: End, shift: Int, time_zo
   match end {
     :endless | :count(_) | :until(:date(_)) => true
     :until(:local(last)) => every second: Second {
-      if endless.occurs_at(second) { (second < old_stop + shift) == (second <= second_of(last)) }
+      if endless.rule_occurs_at(second) {
+        (second < old_stop + shift) == (second <= second_of(last))
+      }
     }
     :until(:utc(last)) =>
       time_zone is some(known) and endless.is_cut_at(old_stop + shift, second_of(last), known)
@@ -194,7 +197,7 @@ spec fn Series.has_no_end(self, endless: Series, shift: Int, time_zone: Zone?) -
 // Whether an end in UTC would keep just the occurrences before a boundary.
 spec fn Series.is_cut_at(self, stop: Int, end: Second, time_zone: Zone) -> Bool {
   every second: Second {
-    if @occurs_at(second) {
+    if @rule_occurs_at(second) {
       (second < stop) == @schedule().gets_to(second, end, time_zone)
     }
   }

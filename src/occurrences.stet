@@ -1,32 +1,105 @@
-// Goes through a series' occurrences, one at a time.
+// Goes through a series' occurrences one at a time, merging its rule's with its extra times.
 
 import zone { LocalTime }
+import ./extras { is_extra }
 import ./rule_search { RuleSearch }
-import ./wall_clock { Second }
+import ./wall_clock {
+  Boundary, Second, boundary_at, first_second, is_before, local_time, second_of,
+}
 
 // What a search for the next occurrence comes to.
 pub type Next =
   | found(LocalTime)
-  // The count is used up or the end date has been reached, so no horizon would find any more.
+  // The count is used up or the end date has been reached, and no extra time remains, so no horizon
+  // would find any more.
   | ended
   // There's nothing more up to the horizon. A later horizon may find something, or it may not.
   | reached_horizon
 
 // A search can't be copied, since the copy and the original would both give the same occurrences.
-pub unique type Occurrences { internal readonly of_rule: RuleSearch }
+pub unique type Occurrences {
+  internal readonly of_rule: RuleSearch,
+  // The extra times that aren't canceled.
+  internal readonly extras: List<Second>,
+  // Everything before this has been given or skipped. The rule's search may be further on.
+  internal readonly position: Boundary,
+}
+  claim @extras.is_sorted()
+  claim @of_rule.position >= @position or @of_rule.has_ended()
 
-pub fn begin(take of_rule: RuleSearch) -> Occurrences { Occurrences { of_rule } }
+pub fn begin(take of_rule: RuleSearch, extra_times: [LocalTime]) -> Occurrences {
+  claim identical(result.of_rule, old of_rule) and result.position == first_second
+  claim every second: Second {
+    result.extras.has(second)
+      == (is_extra(extra_times, second) and not (old of_rule).excluded.covers(second))
+  }
+
+  uncanceled = extras.uncanceled(extra_times, of_rule.excluded)
+  Occurrences { of_rule, extras: uncanceled, position: first_second }
+}
 
 // Finds the next occurrence, if it's no later than the horizon. After :reached_horizon, a call with
 // a later one carries on from there.
-pub fn Occurrences.next(edit self, horizon: LocalTime) -> Next { @of_rule.next(horizon) }
+pub fn Occurrences.next(edit self, horizon: LocalTime) -> Next {
+  claim terminates
+  claim @follows(old self, Int(result is :found(found) and not @extras.has(second_of(found))))
+  claim match result {
+    :found(occurrence) => occurrence.time.ms == 0
+      and not is_before(horizon, occurrence)
+      and (old self).is_due(second_of(occurrence))
+      and @position == second_of(occurrence) + 1
+      and every second in first_second..second_of(occurrence) { not (old self).is_due(second) }
+    :ended => @position == old @position and @has_ended()
+    :reached_horizon => @position == old @position
+      and not @has_ended()
+      and (@of_rule.position > second_of(horizon) or @of_rule.has_ended())
+      and every second in first_second..second_of(horizon) + 1 { not @is_due(second) }
+  }
 
-// Passes over the occurrences that are earlier than a time, without listing them. They still use up
-// the count. A search never goes back, so this does nothing if it's already past that time.
-pub fn Occurrences.skip_to(edit self, earliest: LocalTime) { @of_rule.skip_to(earliest) }
+  upcoming = @extras.get(@extras.partition_point(second => second < @position))
+  occurrence = if upcoming is some(extra) and extra <= second_of(horizon) {
+    // The rule's search stops at the extra time, or it could find one that isn't to be given yet.
+    if @of_rule.next(local_time(extra)) is :found(first) { first } else { local_time(extra) }
+  } else {
+    match @of_rule.next(horizon) {
+      :found(first) => first
+      :ended if upcoming is none => return :ended
+      :ended | :reached_horizon => return :reached_horizon
+    }
+  }
+
+  @position = second_of(occurrence) + 1
+  :found(occurrence)
+}
+
+// Passes over the occurrences that are earlier than a time, without listing them. The rule's still
+// use up the count. A search never goes back, so this does nothing if it's already past that time.
+pub fn Occurrences.skip_to(edit self, earliest: LocalTime) {
+  claim @follows(old self, 0) and @position == max(old @position, boundary_at(earliest))
+
+  @of_rule.skip_to(earliest)
+  @position = max(@position, boundary_at(earliest))
+}
+
+// Whether this could be a later state of a search, which has found so many of the rule's
+// occurrences meanwhile. What's due from its position on is what was due before.
+pub spec fn Occurrences.follows(self, earlier: Occurrences, found: Int) -> Bool {
+  @of_rule.follows(earlier.of_rule, found)
+    and @extras == earlier.extras
+    and @position >= earlier.position
+    and every second: Second {
+      @is_due(second) == (earlier.is_due(second) and second >= @position)
+    }
+}
 
 // Whether a search has yet to give the occurrence at a second.
-internal spec fn Occurrences.is_due(self, second: Second) -> Bool { @of_rule.is_due(second) }
+internal spec fn Occurrences.is_due(self, second: Second) -> Bool {
+  @of_rule.is_due(second) or (second >= @position and @extras.has(second))
+}
+
+internal spec fn Occurrences.has_ended(self) -> Bool {
+  @of_rule.has_ended() and every extra in @extras { extra < @position }
+}
 
 // The occurrences in a range of time, for a `for` loop.
 pub type Window { internal readonly search: Occurrences, internal readonly last: LocalTime }

@@ -6,14 +6,13 @@ import zone { LocalTime, Zone }
 import ./exclusions { Exclusion }
 import ./meaning { is_after_end }
 import ./occurrences { Next }
-import ./rule_search
 import ./rules { Rule }
 import ./series { ReachedHorizon, Series, describes_only_at }
 import ./wall_clock { SecondOfDay, at_time, boundary_at, second_of }
 
 pub type Call = next(horizon: LocalTime) | skip_to(LocalTime)
 
-// These two are in a caller's terms, and use none of the package's arithmetic.
+// These are in a caller's terms, and use none of the package's arithmetic.
 spec fn is_earlier(a: LocalTime, b: LocalTime) -> Bool {
   a.date < b.date or (a.date == b.date and a.time < b.time)
 }
@@ -22,22 +21,36 @@ spec fn is_in_bounds(series: Series, occurrence: LocalTime) -> Bool {
   not is_earlier(occurrence, series.start)
     and (series.rule.end is not :until(:date(date)) or occurrence.date <= date)
     and (series.rule.end is not :until(:local(last)) or not is_earlier(last, occurrence))
-    and not series.exclusions.has(:at(occurrence))
-    and not series.exclusions.has(:on(occurrence.date))
+    and not is_canceled(series, occurrence)
+}
+
+spec fn is_canceled(series: Series, at: LocalTime) -> Bool {
+  series.exclusions.has(:at(at)) or series.exclusions.has(:on(at.date))
+}
+
+spec fn is_uncanceled_extra(series: Series, at: LocalTime) -> Bool {
+  series.extra_times.has(at) and not is_canceled(series, at)
 }
 
 pub fn found_by(series: Series, calls: [Call]) -> List<LocalTime> {
   claim terminates
   claim every index in 1..result.size { is_earlier(result[index - 1], result[index]) }
-  claim every occurrence in result { is_in_bounds(series, occurrence) }
-  claim if series.rule.end is :count(count) { result.size <= count }
+  claim every occurrence in result {
+    is_in_bounds(series, occurrence) or is_uncanceled_extra(series, occurrence)
+  }
+
+  claim if series.rule.end is :count(count) {
+    result.count(at => not series.extra_times.has(at)) <= count
+  }
 
   var search = series.occurrences(), found = List<LocalTime>()
-  spec fresh = search.of_rule
+  spec fresh = search
   for call in calls {
-    invariant search.of_rule.follows(fresh, found.size)
-    invariant if found.last() is some(last) { second_of(last) < search.of_rule.position }
-    invariant every occurrence in found { is_in_bounds(series, occurrence) }
+    invariant search.follows(fresh, found.count(at => not series.extra_times.has(at)))
+    invariant if found.last() is some(last) { second_of(last) < search.position }
+    invariant every occurrence in found {
+      is_in_bounds(series, occurrence) or is_uncanceled_extra(series, occurrence)
+    }
 
     spec before = search.of_rule
     match call {
@@ -45,7 +58,8 @@ pub fn found_by(series: Series, calls: [Call]) -> List<LocalTime> {
       :next(horizon) => if search.next(horizon) is :found(occurrence) { found.push(occurrence) }
     }
 
-    proof series.schedule().counts_add(fresh.position, before.position, search.of_rule.position)
+    proof series.schedule()
+      .counts_add(fresh.of_rule.position, before.position, search.of_rule.position)
   }
 
   found
@@ -62,32 +76,37 @@ pub proof fn bounds_are_exact(series: Series, at: LocalTime) {
   require at.time.ms == 0, series.rule.end is not :until(:utc(_))
 
   claim occurs(series, at)
-    == (series.schedule().describes(second_of(at))
-      and is_in_bounds(series, at)
-      and (series.rule.end is not :count(count) or counted < count))
+    == (is_uncanceled_extra(series, at)
+      or (series.schedule().describes(second_of(at))
+        and is_in_bounds(series, at)
+        and (series.rule.end is not :count(count) or counted < count)))
 }
 
-// Nothing occurs after an end in UTC, and it leaves out nothing before the first time that's after
-// it.
+// Only extra times occur after an end in UTC, and it leaves out nothing before the first time
+// that's after it.
 pub proof fn ends_in_utc(
   rule: Rule,
   start: LocalTime,
   exclusions: List<Exclusion>,
   time_zone: Zone,
+  extra_times: List<LocalTime>,
   last: LocalTime,
   at: LocalTime,
 ) {
   require rule.end == :until(:utc(last)), at.time.ms == 0
 
-  claim if Series(rule, start, exclusions, time_zone) returns series {
-    not occurs(series, at) or not is_after_end(second_of(at), second_of(last), time_zone)
+  claim if Series(rule, start, exclusions, time_zone, extra_times) returns series {
+    not occurs(series, at)
+      or extra_times.has(at)
+      or not is_after_end(second_of(at), second_of(last), time_zone)
   }
 
-  claim if Series(rule, start, exclusions, time_zone) returns series {
+  claim if Series(rule, start, exclusions, time_zone, extra_times) returns series {
     occurs(series, at)
-      == (series.schedule().describes(second_of(at))
-        and is_in_bounds(series, at)
-        and series.schedule().gets_to(second_of(at), second_of(last), time_zone))
+      == (is_uncanceled_extra(series, at)
+        or (series.schedule().describes(second_of(at))
+          and is_in_bounds(series, at)
+          and series.schedule().gets_to(second_of(at), second_of(last), time_zone)))
   }
 }
 
@@ -114,12 +133,16 @@ pub fn answer_after(series: Series, calls: [Call], horizon: LocalTime) -> (List<
     :ended => every at: LocalTime { not is_owed(series, calls, given, at) }
   }
 
-  claim if series.is_over_at(second_of(horizon) + 1) { result.1 != :reached_horizon }
+  claim if series.is_over_at(second_of(horizon) + 1) and result.1 == :reached_horizon {
+    any extra in series.extra_times { is_owed(series, calls, given, extra) }
+  }
+
+  claim if series.rule.end == :endless { result.1 != :ended }
 
   var search = series.occurrences(), found = List<LocalTime>()
-  spec fresh = search.of_rule
+  spec fresh = search
   for index, call in calls {
-    invariant search.of_rule.follows(fresh, 0)
+    invariant search.follows(fresh, 0)
     invariant every at: LocalTime {
       is_owed(series, calls[..index], found, at)
         == (at.time.ms == 0 and search.is_due(second_of(at)))
@@ -138,13 +161,11 @@ pub fn answer_after(series: Series, calls: [Call], horizon: LocalTime) -> (List<
       :next(limit) => if search.next(limit) is :found(occurrence) { found.push(occurrence) }
     }
 
-    proof rule_search.keeps_the_rest(search.of_rule, before)
-    proof series.schedule().counts_add(fresh.position, before.position, search.of_rule.position)
+    proof series.schedule()
+      .counts_add(fresh.of_rule.position, before.position, search.of_rule.position)
   }
 
-  spec before = search.of_rule
   next = search.next(horizon)
-  proof rule_search.keeps_the_rest(search.of_rule, before)
   (found, next)
 }
 
@@ -158,19 +179,16 @@ pub fn listed_between(series: Series, first: LocalTime, last: LocalTime) -> List
 
   var window = series.between(first, last), found = List<LocalTime>()
   loop {
-    invariant if found.last() is some(latest) { second_of(latest) < window.search.of_rule.position }
+    invariant if found.last() is some(latest) { second_of(latest) < window.search.position }
     invariant every at in found { not is_earlier(last, at) }
     invariant every at: LocalTime {
       (found.has(at) or (at.time.ms == 0 and window.search.is_due(second_of(at))))
         == (occurs(series, at) and not is_earlier(at, first))
     }
 
-    decreases wall_clock.last_second + 1 - window.search.of_rule.position
+    decreases wall_clock.last_second + 1 - window.search.position
 
-    spec before = window.search.of_rule
-    next = window.next()
-    proof rule_search.keeps_the_rest(window.search.of_rule, before)
-    found.push(next else return found)
+    found.push(window.next() else return found)
   }
 }
 

@@ -1,4 +1,4 @@
-// A repeating event: a rule, and the local time that it starts from.
+// A repeating event: a rule, the local time that it starts from, and the exceptions to it.
 
 part moving, splitting, proofs/moving, proofs/splitting
 
@@ -6,6 +6,7 @@ import time { TimeOfDay }
 import zone { LocalTime, Zone }
 import ./counting { tally }
 import ./exclusions { Excluded, Exclusion, is_excluded }
+import ./extras { is_extra }
 import ./instants
 import ./meaning { Schedule, is_after_end, period_around }
 import ./occurrences { Occurrences, Window }
@@ -22,10 +23,12 @@ pub type Series {
   pub readonly rule: Rule,
   pub readonly start: LocalTime,
   pub readonly exclusions: List<Exclusion>,
+  pub readonly extra_times: List<LocalTime>,
   // The rule's end, on the local clock.
   limit: Limit,
 }
   claim @rule.fits_together() and @start.time.ms == 0
+  claim every extra in @extra_times { extra.time.ms == 0 }
   claim match @rule.end {
     :endless => @limit == :endless
     :count(count) => @limit == :remaining(count)
@@ -36,40 +39,47 @@ pub type Series {
 
 pub Series is Equal
 
-pub type SeriesError = fractional_start | zone_needed
+pub type SeriesError = fractional_start | zone_needed | fractional_extra_time
 
 pub SeriesError is Shown {
   fn text(self) -> Text {
     match self {
       :fractional_start => "a series has to start on a whole second"
       :zone_needed => "the rule's UNTIL is in UTC, so the series needs the time zone of its start"
+      :fractional_extra_time => "an extra time has to be a whole second"
     }
   }
 }
 
 // The start is an occurrence only if it matches the rule. An occurrence that's excluded still uses
 // up the count. The zone is the one that the start is in, and is used only for an UNTIL that's in
-// UTC.
+// UTC. Extra times may be in any order, and aren't bounded by the start, the end or the count.
 pub fn Series.new(
   take rule: Rule,
   start: LocalTime,
   take exclusions: List<Exclusion> = [],
   time_zone: Zone? = none,
+  take extra_times: List<LocalTime> = [],
 ) -> Series fails Conflict | SeriesError {
   claim succeeds
     == ((old rule).fits_together()
       and start.time.ms == 0
-      and ((old rule).end is not :until(:utc(_)) or time_zone is not none))
+      and ((old rule).end is not :until(:utc(_)) or time_zone is not none)
+      and every extra in old extra_times { extra.time.ms == 0 })
   claim if succeeds {
-    result.rule == old rule and result.start == start and result.exclusions == old exclusions
+    result.rule == old rule
+      and result.start == start
+      and result.exclusions == old exclusions
+      and result.extra_times == old extra_times
   }
 
   if rule.conflict() is some(conflict) { fail conflict }
 
   // Occurrences are whole seconds, so the one that was meant to be first would be before the start.
   if start.time.ms != 0 { fail SeriesError.fractional_start }
+  if extra_times.any(extra => extra.time.ms != 0) { fail SeriesError.fractional_extra_time }
   limit = limit_of(rule, second_of(start), time_zone)
-  Series { rule, start, exclusions, limit }
+  Series { rule, start, exclusions, extra_times, limit }
 }
 
 fn limit_of(rule: Rule, start: Second, time_zone: Zone?) -> Limit {
@@ -90,9 +100,17 @@ internal spec fn Series.schedule(self) -> Schedule {
   Schedule { rule: @rule, start: second_of(@start) }
 }
 
-// A series occurs at the seconds that its rule describes, from its start to its end, unless they're
-// excluded. The count goes to those seconds and no others, whether or not they're excluded.
 internal spec fn Series.occurs_at(self, second: Second) -> Bool {
+  @rule_occurs_at(second) or @extra_occurs_at(second)
+}
+
+internal spec fn Series.extra_occurs_at(self, second: Second) -> Bool {
+  is_extra(@extra_times, second) and not is_excluded(@exclusions, second)
+}
+
+// A rule occurs at the seconds that it describes, from its start to its end, unless they're
+// excluded. The count goes to those seconds and no others, whether or not they're excluded.
+internal spec fn Series.rule_occurs_at(self, second: Second) -> Bool {
   is_reached(@schedule(), second_of(@start), @limit, second)
     and not is_excluded(@exclusions, second)
 }
@@ -108,15 +126,22 @@ internal spec fn Series.is_over_at(self, boundary: Int) -> Bool {
 
 // Begins a search at the start of the series. Nothing is looked for until `next` is called.
 pub fn Series.occurrences(self) -> Occurrences {
+  claim result.of_rule.limit == @limit and result.position == first_second
+  claim result.of_rule.position == second_of(@start)
+    and result.of_rule.pattern.schedule == @schedule()
+  claim every second: Second { result.extras.has(second) == @extra_occurs_at(second) }
   claim every second: Second { result.is_due(second) == @occurs_at(second) }
 
-  occurrences.begin(@search_rule())
+  occurrences.begin(@search_rule(), @extra_times)
 }
 
 fn Series.search_rule(self) -> RuleSearch {
   claim result.limit == @limit
   claim result.position == second_of(@start) and result.pattern.schedule == @schedule()
-  claim every second: Second { result.is_due(second) == @occurs_at(second) }
+  claim every second: Second { result.is_due(second) == @rule_occurs_at(second) }
+  claim every second: Second {
+    result.excluded.covers(second) == is_excluded(@exclusions, second)
+  }
 
   start = second_of(@start)
   rule_search.begin(Pattern(@rule, start), Excluded(@exclusions), start, @limit)
@@ -130,8 +155,6 @@ pub fn Series.between(self, first: LocalTime, last: LocalTime) -> Window {
   }
 
   var search = @occurrences()
-  spec fresh = search.of_rule
   search.skip_to(first)
-  proof rule_search.keeps_the_rest(search.of_rule, fresh)
   search.through(last)
 }

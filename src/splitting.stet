@@ -33,27 +33,27 @@ pub fn Series.split(self, cut: LocalTime, horizon: LocalTime) -> Halves fails Re
 // Whether it would take a later horizon to tell if there's a later half.
 spec fn Series.is_undecided(self, cut: LocalTime, horizon: LocalTime) -> Bool {
   not @is_over_at(max(boundary_at(cut), second_of(horizon) + 1))
-    and every second in boundary_at(cut)..second_of(horizon) + 1 { not @occurs_at(second) }
+    and every second in boundary_at(cut)..second_of(horizon) + 1 { not @rule_occurs_at(second) }
 }
 
 spec fn Series.is_earlier_half(self, half: Series?, cut: LocalTime) -> Bool {
   starts_on_occurrence(half) and every second: Second {
-    half_occurs_at(half, second) == (@occurs_at(second) and second < boundary_at(cut))
+    half_occurs_at(half, second) == (@rule_occurs_at(second) and second < boundary_at(cut))
   }
 }
 
 spec fn Series.is_later_half(self, half: Series?, cut: LocalTime) -> Bool {
   starts_on_occurrence(half) and every second: Second {
-    half_occurs_at(half, second) == (@occurs_at(second) and second >= boundary_at(cut))
+    half_occurs_at(half, second) == (@rule_occurs_at(second) and second >= boundary_at(cut))
   }
 }
 
 spec fn half_occurs_at(half: Series?, second: Second) -> Bool {
-  half is some(series) and series.occurs_at(second)
+  half is some(series) and series.rule_occurs_at(second)
 }
 
 spec fn starts_on_occurrence(half: Series?) -> Bool {
-  half is not some(series) or series.occurs_at(second_of(series.start))
+  half is not some(series) or series.rule_occurs_at(second_of(series.start))
 }
 
 // This half ends by a COUNT, which means the same to every reader. An UNTIL would have to be a
@@ -73,6 +73,7 @@ fn Series.earlier_half(self, cut: LocalTime) -> Series? {
     rule: Rule { ..@rule, end: :count(count) },
     start,
     exclusions: @exclusions.filter(exclusion => exclusion.begins_before(cut)),
+    extra_times: [],
     limit: :remaining(count),
   }
 
@@ -123,7 +124,7 @@ fn Series.later_half(self, cut: LocalTime, horizon: LocalTime) -> Series? {
 
   :remaining(rest) = search.limit else {
     proof counts_from(@schedule(), Schedule { rule: @rule, start: second_of(start) })
-    return Series { ..self, start, exclusions: kept }
+    return Series { ..self, start, exclusions: kept, extra_times: [] }
   }
 
   count = 1 + rest
@@ -132,5 +133,5 @@ fn Series.later_half(self, cut: LocalTime, horizon: LocalTime) -> Series? {
   proof @schedule().counts_add(fresh.position, at_cut.position, second_of(start))
   prove search.position == second_of(start) + 1
   prove @limit == :remaining(count + @schedule().count_in(second_of(@start), second_of(start)))
-  Series { rule, start, exclusions: kept, limit: :remaining(count) }
+  Series { rule, start, exclusions: kept, extra_times: [], limit: :remaining(count) }
 }

@@ -12,9 +12,15 @@ test "many samples have occurrences and an end in UTC" {
   expect drawn.count(one => one.series.rule.end is :until(:utc(_)) and one.expected.size > 0) > 10
 }
 
-test "a series has the model's occurrences" (seed: Int) {
+fn with_and_without_extras(seed: Int) -> List<samples.Sample> {
   sample = samples.draw(seed)
-  expect first(sample.series, sample.expected.size + 1, sample.horizon) == sample.expected
+  [sample, sample.with_extras(seed)]
+}
+
+test "a series has the model's occurrences" (seed: Int) {
+  for sample in with_and_without_extras(seed) {
+    expect first(sample.series, sample.expected.size + 1, sample.horizon) == sample.expected
+  }
 }
 
 test "an end in UTC leaves the model's occurrences, and none after it, however the clocks change" (
@@ -28,15 +34,19 @@ test "an end in UTC leaves the model's occurrences, and none after it, however t
 }
 
 test "skipping ahead gives the rest of the model's occurrences" (seed: Int) {
-  sample = samples.draw(seed)
-  for cut in sample.cuts() {
-    expect sample.series.between(cut, sample.horizon).list()
-      == sample.expected.filter(one => moment(one) >= moment(cut))
+  for sample in with_and_without_extras(seed) {
+    for cut in sample.cuts() {
+      expect sample.series.between(cut, sample.horizon).list()
+        == sample.expected.filter(one => moment(one) >= moment(cut))
+    }
   }
 }
 
 test "stopping at horizons on the way, in any order, loses nothing" (seed: Int) {
-  sample = samples.draw(seed)
+  for sample in with_and_without_extras(seed) { expect_nothing_lost(sample) }
+}
+
+fn expect_nothing_lost(sample: samples.Sample) {
   var search = sample.series.occurrences(), found = List<LocalTime>()
   for horizon in sample.cuts() + [sample.horizon] {
     while search.next(horizon) is :found(one) { found.push(one) }

@@ -9,8 +9,16 @@ pub fn at(text: Str) -> LocalTime {
   (zone.parse_iso8601(text) else panic("a test's times are valid")).local_time()
 }
 
-pub fn series_of(rule: Str, start: Str, take exclusions: List<Exclusion> = []) -> Series {
-  Series(Rule.parse(rule), at(start), exclusions)
+// Reads several times in 2027, such as "03-01T09:00 03-08T09:00".
+pub fn times(text: Str) -> List<LocalTime> { text.words().map(word => at("2027-{word}")) }
+
+pub fn series_of(
+  rule: Str,
+  start: Str,
+  take exclusions: List<Exclusion> = [],
+  extras: Str = "",
+) -> Series {
+  Series(Rule.parse(rule), at(start), exclusions, extra_times: times(extras))
 }
 
 // Lists the first occurrences of a series, up to a number of them.

@@ -12,6 +12,7 @@ pub fn occurrences(
   exclusions: [Exclusion],
   time_zone: Zone,
   horizon: LocalTime,
+  extra_times: [LocalTime] = [],
 ) -> List<LocalTime> {
   var found = List<LocalTime>(), number = 0
   loop {
@@ -32,6 +33,9 @@ pub fn occurrences(
     )
   }
 
+  found.extend(extra_times.filter(one => moment(one) <= moment(horizon)))
+  found.sort_by(moment)
+  found.dedup()
   found.filter(one => not exclusions.has(:at(one)) and not exclusions.has(:on(one.date)))
 }
 

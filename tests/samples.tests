@@ -94,6 +94,29 @@ fn draw_zone(edit rng: Rng, near: LocalTime, step: Duration) -> Zone {
   Zone.from_changes(offsets[0], changes)
 }
 
+// Adds extra times and more exclusions, which often meet each other and the rule's times.
+pub fn Sample.with_extras(self, seed: Int) -> Sample {
+  var rng = random.new(u64.wrap(seed) +% 1)
+  (rule, start) = (@series.rule, @series.start)
+  landmarks = [start] + model.occurrences(rule, start, [], @time_zone, @horizon).last_items(4)
+  shifts = [0s, 0s, -1s, 1s, -8h, 8h, -24h, 24h, 48h]
+  nearby = landmarks.flat_map(one => shifts.map(shift => plus(one, shift)))
+  times = nearby.filter(one => model.moment(one) <= model.moment(@horizon))
+  extra_times = List.filled_by(1 + rng.below(8), _ => times[rng.below(times.size)])
+
+  var exclusions = copy @series.exclusions
+  for one in extra_times + landmarks {
+    if rng.below(5) == 0 { exclusions.push(:at(one)) }
+    if rng.below(20) == 0 { exclusions.push(:on(one.date)) }
+  }
+
+  Sample {
+    ..self,
+    series: Series(rule, start, exclusions, @time_zone, extra_times),
+    expected: model.occurrences(rule, start, exclusions, @time_zone, @horizon, extra_times),
+  }
+}
+
 // Returns times to cut a series at: on, beside and between its occurrences and its exclusions.
 pub fn Sample.cuts(self) -> List<LocalTime> {
   var landmarks: List<LocalTime> = [@series.start]

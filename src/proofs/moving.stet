@@ -242,9 +242,9 @@ spec fn Series.is_endless_at(
   new_time: SecondOfDay,
 ) -> Bool {
   endless.limit == :endless and every second: Second {
-    endless.occurs_at(second)
+    endless.rule_occurs_at(second)
         == (second == at_time(second, new_time) and @would_occur_at(at_time(second, old_time)))
-      and (not endless.occurs_at(second)
+      and (not endless.rule_occurs_at(second)
         or endless.schedule().count_in(second_of(endless.start), second)
           == @schedule().count_in(second_of(@start), at_time(second, old_time)))
   }
@@ -284,7 +284,7 @@ proof fn starts_alike(
   moves(original, moved, old_time, new_time)
 
   prove every second: Second {
-    if endless.occurs_at(second) {
+    if endless.rule_occurs_at(second) {
       moved.count_in(moved.start, second)
         == original.count_in(original.start, at_time(second, old_time))
     }
