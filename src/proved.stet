@@ -204,7 +204,10 @@ pub proof fn halves_share_out(series: Series, cut: LocalTime, horizon: LocalTime
   }
 
   claim if series.split(cut, horizon) fails ReachedHorizon(_) {
-    not occurs(series, at) or is_earlier(at, cut) or is_earlier(horizon, at)
+    not occurs(series, at)
+      or series.extra_times.has(at)
+      or is_earlier(at, cut)
+      or is_earlier(horizon, at)
   }
 }
 

@@ -54,6 +54,9 @@ pub data Rule {
   week_start: Weekday = :monday,
 }
 
+// The rule of an event that doesn't repeat.
+pub const once = Rule { frequency: :daily, end: :count(1) }
+
 // The parts that choose among a period's dates and times.
 pub table Part   | key: Str {
   by_month       | "BYMONTH"

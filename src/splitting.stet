@@ -2,10 +2,11 @@
 
 part of series
 
-// Each half starts on its own first occurrence, and is none if it has no occurrences.
+// Each half starts on its rule's first occurrence, and is none if it has no occurrences. One with
+// only extra times has a rule that gives just the first of them.
 pub data Halves { earlier: Series?, later: Series? }
 
-// A split found neither an occurrence nor the series' end between the cut and the horizon.
+// A split found neither an occurrence of the rule nor its end between the cut and the horizon.
 pub data ReachedHorizon { horizon: LocalTime }
 
 pub ReachedHorizon is Shown {
@@ -13,12 +14,14 @@ pub ReachedHorizon is Shown {
 }
 
 // Divides the occurrences into those before the cut, and those at or after it. Each half is an
-// ordinary series, which can be saved as its rule, its start and its exclusions. The horizon limits
-// only the search for the later half's start, and that half carries on past it.
+// ordinary series, which can be saved as its rule, its start, its exclusions and its extra times.
+// The horizon limits only the search for the rule's next occurrence, and the later half carries on
+// past it.
 pub fn Series.split(self, cut: LocalTime, horizon: LocalTime) -> Halves fails ReachedHorizon {
   claim terminates
   claim if succeeds and result.later is some(later) {
-    not is_before(later.start, cut) and not is_before(horizon, later.start)
+    not is_before(later.start, cut)
+      and (not is_before(horizon, later.start) or not @rule_occurs_at(second_of(later.start)))
   }
 
   claim if succeeds {
@@ -30,30 +33,60 @@ pub fn Series.split(self, cut: LocalTime, horizon: LocalTime) -> Halves fails Re
   Halves { earlier: @earlier_half(cut), later: @later_half(cut, horizon) }
 }
 
-// Whether it would take a later horizon to tell if there's a later half.
+// Whether it would take a later horizon to tell if the rule has a later half.
 spec fn Series.is_undecided(self, cut: LocalTime, horizon: LocalTime) -> Bool {
   not @is_over_at(max(boundary_at(cut), second_of(horizon) + 1))
     and every second in boundary_at(cut)..second_of(horizon) + 1 { not @rule_occurs_at(second) }
 }
 
 spec fn Series.is_earlier_half(self, half: Series?, cut: LocalTime) -> Bool {
-  starts_on_occurrence(half) and every second: Second {
-    half_occurs_at(half, second) == (@rule_occurs_at(second) and second < boundary_at(cut))
-  }
+  @is_part(half, first_second, boundary_at(cut))
 }
 
 spec fn Series.is_later_half(self, half: Series?, cut: LocalTime) -> Bool {
-  starts_on_occurrence(half) and every second: Second {
-    half_occurs_at(half, second) == (@rule_occurs_at(second) and second >= boundary_at(cut))
-  }
+  @is_part(half, boundary_at(cut), last_second + 1)
+}
+
+// Whether a half has just the occurrences from one boundary to another, and starts where it should.
+spec fn Series.is_part(self, half: Series?, from: Boundary, to: Boundary) -> Bool {
+  (half is not some(series) or @is_start(second_of(series.start), from, to))
+    and every second: Second {
+      half_occurs_at(half, second) == (@occurs_at(second) and from <= second < to)
+    }
 }
 
 spec fn half_occurs_at(half: Series?, second: Second) -> Bool {
-  half is some(series) and series.rule_occurs_at(second)
+  half is some(series) and series.occurs_at(second)
 }
 
-spec fn starts_on_occurrence(half: Series?) -> Bool {
-  half is not some(series) or series.rule_occurs_at(second_of(series.start))
+// Whether a second is the rule's first occurrence in a range, or failing that, the first extra one.
+spec fn Series.is_start(self, start: Second, from: Boundary, to: Boundary) -> Bool {
+  from <= start < to
+    and if @rule_occurs_at(start) {
+      every second in from..start { not @rule_occurs_at(second) }
+    } else {
+      @extra_occurs_at(start)
+        and (every second in from..start { not @extra_occurs_at(second) })
+        and every second in from..to { not @rule_occurs_at(second) }
+    }
+}
+
+// Returns the half for a side of the cut on which the rule gives nothing.
+fn only_extras(take exclusions: List<Exclusion>, take extra_times: List<LocalTime>) -> Series? {
+  proved require every extra in extra_times { extra.time.ms == 0 }
+  claim every second: Second {
+    half_occurs_at(result, second)
+      == (is_extra(old extra_times, second) and not is_excluded(old exclusions, second))
+  }
+
+  claim if result is some(half) {
+    half.occurs_at(second_of(half.start))
+      and every second in first_second..second_of(half.start) { not half.occurs_at(second) }
+  }
+
+  if extra_times.is_empty() { return none }
+  start = local_time(try extras.uncanceled(extra_times, Excluded(exclusions)).first())
+  Series { rule: rules.once, start, exclusions, extra_times, limit: :remaining(1) }
 }
 
 // This half ends by a COUNT, which means the same to every reader. An UNTIL would have to be a
@@ -61,30 +94,32 @@ spec fn starts_on_occurrence(half: Series?) -> Bool {
 fn Series.earlier_half(self, cut: LocalTime) -> Series? {
   claim @is_earlier_half(result, cut)
 
+  exclusions = @exclusions.filter(exclusion => exclusion.begins_before(cut))
+  extra_times = @extra_times.filter(extra => is_before(extra, cut))
+  prove every second: Second {
+    if second < boundary_at(cut) {
+      is_excluded(exclusions, second) == is_excluded(@exclusions, second)
+    }
+  }
+
   var search = @search_rule()
   spec fresh = search
   next = search.next(cut)
   proof rule_search.keeps_the_rest(search, fresh)
-  :found(start) = next else return none
-  if not is_before(start, cut) { return none }
+  :found(start) = next else return only_extras(exclusions, extra_times)
+  if not is_before(start, cut) { return only_extras(exclusions, extra_times) }
   prove search.position == second_of(start) + 1
   count = 1 + rule_search.count_to(search, boundary_at(cut))
   half = Series {
     rule: Rule { ..@rule, end: :count(count) },
     start,
-    exclusions: @exclusions.filter(exclusion => exclusion.begins_before(cut)),
-    extra_times: [],
+    exclusions,
+    extra_times,
     limit: :remaining(count),
   }
 
   proof counts_from(@schedule(), half.schedule())
   proof counts_to_cut(@schedule(), @limit, second_of(start), boundary_at(cut), count)
-  prove every second: Second {
-    if second < boundary_at(cut) {
-      is_excluded(half.exclusions, second) == is_excluded(@exclusions, second)
-    }
-  }
-
   prove every second: Second {
     if second >= second_of(start) {
       half.schedule().count_in(second_of(start), second)
@@ -102,6 +137,14 @@ fn Series.later_half(self, cut: LocalTime, horizon: LocalTime) -> Series? {
   claim if succeeds { @is_later_half(result, cut) }
   claim fails == @is_undecided(cut, horizon)
 
+  exclusions = @exclusions.filter(exclusion => not exclusion.ends_before(cut))
+  extra_times = @extra_times.filter(extra => not is_before(extra, cut))
+  prove every second: Second {
+    if second >= boundary_at(cut) {
+      is_excluded(exclusions, second) == is_excluded(@exclusions, second)
+    }
+  }
+
   var search = @search_rule()
   spec fresh = search
   search.skip_to(cut)
@@ -111,20 +154,13 @@ fn Series.later_half(self, cut: LocalTime, horizon: LocalTime) -> Series? {
   proof rule_search.keeps_the_rest(search, at_cut)
   start = match next {
     :found(first) => first
-    :ended => return none
+    :ended => return only_extras(exclusions, extra_times)
     :reached_horizon => fail ReachedHorizon { horizon }
-  }
-
-  kept = @exclusions.filter(exclusion => not exclusion.ends_before(cut))
-  prove every second: Second {
-    if second >= boundary_at(cut) {
-      is_excluded(kept, second) == is_excluded(@exclusions, second)
-    }
   }
 
   :remaining(rest) = search.limit else {
     proof counts_from(@schedule(), Schedule { rule: @rule, start: second_of(start) })
-    return Series { ..self, start, exclusions: kept, extra_times: [] }
+    return Series { ..self, start, exclusions, extra_times }
   }
 
   count = 1 + rest
@@ -133,5 +169,5 @@ fn Series.later_half(self, cut: LocalTime, horizon: LocalTime) -> Series? {
   proof @schedule().counts_add(fresh.position, at_cut.position, second_of(start))
   prove search.position == second_of(start) + 1
   prove @limit == :remaining(count + @schedule().count_in(second_of(@start), second_of(start)))
-  Series { rule, start, exclusions: kept, extra_times: [], limit: :remaining(count) }
+  Series { rule, start, exclusions, extra_times, limit: :remaining(count) }
 }

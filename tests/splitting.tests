@@ -86,12 +86,18 @@ test "a split says when its horizon is too near to tell whether there's a later 
   expect dates(saved_and_listed(later, at("2033-01-01"))) == "2028-02-29 2032-02-29"
 }
 
-// Lists a half as a program would that had only been sent its rule's text, start and exclusions.
+// Lists a half as a program would that had only been sent its rule's text, its start and its lists.
 fn saved_and_listed(half: Series?, horizon: LocalTime, time_zone: Zone? = none) -> List<LocalTime> {
   saved = half else return []
-  loaded = Series(Rule.parse(saved.rule.text()), saved.start, saved.exclusions, time_zone)
+  loaded = Series(
+    Rule.parse(saved.rule.text()),
+    saved.start,
+    saved.exclusions,
+    time_zone,
+    saved.extra_times,
+  )
   expect loaded == saved
-  expect first(loaded, 1) == [loaded.start]
+  expect first(Series(loaded.rule, loaded.start, loaded.exclusions, time_zone), 1) == [loaded.start]
   loaded.occurrences().through(horizon).list()
 }
 
@@ -111,5 +117,36 @@ fn expect_exact_halves(sample: samples.Sample) {
     expect saved_and_listed(halves.earlier, end_of_time) == sample.expected[..size]
     expect saved_and_listed(halves.later, sample.horizon, sample.time_zone)
       == sample.expected[size..]
+  }
+}
+
+test "extra times are shared out too, and don't change whether a split fails" (seed: Int) {
+  for drawn in [samples.draw(seed), samples.draw_among_changes(seed)] {
+    sample = drawn.with_extras(seed)
+    series = sample.series
+    plain = Series(series.rule, series.start, series.exclusions, sample.time_zone)
+    for cut in sample.cuts() {
+      without = plain.split(cut, sample.horizon) catch ReachedHorizon(_) {
+        expect series.split(cut, sample.horizon) fails ReachedHorizon { .. }
+        continue
+      }
+
+      halves = series.split(cut, sample.horizon)
+      size = sample.expected.count(one => moment(one) < moment(cut))
+      expect saved_and_listed(halves.earlier, end_of_time) == sample.expected[..size]
+      expect saved_and_listed(halves.later, sample.horizon, sample.time_zone)
+        == sample.expected[size..]
+      expect_start(halves.earlier, without.earlier)
+      expect_start(halves.later, without.later)
+    }
+  }
+}
+
+fn expect_start(with_extras: Series?, without: Series?) {
+  half = with_extras else return
+  if without is some(plain) {
+    expect half.rule == plain.rule and half.start == plain.start
+  } else {
+    expect half.rule.text() == "FREQ=DAILY;COUNT=1" and first(half, 1) == [half.start]
   }
 }
