@@ -41,7 +41,7 @@
 - A half with only extra times is `FREQ=DAILY;COUNT=1` from the first that isn't canceled, even if that's past the horizon. If all are canceled, it's none. Extra times never change whether a split fails.
 - A series that's moved to another time of day starts at that time, and any `BYHOUR`, `BYMINUTE` or `BYSECOND` that it has names that time. It starts on the same date, unless the old start was later in the day than the old time. Then it starts on the next date that its rule describes, or if there's none, its start's date is excluded (or just its start, if it has extra times).
 - In a move, an exclusion at the old time of day moves too, and one of a whole date stays. One at any other time is dropped, unless it cancels an extra time that stays.
-- In a move, extra times at the old time of day move, and the others stay. It's refused if an occurrence would land on one that stays. A canceled extra time that's already at the new time is dropped, and so is an exclusion that would land on an uncanceled one.
+- In a move, extra times at the old time of day move, and the others stay. It's refused if an occurrence would land on one that stays. If that one was canceled, it's dropped instead, with its exclusion. An exclusion that would land on an uncanceled one is dropped too.
 - A moved series' end keeps its form. One with a time changes by as little as keeps the same dates within it. That includes canceled dates where it can, so that one can be restored.
 - A move is refused for a time with a fraction of a second, for a rule that's more frequent than `DAILY`, and for one whose `BYHOUR`, `BYMINUTE` and `BYSECOND` give several times that exist, or none, whatever `BYSETPOS` picks. It's also refused if no end of the same form gives the same dates, which can happen at either end of the calendar, or where the clocks skip a whole day.
 - Rescheduling excludes the old time if the rule gives it, and takes it out of the extra times. It lifts any exclusion at the new time, and adds an extra time only if it has to. So undoing it leaves nothing behind. An occurrence can't be rescheduled to its own time.

@@ -24,8 +24,13 @@ pub fn Exclusion.ends_before(self, cut: LocalTime) -> Bool {
   }
 }
 
-// Follows a series to another time of day. One that was at some other time canceled nothing, and is
-// dropped in case that's the new time.
+// Whether this excludes a single time that's one of these.
+internal fn Exclusion.is_at_any(self, seconds: Set<Second>) -> Bool {
+  self is :at(excluded) and excluded.time.ms == 0 and seconds.has(second_of(excluded))
+}
+
+// Follows a rule to another time of day. One that was at some other time canceled none of the
+// rule's times, and is dropped in case that's the new time.
 internal fn Exclusion.moved(self, old_time: SecondOfDay, new_time: SecondOfDay) -> Exclusion? {
   claim every second: Second {
     (result is some(kept) and kept.covers(wall_clock.at_time(second, new_time)))

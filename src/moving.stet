@@ -8,6 +8,7 @@ pub type MoveError =
   | several_times
   | no_time
   | no_such_end
+  | meets_extra_time(LocalTime)
 
 pub MoveError is Shown {
   fn text(self) -> Text {
@@ -18,13 +19,15 @@ pub MoveError is Shown {
       :several_times => "the rule's BYHOUR, BYMINUTE and BYSECOND give several times of day"
       :no_time => "the rule's BYHOUR, BYMINUTE and BYSECOND give no time of day that exists"
       :no_such_end => "no UNTIL of the same form gives the same dates at the new time"
+      :meets_extra_time(extra) => "an occurrence would move onto the extra time at {extra}"
     }
   }
 }
 
 // Returns a series that occurs on exactly the same dates, at another time of day. Its exclusions
-// move with it, and its end keeps its form. The zone is the one that the series was made with, and
-// is used only for an UNTIL that's in UTC.
+// move with it, and its end keeps its form. Extra times move if they're at the old time, and
+// otherwise stay. The zone is the one that the series was made with, and is used only for an UNTIL
+// that's in UTC.
 pub fn Series.moved_to(self, time_of_day: TimeOfDay, time_zone: Zone? = none) -> Series
     fails MoveError | SeriesError {
   spec wanted = time_of_day.ms_since_midnight() / 1000
@@ -37,16 +40,19 @@ pub fn Series.moved_to(self, time_of_day: TimeOfDay, time_zone: Zone? = none) ->
   claim every only: SecondOfDay {
     if time_of_day.ms == 0 and @schedule().is_only_at(only) {
       if succeeds {
-        @is_moved(result, only, wanted)
+        @is_moved(result, only, wanted) and not @would_merge(only, wanted)
       } else {
         @has_no_end(@endless_at(only, wanted), wanted - only, time_zone)
+          or @would_merge(only, wanted)
       }
     }
   }
 
   claim if succeeds and result.rule.end is :until(:utc(last)) {
     time_zone is some(known) and every second: Second {
-      not result.rule_occurs_at(second) or not is_after_end(second, second_of(last), known)
+      not result.occurs_at(second)
+        or is_extra(result.extra_times, second)
+        or not is_after_end(second, second_of(last), known)
     }
   }
 
@@ -57,11 +63,32 @@ pub fn Series.moved_to(self, time_of_day: TimeOfDay, time_zone: Zone? = none) ->
   rule = Rule { ..endless.rule, end: @moved_end(endless, new_time - old_time, time_zone) }
   moved = Series { ..endless, rule, limit: limit_of(rule, second_of(endless.start), time_zone) }
   proof ends_alike(self, without_end, moved, old_time, new_time, time_zone)
-  moved
+  @with_moved_extras(moved, old_time, new_time)
 }
 
-// Whether another series occurs at a new time on just the dates that this one occurs at the old.
+// Whether another series has just this one's occurrences, with those at one time of day at another.
 spec fn Series.is_moved(self, moved: Series, old_time: SecondOfDay, new_time: SecondOfDay) -> Bool {
+  every second: Second {
+    moved.occurs_at(second)
+      == ((time_of(second) == new_time and @occurs_at(at_time(second, old_time)))
+        or (time_of(second) != old_time and @occurs_at(second)))
+  }
+}
+
+spec fn Series.would_merge(self, old_time: SecondOfDay, new_time: SecondOfDay) -> Bool {
+  old_time != new_time and any second: Second {
+    time_of(second) == new_time and @occurs_at(second) and @occurs_at(at_time(second, old_time))
+  }
+}
+
+// Whether another series' rule occurs at a new time on just the dates that this one's does at the
+// old.
+spec fn Series.is_rule_moved(
+  self,
+  moved: Series,
+  old_time: SecondOfDay,
+  new_time: SecondOfDay,
+) -> Bool {
   every second: Second {
     moved.rule_occurs_at(second)
       == (second == at_time(second, new_time) and @rule_occurs_at(at_time(second, old_time)))
@@ -92,7 +119,7 @@ fn Series.only_time(self) -> SecondOfDay {
   times.first() else fail MoveError.no_time
 }
 
-// Moves all but the end, which it leaves off.
+// Moves all but the end and the extra times, which it leaves off.
 fn Series.endless_at(self, old_time: SecondOfDay, new_time: SecondOfDay) -> Series {
   proved require @schedule().is_only_at(old_time)
   claim @is_endless_at(result, old_time, new_time)
@@ -113,7 +140,9 @@ fn Series.endless_at(self, old_time: SecondOfDay, new_time: SecondOfDay) -> Seri
     var pattern = Pattern(@rule, old_start)
     match pattern.first_in(old_start, last_second + 1) {
       some(first) => day = day_of(first)
-      none => exclusions.push(:on(@start.date))
+      none if @extra_times.is_empty() => exclusions.push(:on(@start.date))
+      // Excluding the whole date would cancel any extra times on it.
+      none => exclusions.push(:at(local_time(second_on(day, new_time))))
     }
   }
 

@@ -81,6 +81,18 @@ pub fn Occurrences.skip_to(edit self, earliest: LocalTime) {
   @position = max(@position, boundary_at(earliest))
 }
 
+// Skips to a second, and says whether it's due. If so, it counts as given.
+internal fn Occurrences.finds(edit self, second: Second) -> Bool {
+  claim result == (old self).is_due(second)
+  claim every later in second + 1..wall_clock.last_second + 1 {
+    @is_due(later) == (old self).is_due(later)
+  }
+
+  at = local_time(second)
+  @skip_to(at)
+  @next(at) is :found(_)
+}
+
 // Whether this could be a later state of a search, which has found so many of the rule's
 // occurrences meanwhile. What's due from its position on is what was due before.
 pub spec fn Occurrences.follows(self, earlier: Occurrences, found: Int) -> Bool {

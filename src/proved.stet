@@ -215,7 +215,8 @@ spec fn occurs_on(series: Series, date: Date) -> Bool {
   any clock: TimeOfDay { occurs(series, LocalTime { date, time: clock }) }
 }
 
-// A moved series occurs at the new time on each date that the original had, and at no other time.
+// A moved series has the dates that the original had. With no extra times, it occurs at the new
+// time on each, and at no other time.
 pub proof fn moves_keep_dates(
   series: Series,
   new_time: TimeOfDay,
@@ -223,11 +224,15 @@ pub proof fn moves_keep_dates(
   at: LocalTime,
 ) {
   claim if series.moved_to(new_time, time_zone) returns moved {
+    occurs_on(moved, at.date) == occurs_on(series, at.date)
+  }
+
+  claim if series.extra_times.is_empty() and series.moved_to(new_time, time_zone) returns moved {
     occurs(moved, at) == (at.time == new_time and occurs_on(series, at.date))
   }
 
   prove every only: SecondOfDay {
-    if series.schedule().is_only_at(only) {
+    if series.extra_times.is_empty() and series.schedule().is_only_at(only) {
       occurs_on(series, at.date) == series.occurs_at(at_time(second_of(at), only))
     }
   } by {

@@ -1,6 +1,6 @@
 // A repeating event: a rule, the local time that it starts from, and the exceptions to it.
 
-part moving, splitting, proofs/moving, proofs/splitting
+part moving, moving_extras, splitting, proofs/moving, proofs/splitting
 
 import time { TimeOfDay }
 import zone { LocalTime, Zone }
@@ -16,7 +16,7 @@ import ./rules { Conflict, End, Frequency, Rule }
 import ./timetable
 import ./wall_clock {
   Boundary, Second, SecondOfDay, after_day, at_time, boundary_at, day_of, first_second, is_before,
-  last_second, local_time, second_of, second_on, seconds_per_day,
+  last_second, local_time, second_of, second_on, seconds_per_day, time_of,
 }
 
 pub type Series {

@@ -1,7 +1,7 @@
 import recurrence { Exclusion, MoveError, Rule, Series, SeriesError }
 import time { TimeOfDay }
 import zone { LocalTime, Offset, Zone }
-import ./helpers { at, dates, end_of_time, first, series_of }
+import ./helpers { at, dates, end_of_time, first, series_of, times }
 
 fn clock(text: Str) -> TimeOfDay { TimeOfDay.parse(text) else panic("a test's times are valid") }
 
@@ -12,7 +12,13 @@ fn new_york() -> Zone {
 // Moves a series, and checks that it's the same after it's saved and read back.
 fn moved(series: Series, new_time: Str, time_zone: Zone? = none) -> Series {
   saved = series.moved_to(clock(new_time), time_zone)
-  expect Series(Rule.parse(saved.rule.text()), saved.start, saved.exclusions, time_zone) == saved
+  expect Series(
+    Rule.parse(saved.rule.text()),
+    saved.start,
+    saved.exclusions,
+    time_zone,
+    saved.extra_times,
+  ) == saved
   saved
 }
 
@@ -141,4 +147,46 @@ test "a move is refused if no end gives the same dates, but not over a date that
 
   series = Series(rule, at(start), [:on(at(in_the_way).date)], time_zone)
   expect dates(first(moved(series, new_time, time_zone), 9)) == dates(first(series, 9))
+}
+
+fn lessons(canceled: Str, extras: Str) -> Series {
+  series_of("FREQ=WEEKLY;COUNT=2", "2027-03-01T09:00", times(canceled).map(one => :at(one)), extras)
+}
+
+test "extra times at the old time move, and the others stay, even if they're canceled" {
+  evenings = moved(lessons("03-05T14:00", "03-03T09:00 03-04T14:00 03-05T14:00"), "18:00")
+  expect first(evenings, 9) == times("03-01T18:00 03-03T18:00 03-04T14:00 03-08T18:00")
+  expect evenings.extra_times == times("03-03T18:00 03-04T14:00 03-05T14:00")
+}
+
+test "a move is refused if two occurrences would become one" {
+  extra = each("03-08T18:00", "03-03T18:00")
+  series = lessons("03-05T14:00", "03-03T09:00 03-04T14:00 03-05T14:00 {extra}")
+  expect refusal(series, "18:00")
+    == "an occurrence would move onto the extra time at 2027-{extra}:00"
+}
+
+test "what's canceled at either time neither comes back nor cancels the other" {
+  (canceled, extras, expected) = each(
+    ("03-08T09:00", "03-08T18:00", "03-01T18:00 03-08T18:00"),
+    ("03-08T18:00", "03-08T18:00", "03-01T18:00 03-08T18:00"),
+    ("03-08T09:00 03-08T18:00", "03-08T18:00", "03-01T18:00"),
+    ("03-03T09:00 03-04T18:00", "03-03T09:00 03-04T18:00", "03-01T18:00 03-08T18:00"),
+  )
+
+  expect first(moved(lessons(canceled, extras), "18:00"), 9) == times(expected)
+}
+
+test "one occurrence that's given twice isn't two that would become one" {
+  series = lessons("", "03-08T09:00 03-08T09:00")
+  new_time = each("09:00", "18:00")
+  expect first(moved(series, new_time), 9) == times("03-01T{new_time} 03-08T{new_time}")
+}
+
+test "a date that the start had missed keeps its extra times" {
+  (extra, expected) = each(("14:00", "14:00"), ("09:00", "18:00"), ("18:00", "18:00"))
+  series = Series(Rule.parse("FREQ=DAILY;BYHOUR=9"), at("9999-12-31T10:00"), extra_times: [
+    at("9999-12-31T{extra}"),
+  ])
+  expect first(moved(series, "18:00"), 9) == [at("9999-12-31T{expected}")]
 }

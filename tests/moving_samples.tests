@@ -9,7 +9,9 @@ import ./model { moment }
 import ./samples { Sample }
 
 fn modeled(sample: Sample, series: Series, horizon: LocalTime) -> List<LocalTime> {
-  model.occurrences(series.rule, series.start, series.exclusions, sample.time_zone, horizon)
+  model.occurrences(
+    series.rule, series.start, series.exclusions, sample.time_zone, horizon, series.extra_times,
+  )
 }
 
 fn form(rule: Rule) -> Text {
@@ -117,4 +119,44 @@ test "some of those moves are refused, and most aren't" {
 test "many samples can be moved, and have occurrences" {
   drawn = List.filled_by(100, seed => samples.draw(seed))
   expect drawn.count(one => has_one_time(one.series.rule) and one.expected.size > 0) > 15
+}
+
+// Returns whether the move was refused because two occurrences would become one.
+fn expect_extras_moved(sample: Sample, shift: Duration) -> Bool {
+  (series, horizon) = (sample.series, recurrence.end_of(sample.horizon.date))
+  rule = series.rule
+  old_time = TimeOfDay {
+    hour: rule.by_hour.first() else series.start.time.hour,
+    minute: rule.by_minute.first() else series.start.time.minute,
+    second: rule.by_second.first_where(second => second < 60) else series.start.time.second,
+    ms: 0,
+  }
+
+  new_time = old_time.plus(shift)
+  expected = modeled(sample, series, horizon)
+    .map(one => if one.time == old_time { LocalTime { ..one, time: new_time } } else { one })
+    .sorted_by(moment)
+  if Set.of(expected.map(moment)).size < expected.size {
+    expect series.moved_to(new_time, sample.time_zone) fails MoveError.meets_extra_time(_)
+    return true
+  }
+
+  moved = series.moved_to(new_time, sample.time_zone)
+  expect first(moved, expected.size + 1, horizon) == expected
+  expect modeled(sample, moved, horizon) == expected
+  false
+}
+
+fn merging_moves(seed: Int) -> Int {
+  sample = samples.draw(seed).with_extras(seed)
+  if not has_one_time(sample.series.rule) { return 0 }
+  [0s, 1s, -8h, 8h].count(shift => expect_extras_moved(sample, shift))
+}
+
+test "a move takes along just the extra times at the old time, unless two would merge" (seed: Int) {
+  _ = merging_moves(seed)
+}
+
+test "some of those would merge" {
+  expect List.filled_by(100, seed => seed).sum(merging_moves) > 10
 }

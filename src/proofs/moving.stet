@@ -315,7 +315,7 @@ proof fn ends_alike(
       and moved.schedule().stops_at(stop, second_of(last), known)
   }
 
-  claim series.is_moved(moved, old_time, new_time)
+  claim series.is_rule_moved(moved, old_time, new_time)
 
   restarts(endless.schedule(), moved.schedule())
   prove every second: Second {
