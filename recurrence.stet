@@ -45,6 +45,7 @@ pub type Conflict = rules.Conflict
 pub type ParseError = rules.ParseError
 pub type SeriesError = series.SeriesError
 pub type MoveError = series.MoveError
+pub type RescheduleError = series.RescheduleError
 pub type ReachedHorizon = series.ReachedHorizon
 
 // Returns a date's midnight, which is the start to use for an event that takes all day.

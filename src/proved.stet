@@ -1,5 +1,5 @@
-// What holds for a whole search, whatever calls it's made of, for a split and for a move. This file
-// is only here for its proofs.
+// What holds for a whole search, whatever calls it's made of, for a split, for a move and for
+// rescheduling. This file is only here for its proofs.
 
 import time { Date, TimeOfDay }
 import zone { LocalTime, Zone }
@@ -240,5 +240,19 @@ pub proof fn moves_keep_dates(
     old_time = TimeOfDay.from_ms_since_midnight(only * 1000)
     prove occurs(series, LocalTime { ..at, time: old_time })
       == series.occurs_at(at_time(second_of(at), only))
+  }
+}
+
+// Rescheduling takes away exactly one occurrence, and adds exactly one.
+pub proof fn rescheduling_swaps_one(
+  series: Series,
+  old_time: LocalTime,
+  new_time: LocalTime,
+  at: LocalTime,
+) {
+  claim if series.rescheduled(old_time, new_time) returns changed {
+    occurs(series, old_time)
+      and not occurs(series, new_time)
+      and occurs(changed, at) == (at == new_time or (occurs(series, at) and at != old_time))
   }
 }

@@ -1,6 +1,6 @@
 // A repeating event: a rule, the local time that it starts from, and the exceptions to it.
 
-part moving, moving_extras, splitting, proofs/moving, proofs/splitting
+part moving, moving_extras, rescheduling, splitting, proofs/moving, proofs/splitting
 
 import time { TimeOfDay }
 import zone { LocalTime, Zone }

@@ -1,0 +1,64 @@
+// Takes one occurrence to another time, and leaves the rule as it is.
+
+part of series
+
+pub type RescheduleError =
+  | not_an_occurrence(LocalTime)
+  | fractional_time
+  | already_an_occurrence(LocalTime)
+  | excluded_date(time.Date)
+
+pub RescheduleError is Shown {
+  fn text(self) -> Text {
+    match self {
+      :not_an_occurrence(old_time) => "nothing occurs at {old_time}"
+      :fractional_time => "an occurrence can only be rescheduled to a whole second"
+      :already_an_occurrence(new_time) => "there's already an occurrence at {new_time}"
+      :excluded_date(date) => "all of {date} is excluded"
+    }
+  }
+}
+
+// Returns a series in which one occurrence, extra or not, is at another time. That may be a time
+// that was canceled, so swapping the two times undoes it.
+pub fn Series.rescheduled(self, old_time: LocalTime, new_time: LocalTime) -> Series
+    fails RescheduleError {
+  claim terminates
+  claim succeeds
+    == (old_time.time.ms == 0
+      and @occurs_at(second_of(old_time))
+      and new_time.time.ms == 0
+      and not @occurs_at(second_of(new_time))
+      and not @exclusions.has(:on(new_time.date)))
+  claim if succeeds {
+    result.rule == @rule and result.start == @start and every second: Second {
+      result.occurs_at(second)
+        == (second == second_of(new_time) or (@occurs_at(second) and second != second_of(old_time)))
+    }
+  }
+
+  if not @has_occurrence(old_time) { fail RescheduleError.not_an_occurrence(old_time) }
+  if new_time.time.ms != 0 { fail RescheduleError.fractional_time }
+  if @has_occurrence(new_time) { fail RescheduleError.already_an_occurrence(new_time) }
+
+  // Lifting this exclusion could bring back the date's other occurrences.
+  if @exclusions.has(:on(new_time.date)) { fail RescheduleError.excluded_date(new_time.date) }
+
+  // Entries are taken away first, and added only if that isn't enough, so that none pile up.
+  var changed = Series {
+    ..self,
+    exclusions: @exclusions.filter(exclusion => exclusion != :at(new_time)),
+    extra_times: @extra_times.filter(extra => extra != old_time),
+  }
+
+  if changed.has_occurrence(old_time) { changed.exclusions.push(:at(old_time)) }
+  if not changed.has_occurrence(new_time) { changed.extra_times.push(new_time) }
+  changed
+}
+
+fn Series.has_occurrence(self, at: LocalTime) -> Bool {
+  claim result == (at.time.ms == 0 and @occurs_at(second_of(at)))
+
+  var search = @occurrences()
+  at.time.ms == 0 and search.finds(second_of(at))
+}
