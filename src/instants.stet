@@ -1,6 +1,7 @@
-// Finds where an end in UTC stops a series, and which end would stop it in a given place. Later
-// local times can have earlier instants: when the clocks jump from 02:00 to 03:00, a skipped 02:30
-// comes after 03:15. An instant is counted here as the second that UTC shows.
+// Finds where an end in UTC stops a series, which end would stop it in a given place, and which
+// local times have an instant. Later local times can have earlier instants: when the clocks jump
+// from 02:00 to 03:00, a skipped 02:30 comes after 03:15. An instant is counted here as the second
+// that UTC shows.
 
 part proofs/instants
 
@@ -133,6 +134,29 @@ pub fn nearest_end(
 
   proof ends_far_enough(goal, from, needed, earliest, latest)
   if earliest > latest { none } else { old_end.clamp(earliest, latest) }
+}
+
+// Returns the local times that have an instant. A skipped 02:30 shares one with 03:30, and the
+// second showing of a repeated time belongs to none.
+pub fn seconds_at(instant: Second, time_zone: Zone) -> List<Second> {
+  claim terminates
+  claim every second: Second { result.has(second) == is_instant(second, instant, time_zone) }
+
+  // Such a time is read with one of the offsets that the zone has near that instant.
+  last = Moment.from_seconds(instant) + widest_change
+  var reached = Moment.from_seconds(instant) - widest_change, found = List<Second>()
+  while reached <= last {
+    decreases last.micros() - reached.micros()
+
+    if Second.of(instant + time_zone.offset_at(reached).seconds) is some(second)
+        and instant_of(second, time_zone) == instant {
+      found.push_unique(second)
+    }
+
+    reached = time_zone.next_change(reached) else break
+  }
+
+  found
 }
 
 // This is what `Zone.to_moment` gives, but that claims nothing about a skipped time's instant.
