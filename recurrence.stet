@@ -9,8 +9,11 @@ must terminate
 
 import time { Date, TimeOfDay }
 import zone { LocalTime }
+import ./src/content_lines
 import ./src/exclusions
+import ./src/forms
 import ./src/occurrences
+import ./src/reading
 import ./src/rules
 import ./src/series
 
@@ -21,6 +24,11 @@ pub type Occurrences = occurrences.Occurrences
 pub type Next = occurrences.Next
 pub type Window = occurrences.Window
 pub type Halves = series.Halves
+
+// The lines that calendars exchange.
+pub type EventLines = reading.EventLines
+pub type Form = forms.Form
+pub type Line = content_lines.Line
 
 // A rule, and the values of its parts.
 pub type Rule = rules.Rule
@@ -47,6 +55,8 @@ pub type SeriesError = series.SeriesError
 pub type MoveError = series.MoveError
 pub type RescheduleError = series.RescheduleError
 pub type ReachedHorizon = series.ReachedHorizon
+pub type ReadError = reading.ReadError
+pub type LineProblem = reading.LineProblem
 
 // Returns a date's midnight, which is the start to use for an event that takes all day.
 pub fn start_of(date: Date) -> LocalTime {

@@ -27,7 +27,7 @@ pub fn unfold(text: Str) -> List<Line> {
 const separators = ascii_set(";:")
 
 // Takes a line apart, or returns none if it hasn't the shape of one.
-pub fn Line.content(self) -> Content? {
+internal fn Line.content(self) -> Content? {
   (name, _) = @text.cut_in(separators)
   var rest = @text.trim_prefix(name), parameters = List<Parameter>()
 

@@ -84,7 +84,8 @@ fn read_day(word: Str) -> Day? {
   Day { weekday, nth: try WeekNumber.of(try number.to_int()) }
 }
 
-fn read_until(word: Str) -> Until? {
+// Reads a date or a time that's in upper case.
+internal fn read_until(word: Str) -> Until? {
   // zone.parse lets a space stand for a digit, and would take 202703 1 for March 1.
   if not is_written_in_full(word) { return none }
   if zone.parse(date_format, word) is some(parsed) { return :date(parsed.local_time().date) }

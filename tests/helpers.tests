@@ -1,12 +1,16 @@
 import recurrence { Exclusion, Rule, Series }
 import time { Date }
-import zone { LocalTime }
+import zone { LocalTime, Zone }
 
 pub const end_of_time = recurrence.end_of(Date { year: 9999, month: 12, day: 31 })
 
 // Reads a time such as 2027-03-01T09:00, or a date alone, which means midnight.
 pub fn at(text: Str) -> LocalTime {
   (zone.parse_iso8601(text) else panic("a test's times are valid")).local_time()
+}
+
+pub fn new_york() -> Zone {
+  zone.parse_posix("EST5EDT,M3.2.0,M11.1.0") else panic("this zone is valid")
 }
 
 // Reads several times in 2027, such as "03-01T09:00 03-08T09:00".

@@ -1,13 +1,9 @@
 import recurrence { Exclusion, MoveError, Rule, Series, SeriesError }
 import time { TimeOfDay }
 import zone { LocalTime, Offset, Zone }
-import ./helpers { at, dates, end_of_time, first, series_of, times }
+import ./helpers { at, dates, end_of_time, first, new_york, series_of, times }
 
 fn clock(text: Str) -> TimeOfDay { TimeOfDay.parse(text) else panic("a test's times are valid") }
-
-fn new_york() -> Zone {
-  zone.parse_posix("EST5EDT,M3.2.0,M11.1.0") else panic("this zone is valid")
-}
 
 // Moves a series, and checks that it's the same after it's saved and read back.
 fn moved(series: Series, new_time: Str, time_zone: Zone? = none) -> Series {
