@@ -57,6 +57,7 @@ pub type RescheduleError = series.RescheduleError
 pub type ReachedHorizon = series.ReachedHorizon
 pub type ReadError = reading.ReadError
 pub type LineProblem = reading.LineProblem
+pub type WriteError = series.WriteError
 
 // Returns a date's midnight, which is the start to use for an event that takes all day.
 pub fn start_of(date: Date) -> LocalTime {

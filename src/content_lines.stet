@@ -52,3 +52,29 @@ fn cut_parameter_value(text: Str) -> (Str, Str)? {
   (value, _) = text.cut_in(separators)
   (value, text.trim_prefix(value))
 }
+
+const need_quotes = ascii_set(";:,")
+
+// Returns a parameter's value, in quotes if it needs them.
+pub fn quoted(value: Str) -> Text {
+  if value.find_in(need_quotes) is none { value } else { "\"{value}\"" }
+}
+
+// The most bytes in a piece of a line, counting the space that it may begin with but not its CRLF.
+const longest_piece = 75
+
+// Adds a line and its ending. It's folded between characters, so that each piece is valid text.
+pub fn write(edit out: Text, line: Str) {
+  var size = 0
+  for character in line.chars {
+    if size > longest_piece - character.utf8_size() {
+      out.add("\r\n ")
+      size = 1
+    }
+
+    out.push_char(character)
+    size += character.utf8_size()
+  }
+
+  out.add("\r\n")
+}

@@ -25,3 +25,16 @@ test "a line is taken apart, and only its name and keys change case" {
 test "a line of another shape isn't" {
   expect content_of(each("A", "A;B:1", "A;B=1", "A;:1", `A;B="1:2`, `A;B="1"2:3`)) is none
 }
+
+fn folded(line: Str) -> Text {
+  var out = ""
+  write(edit out, line)
+  out
+}
+
+test "a line is folded at 75 bytes, and never inside a character" {
+  full = "a".repeat(74)
+  expect folded("{full}b") == "{full}b\r\n"
+  expect folded("{full}b{full}c") == "{full}b\r\n {full}\r\n c\r\n"
+  expect folded("{full}é") == "{full}\r\n é\r\n"
+}

@@ -1,12 +1,14 @@
 // A repeating event: a rule, the local time that it starts from, and the exceptions to it.
 
-part moving, moving_extras, rescheduling, splitting, proofs/moving, proofs/splitting
+part moving, moving_extras, rescheduling, splitting, writing, proofs/moving, proofs/splitting
 
 import time { TimeOfDay }
 import zone { LocalTime, Zone }
+import ./content_lines
 import ./counting { tally }
 import ./exclusions { Excluded, Exclusion, is_excluded }
 import ./extras { is_extra }
+import ./forms { Form }
 import ./instants
 import ./meaning { Schedule, is_after_end, period_around }
 import ./occurrences { Occurrences, Window }
