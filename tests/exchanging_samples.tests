@@ -1,0 +1,115 @@
+// Writes and reads drawn series, and compares them with the model.
+
+import recurrence { EventLines, Exclusion, Form, ReadError, Rule, Series, Until, WriteError }
+import zone { LocalTime, Zone }
+import ./helpers { first, new_york }
+import ./model { moment }
+import ./samples { Sample }
+
+// Returns whether the form could carry the series.
+fn expect_read_back(sample: Sample, series: Series, form: Form) -> Bool {
+  text = series.to_lines(form) catch WriteError(_) { return false }
+  lines = EventLines.parse(text)
+  loaded = lines.to_series(sample.time_zone)
+  expected = series.occurrences().through(sample.horizon).list()
+  expect lines.form == form and first(loaded, expected.size + 1, sample.horizon) == expected
+  expect loaded.to_lines(form) == text and text.lines().all(line => line.size <= 75)
+  true
+}
+
+test "a series that's written and read back has the same occurrences, and so do its halves" (
+  seed: Int,
+) {
+  for drawn in [samples.draw(seed), samples.draw_among_changes(seed)] {
+    sample = drawn.with_extras(seed)
+    var all: List<Series?> = [drawn.series, sample.series]
+    if sample.expected.get(sample.expected.size / 2) is some(cut) {
+      _ = {
+        halves = sample.series.split(cut, sample.horizon)
+        all.extend([halves.earlier, halves.later])
+      } catch recurrence.ReachedHorizon(_) {}
+    }
+
+    for series in all.filter_map(one => one) {
+      expect expect_read_back(sample, series, :local)
+      expect expect_read_back(sample, series, :zoned("Some/Where"))
+      expect expect_read_back(sample, series, :utc) or series.rule.end is :until(:utc(_))
+      _ = expect_read_back(sample, series, :date)
+    }
+  }
+}
+
+test "UTC is refused only if it would change the occurrences" (seed: Int) {
+  sample = samples.draw_among_changes(seed).with_extras(seed)
+  series = sample.series
+  in_utc = model.occurrences(
+    series.rule,
+    series.start,
+    series.exclusions,
+    Zone.new_utc(),
+    sample.horizon,
+    series.extra_times,
+  )
+  expect expect_read_back(sample, series, :utc) == (in_utc == sample.expected)
+}
+
+test "a series at midnight is read back from dates" (seed: Int) {
+  sample = samples.draw(seed).with_extras(seed)
+  drawn = sample.series
+  if drawn.rule.frequency is :secondly | :minutely | :hourly { return }
+  rule = Rule { ..drawn.rule, by_hour: [0], by_minute: [], by_second: [] }
+  extra_times = drawn.extra_times.map(one => recurrence.start_of(one.date))
+  exclusions = drawn.exclusions + extra_times.first_items(1).map(one => Exclusion.at(one))
+  series =
+    Series(rule, recurrence.start_of(drawn.start.date), exclusions, sample.time_zone, extra_times)
+  expect expect_read_back(sample, series, :date)
+}
+
+test "among changes of the clocks, a time in UTC means just the times with that instant" (
+  seed: Int,
+) {
+  sample = samples.draw_among_changes(seed)
+  text = sample.series.to_lines(:zoned("Some/Where"))
+  last = sample.expected.last_items(4)
+  for instant in last.flat_map(one => [model.instant_of(one, sample.time_zone), moment(one)]) {
+    value = Until.utc(Zone.new_utc().to_local(instant))
+    canceled = EventLines.parse("{text}EXDATE:{value}").to_series(sample.time_zone)
+    expect first(canceled, sample.expected.size, sample.horizon)
+      == sample.expected.filter(other => model.instant_of(other, sample.time_zone) != instant)
+
+    shown = sample.time_zone.to_local(instant)
+    lines = EventLines.parse("{text}RDATE:{value}")
+    if model.instant_of(shown, sample.time_zone) == instant {
+      expect lines.to_series(sample.time_zone).extra_times == [shown]
+    } else {
+      expect lines.to_series(sample.time_zone) fails ReadError.bad_line(_, :second_showing(_))
+    }
+  }
+}
+
+// Each value of these lines changes the series, so one that's skipped or misread would show.
+const event = [
+  "DTSTART;TZID=A:20270301T090000",
+  "RRULE:FREQ=WEEKLY;COUNT=5",
+  "RDATE;TZID=A:20270317T140000",
+  "EXDATE;VALUE=DATE:20270308,20270315",
+  "EXDATE:20270322T130000Z",
+]
+
+test "a line that has lost or gained a character is refused, or means what it did" {
+  original = EventLines.parse(event.join("\n")).to_series(new_york())
+  for index, line in event {
+    for at in 1..line.size {
+      for damage in ["", "X{line[at..at + 1]}", "\"", ":", ";", "\n", "é"] {
+        var damaged = event.map(one => "{one}")
+        damaged[index] = "{line[..at]}{damage}{line[at + 1..]}"
+        series = EventLines.parse(damaged.join("\n")).to_series(new_york()) catch ReadError(_) {
+          continue
+        }
+
+        // Without its Z, the last value is another time that's written in full.
+        expect series == original or damaged[index].trim() == "EXDATE:20270322T130000"
+      }
+    }
+  }
+}
