@@ -57,19 +57,17 @@ pub fn Occurrences.next(edit self, horizon: LocalTime) -> Next {
   }
 
   upcoming = @extras.get(@extras.partition_point(second => second < @position))
-  occurrence = if upcoming is some(extra) and extra <= second_of(horizon) {
+  if upcoming is some(extra) and extra <= second_of(horizon) {
     // The rule's search stops at the extra time, or it could find one that isn't to be given yet.
-    if @of_rule.next(local_time(extra)) is :found(first) { first } else { local_time(extra) }
-  } else {
-    match @of_rule.next(horizon) {
-      :found(first) => first
-      :ended if upcoming is none => return :ended
-      :ended | :reached_horizon => return :reached_horizon
-    }
+    extra_time = local_time(extra)
+    occurrence = if @of_rule.next(extra_time) is :found(first) { first } else { extra_time }
+    @position = second_of(occurrence) + 1
+    return :found(occurrence)
   }
 
-  @position = second_of(occurrence) + 1
-  :found(occurrence)
+  next = @of_rule.next(horizon)
+  if next is :found(_) { @position = @of_rule.position }
+  if next == :ended and upcoming is not none { :reached_horizon } else { next }
 }
 
 // Passes over the occurrences that are earlier than a time, without listing them. The rule's still
