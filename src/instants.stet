@@ -146,16 +146,21 @@ pub fn seconds_at(instant: Second, time_zone: Zone) -> List<Second> {
   last = Moment.from_seconds(instant) + widest_change
   var reached = Moment.from_seconds(instant) - widest_change, found = List<Second>()
   while reached <= last {
+    invariant reached >= last - 2 * widest_change
+    invariant every second in found { is_instant(second, instant, time_zone) }
+    invariant are_found(found, instant, reached, time_zone)
     decreases last.micros() - reached.micros()
 
+    proof has_one_instant(instant, time_zone)
     if Second.of(instant + time_zone.offset_at(reached).seconds) is some(second)
         and instant_of(second, time_zone) == instant {
       found.push_unique(second)
     }
 
-    reached = time_zone.next_change(reached) else break
+    reached = time_zone.next_change(reached) else last + 1s
   }
 
+  proof finds_all(found, instant, reached, time_zone)
   found
 }
 

@@ -67,7 +67,12 @@ pub fn Series.moved_to(self, time_of_day: TimeOfDay, time_zone: Zone? = none) ->
 }
 
 // Whether another series has just this one's occurrences, with those at one time of day at another.
-spec fn Series.is_moved(self, moved: Series, old_time: SecondOfDay, new_time: SecondOfDay) -> Bool {
+internal spec fn Series.is_moved(
+  self,
+  moved: Series,
+  old_time: SecondOfDay,
+  new_time: SecondOfDay,
+) -> Bool {
   every second: Second {
     moved.occurs_at(second)
       == ((time_of(second) == new_time and @occurs_at(at_time(second, old_time)))
@@ -122,7 +127,8 @@ fn Series.only_time(self) -> SecondOfDay {
 // Moves all but the end and the extra times, which it leaves off.
 fn Series.endless_at(self, old_time: SecondOfDay, new_time: SecondOfDay) -> Series {
   proved require @schedule().is_only_at(old_time)
-  claim @is_endless_at(result, old_time, new_time)
+  claim @is_endless_at(result, old_time, new_time) and result.extra_times.is_empty()
+  claim @extra_times.is_empty() or @are_exclusions_moved(result, old_time, new_time)
 
   old_start = second_of(@start)
   var day = day_of(old_start)
@@ -149,6 +155,12 @@ fn Series.endless_at(self, old_time: SecondOfDay, new_time: SecondOfDay) -> Seri
   start = local_time(second_on(day, new_time))
   rule = endless_rule_at(@rule, new_time)
   endless = Series { rule, start, exclusions, extra_times: [], limit: :endless }
+  prove every second: Second {
+    is_excluded(endless.exclusions, at_time(second, new_time))
+      == (is_excluded(@exclusions, at_time(second, old_time))
+        or (second_on(day, old_time) < old_start and day_of(second) == day))
+  }
+
   proof starts_alike(self, endless, old_time, new_time)
   endless
 }

@@ -231,15 +231,58 @@ pub proof fn moves_keep_dates(
     occurs(moved, at) == (at.time == new_time and occurs_on(series, at.date))
   }
 
-  prove every only: SecondOfDay {
-    if series.extra_times.is_empty() and series.schedule().is_only_at(only) {
-      occurs_on(series, at.date) == series.occurs_at(at_time(second_of(at), only))
+  prove every moved: Series {
+    every only: SecondOfDay {
+      if new_time.ms == 0
+          and series.schedule().is_only_at(only)
+          and series.is_moved(moved, only, new_time.ms_since_midnight() / 1000) {
+        occurs_on(moved, at.date) == occurs_on(series, at.date)
+          and (not series.extra_times.is_empty()
+            or occurs(moved, at) == (at.time == new_time and occurs_on(series, at.date)))
+      }
     }
   } by {
-    describes_only_at(series.schedule(), only)
-    old_time = TimeOfDay.from_ms_since_midnight(only * 1000)
-    prove occurs(series, LocalTime { ..at, time: old_time })
-      == series.occurs_at(at_time(second_of(at), only))
+    same_dates(series, moved, only, new_time, at)
+  }
+}
+
+proof fn same_dates(
+  series: Series,
+  moved: Series,
+  only: SecondOfDay,
+  new_time: TimeOfDay,
+  at: LocalTime,
+) {
+  spec wanted = new_time.ms_since_midnight() / 1000
+
+  require series.schedule().is_only_at(only), new_time.ms == 0, series.is_moved(moved, only, wanted)
+
+  claim occurs_on(moved, at.date) == occurs_on(series, at.date)
+  claim if series.extra_times.is_empty() {
+    occurs(moved, at) == (at.time == new_time and occurs_on(series, at.date))
+  }
+
+  describes_only_at(series.schedule(), only)
+  old_time = TimeOfDay.from_ms_since_midnight(only * 1000)
+  prove every clock: TimeOfDay {
+    occurs(moved, LocalTime { ..at, time: clock })
+      == ((clock == new_time and occurs(series, LocalTime { ..at, time: old_time }))
+        or (clock != old_time and occurs(series, LocalTime { ..at, time: clock })))
+  } by {
+    prove at_time(second_of(LocalTime { ..at, time: clock }), only)
+      == second_of(LocalTime { ..at, time: old_time })
+    prove wall_clock.time_of(second_of(LocalTime { ..at, time: clock }))
+      == clock.ms_since_midnight() / 1000
+  }
+
+  prove if occurs(series, LocalTime { ..at, time: old_time }) {
+    occurs(moved, LocalTime { ..at, time: new_time })
+  }
+
+  prove every clock: TimeOfDay {
+    if series.extra_times.is_empty() and occurs(series, LocalTime { ..at, time: clock }) {
+      clock == old_time
+    }
   }
 }
 

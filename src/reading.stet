@@ -3,9 +3,9 @@
 
 import zone { Zone }
 import ./content_lines { Content, Line }
-import ./exclusions { Exclusion }
+import ./exclusions { Exclusion, is_excluded }
 import ./forms { Form }
-import ./instants
+import ./instants { is_instant }
 import ./rules { Rule, Until }
 import ./series { Series, SeriesError }
 import ./wall_clock { Second, local_time, second_of, second_on, time_of }
@@ -74,7 +74,7 @@ pub type EventLines {
 // These are written as an UNTIL is.
 type Value = Until
 
-type Values { line: Line, is_excluded: Bool, zone_name: Text?, values: List<Value> }
+type Values { line: Line, cancels: Bool, zone_name: Text?, values: List<Value> }
 
 // Accepts any order, either case, LF or CRLF, and blank or folded lines. Anything else that isn't
 // understood is refused, since an EXRULE or a RANGE that was skipped would give wrong dates.
@@ -146,7 +146,7 @@ fn read_values(line: Line, content: Content) -> Values {
     fail LineProblem.misplaced_zone
   }
 
-  Values { line, is_excluded: content.name == "EXDATE", zone_name, values }
+  Values { line, cancels: content.name == "EXDATE", zone_name, values }
 }
 
 fn is_date_type(name: Str) -> Bool {
@@ -176,7 +176,7 @@ pub fn EventLines.to_series(self, time_zone: Zone? = none) -> Series fails ReadE
   var extra_times = List<zone.LocalTime>(), exclusions = List<Exclusion>()
   for given in @exceptions {
     {
-      if given.is_excluded {
+      if given.cancels {
         exclusions.extend(given.values.flat_map(value => exclusions_of(value, clock)))
       } else {
         extra_times.extend(given.values.map(value => local_time(@extra_time(value, clock))))
@@ -195,6 +195,10 @@ pub fn EventLines.to_series(self, time_zone: Zone? = none) -> Series fails ReadE
 }
 
 fn EventLines.extra_time(self, value: Value, clock: Zone?) -> Second {
+  claim if succeeds and value is :utc(extra) {
+    clock is some(known) and is_instant(result, second_of(extra), known)
+  }
+
   match value {
     :date(date) => second_on(date.day_number(), time_of(@start))
     :local(extra) => second_of(extra)
@@ -215,6 +219,12 @@ fn EventLines.extra_time(self, value: Value, clock: Zone?) -> Second {
 }
 
 fn exclusions_of(value: Value, clock: Zone?) -> List<Exclusion> {
+  claim if succeeds and value is :utc(excluded) {
+    clock is some(known) and every second: Second {
+      is_excluded(result, second) == is_instant(second, second_of(excluded), known)
+    }
+  }
+
   match value {
     :date(date) => [:on(date)]
     :local(excluded) => [:at(excluded)]

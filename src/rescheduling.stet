@@ -51,8 +51,29 @@ pub fn Series.rescheduled(self, old_time: LocalTime, new_time: LocalTime) -> Ser
     extra_times: @extra_times.filter(extra => extra != old_time),
   }
 
+  prove every second: Second {
+    is_excluded(changed.exclusions, second)
+      == (is_excluded(@exclusions, second) and second != second_of(new_time))
+  }
+
+  prove every second: Second {
+    is_extra(changed.extra_times, second)
+      == (is_extra(@extra_times, second) and second != second_of(old_time))
+  }
+
+  spec cleared = changed
   if changed.has_occurrence(old_time) { changed.exclusions.push(:at(old_time)) }
+  prove every second: Second {
+    changed.occurs_at(second) == (cleared.occurs_at(second) and second != second_of(old_time))
+  }
+
+  prove not is_excluded(changed.exclusions, second_of(new_time))
+  spec without = changed
   if not changed.has_occurrence(new_time) { changed.extra_times.push(new_time) }
+  prove every second: Second {
+    changed.occurs_at(second) == (without.occurs_at(second) or second == second_of(new_time))
+  }
+
   changed
 }
 

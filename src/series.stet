@@ -1,6 +1,13 @@
 // A repeating event: a rule, the local time that it starts from, and the exceptions to it.
 
-part moving, moving_extras, rescheduling, splitting, writing, proofs/moving, proofs/splitting
+part moving
+part moving_extras
+part rescheduling
+part splitting
+part writing
+part proofs/moving
+part proofs/moving_extras
+part proofs/splitting
 
 import time { TimeOfDay }
 import zone { LocalTime, Zone }

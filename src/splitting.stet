@@ -86,6 +86,7 @@ fn only_extras(take exclusions: List<Exclusion>, take extra_times: List<LocalTim
 
   if extra_times.is_empty() { return none }
   start = local_time(try extras.uncanceled(extra_times, Excluded(exclusions)).first())
+  proof occurs_once(Schedule { rule: rules.once, start: second_of(start) })
   Series { rule: rules.once, start, exclusions, extra_times, limit: :remaining(1) }
 }
 
@@ -97,6 +98,10 @@ fn Series.earlier_half(self, cut: LocalTime) -> Series? {
   exclusions = @exclusions.filter(exclusion => exclusion.begins_before(cut))
   extra_times = @extra_times.filter(extra => is_before(extra, cut))
   prove every second: Second {
+    is_extra(extra_times, second) == (is_extra(@extra_times, second) and second < boundary_at(cut))
+  }
+
+  prove every second: Second {
     if second < boundary_at(cut) {
       is_excluded(exclusions, second) == is_excluded(@exclusions, second)
     }
@@ -106,6 +111,10 @@ fn Series.earlier_half(self, cut: LocalTime) -> Series? {
   spec fresh = search
   next = search.next(cut)
   proof rule_search.keeps_the_rest(search, fresh)
+  prove if next is not :found(first) or not is_before(first, cut) {
+    every second in first_second..boundary_at(cut) { not @rule_occurs_at(second) }
+  }
+
   :found(start) = next else return only_extras(exclusions, extra_times)
   if not is_before(start, cut) { return only_extras(exclusions, extra_times) }
   prove search.position == second_of(start) + 1
@@ -140,6 +149,10 @@ fn Series.later_half(self, cut: LocalTime, horizon: LocalTime) -> Series? {
   exclusions = @exclusions.filter(exclusion => not exclusion.ends_before(cut))
   extra_times = @extra_times.filter(extra => not is_before(extra, cut))
   prove every second: Second {
+    is_extra(extra_times, second) == (is_extra(@extra_times, second) and second >= boundary_at(cut))
+  }
+
+  prove every second: Second {
     if second >= boundary_at(cut) {
       is_excluded(exclusions, second) == is_excluded(@exclusions, second)
     }
@@ -152,12 +165,17 @@ fn Series.later_half(self, cut: LocalTime, horizon: LocalTime) -> Series? {
   spec at_cut = search
   next = search.next(horizon)
   proof rule_search.keeps_the_rest(search, at_cut)
+  prove if next == :ended {
+    every second in boundary_at(cut)..last_second + 1 { not @rule_occurs_at(second) }
+  }
+
   start = match next {
     :found(first) => first
     :ended => return only_extras(exclusions, extra_times)
     :reached_horizon => fail ReachedHorizon { horizon }
   }
 
+  prove @is_start(second_of(start), boundary_at(cut), last_second + 1)
   :remaining(rest) = search.limit else {
     proof counts_from(@schedule(), Schedule { rule: @rule, start: second_of(start) })
     return Series { ..self, start, exclusions, extra_times }
@@ -169,5 +187,10 @@ fn Series.later_half(self, cut: LocalTime, horizon: LocalTime) -> Series? {
   proof @schedule().counts_add(fresh.position, at_cut.position, second_of(start))
   prove search.position == second_of(start) + 1
   prove @limit == :remaining(count + @schedule().count_in(second_of(@start), second_of(start)))
-  Series { rule, start, exclusions, extra_times, limit: :remaining(count) }
+  half = Series { rule, start, exclusions, extra_times, limit: :remaining(count) }
+  prove every second: Second {
+    half.rule_occurs_at(second) == (@rule_occurs_at(second) and second >= boundary_at(cut))
+  }
+
+  half
 }

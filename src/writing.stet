@@ -49,6 +49,14 @@ fn in_order<T: Ordered + Equal + Owned>(take values: List<T>) -> List<T> {
 // Returns where an exclusion begins, and whether it's written as a time. One that the form can't
 // show cancels nothing, and is left out, since it would if it were rounded.
 fn written(exclusion: Exclusion, form: Form) -> (Second, Bool)? {
+  claim every second: Second {
+    if form != :date or time_of(second) == 0 {
+      exclusion.covers(second)
+        == (result is some((from, is_time))
+          and if is_time { second == from } else { day_of(second) == day_of(from) })
+    }
+  }
+
   match exclusion {
     :on(date) => (second_on(date.day_number(), 0), false)
     :at(excluded) if excluded.time.ms != 0 => none
@@ -61,24 +69,37 @@ fn written(exclusion: Exclusion, form: Form) -> (Second, Bool)? {
 fn is_midnight(at: LocalTime) -> Bool { at.time.ms_since_midnight() == 0 }
 
 fn Series.is_all_day(self) -> Bool {
+  claim if result {
+    every second: Second { not @occurs_at(second) or time_of(second) == 0 }
+  }
+
   rule_time = @only_time() catch _ { return false }
+  proof describes_only_at(@schedule(), rule_time)
   rule_time == 0 and is_midnight(@start) and @extra_times.all(is_midnight)
 }
 
 // A start in UTC is read back on UTC's clock, where an UNTIL in UTC may stop the rule elsewhere.
 fn Series.is_same_in_utc(self) -> Bool {
+  claim result
+    == (@rule.end is not :until(:utc(last)) or every second: Second {
+      @occurs_at(second)
+        == (@extra_occurs_at(second) or (@would_occur_at(second) and second <= second_of(last)))
+    })
+
   :until(:utc(last)) = @rule.end else return true
   :before(stop) = @limit else return true
   stop_in_utc = second_of(last) + 1
 
   // Between the two stops, the rule may give only what's excluded, or is an extra time anyway.
-  var search = rule_search.begin(
-    Pattern(@rule, second_of(@start)),
-    Excluded(@exclusions + @extra_times.map(extra => :at(extra))),
-    second_of(@start),
-    :before(max(stop, stop_in_utc)),
-  )
+  exclusions = @exclusions + @extra_times.map(extra => :at(extra))
+  prove every second: Second {
+    is_excluded(exclusions, second)
+      == (is_excluded(@exclusions, second) or is_extra(@extra_times, second))
+  }
 
-  search.skip_to(local_time(Second.of(min(stop, stop_in_utc)) else return true))
+  from = Second.of(max(min(stop, stop_in_utc), second_of(@start))) else return true
+  pattern = Pattern(@rule, second_of(@start))
+  var search =
+    rule_search.begin(pattern, Excluded(exclusions), from, :before(max(stop, stop_in_utc)))
   search.next(local_time(last_second)) is not :found(_)
 }

@@ -92,3 +92,19 @@ proof fn counts_to_cut(
 
   schedule.counts_add(first, first + 1, stop)
 }
+
+// The rule that a half with only extra times gets occurs at its start, and at no other time.
+proof fn occurs_once(schedule: Schedule) {
+  require schedule.rule == rules.once
+
+  claim every second: Second {
+    is_reached(schedule, schedule.start, :remaining(1), second) == (second == schedule.start)
+  } by {
+    if second > schedule.start {
+      schedule.counts_add(schedule.start, schedule.start + 1, second)
+    }
+  }
+
+  prove schedule.is_candidate(schedule.start)
+  prove schedule.describes(schedule.start)
+}
