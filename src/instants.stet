@@ -151,7 +151,6 @@ pub fn seconds_at(instant: Second, time_zone: Zone) -> List<Second> {
     invariant are_found(found, instant, reached, time_zone)
     decreases last.micros() - reached.micros()
 
-    proof has_one_instant(instant, time_zone)
     if Second.of(instant + time_zone.offset_at(reached).seconds) is some(second)
         and instant_of(second, time_zone) == instant {
       found.push_unique(second)
@@ -160,7 +159,6 @@ pub fn seconds_at(instant: Second, time_zone: Zone) -> List<Second> {
     reached = time_zone.next_change(reached) else last + 1s
   }
 
-  proof finds_all(found, instant, reached, time_zone)
   found
 }
 

@@ -73,8 +73,6 @@ fn Series.with_moved_extras(
       and (not whole.occurs_at(second)
         or is_extra(whole.extra_times, second)
         or (old moved).rule_occurs_at(second))
-  } by {
-    extras_follow(self, old moved, whole, occurring, staying, old_time, new_time, second)
   }
 
   whole

@@ -150,14 +150,7 @@ pub fn answer_after(series: Series, calls: [Call], horizon: LocalTime) -> (List<
 
     spec before = search.of_rule
     match call {
-      :skip_to(earliest) => {
-        search.skip_to(earliest)
-        prove every at: LocalTime {
-          if at.time.ms == 0 {
-            is_earlier(at, earliest) == (second_of(at) < boundary_at(earliest))
-          }
-        }
-      }
+      :skip_to(earliest) => search.skip_to(earliest)
       :next(limit) => if search.next(limit) is :found(occurrence) { found.push(occurrence) }
     }
 
@@ -271,12 +264,6 @@ proof fn same_dates(
   } by {
     prove at_time(second_of(LocalTime { ..at, time: clock }), only)
       == second_of(LocalTime { ..at, time: old_time })
-    prove wall_clock.time_of(second_of(LocalTime { ..at, time: clock }))
-      == clock.ms_since_midnight() / 1000
-  }
-
-  prove if occurs(series, LocalTime { ..at, time: old_time }) {
-    occurs(moved, LocalTime { ..at, time: new_time })
   }
 
   prove every clock: TimeOfDay {

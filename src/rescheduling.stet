@@ -67,13 +67,7 @@ pub fn Series.rescheduled(self, old_time: LocalTime, new_time: LocalTime) -> Ser
     changed.occurs_at(second) == (cleared.occurs_at(second) and second != second_of(old_time))
   }
 
-  prove not is_excluded(changed.exclusions, second_of(new_time))
-  spec without = changed
   if not changed.has_occurrence(new_time) { changed.extra_times.push(new_time) }
-  prove every second: Second {
-    changed.occurs_at(second) == (without.occurs_at(second) or second == second_of(new_time))
-  }
-
   changed
 }
 

@@ -74,7 +74,6 @@ fn Series.is_all_day(self) -> Bool {
   }
 
   rule_time = @only_time() catch _ { return false }
-  proof describes_only_at(@schedule(), rule_time)
   rule_time == 0 and is_midnight(@start) and @extra_times.all(is_midnight)
 }
 

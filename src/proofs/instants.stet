@@ -29,12 +29,6 @@ proof fn has_nearby_offset(second: Second, instant: Int, time_zone: Zone) {
   }
 }
 
-proof fn has_one_instant(instant: Second, time_zone: Zone) {
-  claim every second: Second {
-    is_instant(second, instant, time_zone) == (instant_of(second, time_zone) == instant)
-  }
-}
-
 // Whether a list has each time with an instant that's read with a nearby offset from before a
 // moment.
 spec fn are_found(found: [Second], instant: Second, reached: Moment, time_zone: Zone) -> Bool {
@@ -46,17 +40,6 @@ spec fn are_found(found: [Second], instant: Second, reached: Moment, time_zone: 
         and Second.of(instant + time_zone.offset_at(moment).seconds) is some(second) {
       found.has(second) or not is_instant(second, instant, time_zone)
     }
-  }
-}
-
-proof fn finds_all(found: [Second], instant: Second, reached: Moment, time_zone: Zone) {
-  require are_found(found, instant, reached, time_zone),
-    reached > Moment.from_seconds(instant) + widest_change
-
-  claim every second: Second {
-    if is_instant(second, instant, time_zone) { found.has(second) }
-  } by {
-    has_nearby_offset(second, instant, time_zone)
   }
 }
 

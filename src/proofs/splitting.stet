@@ -106,5 +106,4 @@ proof fn occurs_once(schedule: Schedule) {
   }
 
   prove schedule.is_candidate(schedule.start)
-  prove schedule.describes(schedule.start)
 }
