@@ -1,0 +1,45 @@
+// Runs an event with 300,000 extra times and as many exclusions through every call. A step whose
+// time grew with the square of that number wouldn't finish.
+
+import recurrence { EventLines, Series, Until }
+import time { Date, TimeOfDay }
+import tzdata
+import zone { LocalTime }
+
+const days = 300_000
+
+fn main() {
+  // The rule's time is canceled on every day, and each has an extra time at 18:00 instead.
+  dates = List.filled_by(days, day => Until.date(Date.from_day_number(21_000 + days - day)).text())
+  text = """
+    DTSTART;TZID=Asia/Tokyo:{dates[days - 1]}T090000
+    RRULE:FREQ=DAILY;COUNT={days}
+    EXDATE:{dates.map(date => "{date}T000000Z").join(",\n ")}
+    {dates.map(date => "RDATE:{date}T090000Z").join("\n")}
+    """
+  lines = EventLines.parse(text)
+  series = lines.to_series(tzdata.load("Asia/Tokyo"))
+  all = listed(series)
+  check("reading", all.size == days and all.all(one => one.time.hour == 18))
+
+  halves = series.split(all[days / 2], horizon)
+  check("splitting", listed(halves.earlier) + listed(halves.later) == all)
+  check(
+    "moving",
+    listed(series.moved_to(TimeOfDay { hour: 18, minute: 0, second: 0, ms: 0 })) == all,
+  )
+
+  new_time = recurrence.start_of(horizon.date)
+  check("rescheduling", listed(series.rescheduled(all[0], new_time)) == all[1..] + [new_time])
+  check("writing", listed(EventLines.parse(series.to_lines(lines.form)).to_series()) == all)
+}
+
+const horizon = recurrence.end_of(Date { year: 9999, month: 12, day: 31 })
+
+fn listed(series: Series?) -> List<LocalTime> {
+  if series is some(one) { one.occurrences().through(horizon).list() } else { [] }
+}
+
+fn check(step: Str, is_right: Bool) {
+  if not is_right { panic("{step} gave the wrong occurrences") }
+}
