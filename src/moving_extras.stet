@@ -80,7 +80,7 @@ fn Series.with_moved_extras(
 
 // Returns where an extra time is after a move.
 fn follow(second: Second, old_time: SecondOfDay, new_time: SecondOfDay) -> Second {
-  if time_of(second) == old_time { at_time(second, new_time) } else { second }
+  if time_of(second) == old_time { second_on(day_of(second), new_time) } else { second }
 }
 
 // Returns the extra times, canceled or not, that another occurrence would move onto.
@@ -113,7 +113,7 @@ fn Series.extras_in_the_way(self, old_time: SecondOfDay, new_time: SecondOfDay) 
       search.is_due(at_time(later, old_time)) == @occurs_at(at_time(later, old_time))
     }
 
-    if search.finds(at_time(extra, old_time)) { found.add(extra) }
+    if search.finds(second_on(day_of(extra), old_time)) { found.add(extra) }
   }
 
   found

@@ -31,10 +31,14 @@ pub fn second_on(day: DayNumber, time_of_day: SecondOfDay) -> Second {
   day * seconds_per_day + time_of_day
 }
 
-pub fn time_of(second: Second) -> SecondOfDay { second.floor_mod(seconds_per_day) }
+pub fn time_of(second: Second) -> SecondOfDay {
+  claim second_on(day_of(second), result) == second
 
-// Returns the second with another time of day, on the same date.
-pub fn at_time(second: Second, time_of_day: SecondOfDay) -> Second {
+  second.floor_mod(seconds_per_day)
+}
+
+// The second with another time of day, on the same date.
+pub spec fn at_time(second: Second, time_of_day: SecondOfDay) -> Second {
   second_on(day_of(second), time_of_day)
 }
 
