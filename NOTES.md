@@ -44,7 +44,7 @@
 - In a move, extra times at the old time of day move, and the others stay. It's refused if an occurrence would land on one that stays. If that one was canceled, it's dropped instead, with its exclusion. An exclusion that would land on an uncanceled one is dropped too.
 - A moved series' end keeps its form. One with a time changes by as little as keeps the same dates within it. That includes canceled dates where it can, so that one can be restored.
 - A move is refused for a time with a fraction of a second, for a rule that's more frequent than `DAILY`, and for one whose `BYHOUR`, `BYMINUTE` and `BYSECOND` give several times that exist, or none, whatever `BYSETPOS` picks. It's also refused if no end of the same form gives the same dates, which can happen at either end of the calendar, or where the clocks skip a whole day.
-- Rescheduling excludes the old time if the rule gives it, and takes it out of the extra times. It lifts any exclusion at the new time, and adds an extra time only if it has to. So undoing it leaves nothing behind. An occurrence can't be rescheduled to its own time.
+- Rescheduling excludes the old time if the rule gives it, and takes it out of the extra times. It lifts any exclusion at the new time, and adds an extra time only if it has to. An occurrence can't be rescheduled to its own time.
 - In an event's lines, an excluded date cancels that whole day, and an extra date takes the start's time of day. A time without `Z` is on the start's clock. A missing `RRULE` means `FREQ=DAILY;COUNT=1`.
 - Reading needs a zone only for a value or an `UNTIL` in UTC, whatever the start's form. If the start is in UTC, a zone that's supplied is ignored.
 - An exclusion in UTC is read as one for each local time that has that instant. Just after the clocks go forward there are two, and in the second showing of a repeated hour there's none. An extra time in UTC is refused if it's such a second showing, or is outside the years 0 to 9999 on the start's clock.

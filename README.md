@@ -1,6 +1,6 @@
 # recurrence
 
-A Stet package that reads calendar recurrence rules, such as `FREQ=MONTHLY;BYDAY=TU,TH;BYSETPOS=-1`, lists their dates one at a time, splits them so that you can change only the later ones, and moves them to another time of day. It has every part of an iCalendar RRULE (RFC 5545), from `SECONDLY` to `YEARLY`, for the years 0 to 9999. Times are local, as `zone.LocalTime`, and the package does no input or output.
+A Stet package that reads calendar recurrence rules, such as `FREQ=MONTHLY;BYDAY=TU,TH;BYSETPOS=-1`, lists their dates one at a time, splits them so that you can change only the later ones, and moves them to another time of day. A series can have extra times and rescheduled occurrences, and can be read from and written as the `DTSTART`, `RRULE`, `RDATE` and `EXDATE` lines that calendars exchange. It has every part of an iCalendar RRULE (RFC 5545), from `SECONDLY` to `YEARLY`, for the years 0 to 9999. Times are local, as `zone.LocalTime`, and the package does no input or output.
 
 Add it to your project, where DIR is this folder:
 
@@ -27,9 +27,10 @@ fn main() {
 }
 ```
 
-[examples/lessons.stet](examples/lessons.stet) cancels two lessons and moves the later ones, and [examples/dates.stet](examples/dates.stet) lists any rule that needs no time zone:
+[examples/lessons.stet](examples/lessons.stet) cancels two lessons and moves the later ones, [examples/put_off.stet](examples/put_off.stet) reads an event, reschedules one lesson and writes it out, and [examples/dates.stet](examples/dates.stet) lists any rule that needs no time zone:
 
     stet run examples/lessons.stet
+    stet run examples/put_off.stet
     stet run examples/dates.stet -- 'FREQ=MONTHLY;BYDAY=FR;BYMONTHDAY=13' 2027-01-01 2030-01-01
 
 ## Calls
@@ -39,50 +40,60 @@ fn main() {
 | `Rule.parse(text)` | Reads a rule, or fails with a `ParseError` or a `Conflict` that says what's wrong. `"{rule}"` writes it again. |
 | `Rule { ..rule, interval: 2 }` | A rule is plain data, which you can build or change. [src/rules.stet](src/rules.stet) has its fields. |
 | `rule.role(:by_day)` | Says whether a part `:adds` candidates, `:filters` them or is `:not_allowed`. |
-| `Series(rule, start, exclusions, time_zone)` | Checks a rule, and gives it a start, which has to be a whole second. The last two are optional. An exclusion is `:at(time)` or `:on(date)`. The zone is needed only if `UNTIL` is in UTC, as in `20270301T140000Z`. |
+| `Series(rule, start, exclusions, time_zone, extra_times)` | Checks a rule, and gives it a start, which has to be a whole second. The last three are optional. An exclusion is `:at(time)` or `:on(date)`. The zone is needed only if `UNTIL` is in UTC, as in `20270301T140000Z`. Extra times are whole seconds, in any order. Exclusions cancel them, but the start, the end and the count bound only the rule's own times. |
 | `series.between(first, last)` | Gives a `for` loop the occurrences between two times, including both. |
 | `series.occurrences()` | Begins a search. It can't be copied, so begin another to go through the occurrences again. |
 | `search.next(horizon)` | Returns `:found(time)`, `:ended` or `:reached_horizon`. The horizon is included, and you can carry on with a later one. |
 | `search.skip_to(time)` | Passes over what's earlier, without listing it. |
 | `search.through(last)` | Gives a `for` loop the rest, up to and including a time, and uses up the search. To carry on afterward, call `next` instead. |
-| `series.split(cut, horizon)` | Returns `earlier`, with what's before the cut, and `later`, with the rest. Each is a series with its own `rule`, `start` and `exclusions`, or none if it's empty. It fails with `ReachedHorizon` if it gets that far without finding the later half's first occurrence or the series' end. |
-| `series.moved_to(time_of_day, time_zone)` | Returns a series with exactly the same dates, at another time of day. Its exclusions move with it, and its end keeps its form. The zone is needed only if `UNTIL` is in UTC. It fails with a `MoveError` if the time isn't a whole second, the rule hasn't exactly one time of day, or no end of that form gives the same dates. |
+| `series.split(cut, horizon)` | Returns `earlier`, with what's before the cut, and `later`, with the rest. Each is a series with its own `rule`, `start`, `exclusions` and `extra_times`, or none if it's empty. It fails with `ReachedHorizon` if it gets that far without finding the rule's next occurrence or its end, whatever extra times there are. |
+| `series.moved_to(time_of_day, time_zone)` | Returns a series with exactly the same dates, at another time of day. Its exclusions move with it, and its end keeps its form. Extra times move if they're at the old time, and otherwise stay. The zone is needed only if `UNTIL` is in UTC. It fails with a `MoveError` if the time isn't a whole second, the rule hasn't exactly one time of day, no end of that form gives the same dates, or two occurrences would become one. |
+| `series.rescheduled(old_time, new_time)` | Returns a series with one occurrence at another time, which may be a canceled one. Swap the two to undo it. It fails with a `RescheduleError` if the old time isn't an occurrence, or the new one already is, isn't a whole second or is on an excluded date. |
+| `EventLines.parse(text)` | Reads an event's lines, or fails with a `ReadError` that names the line and the reason. Its `form` is the start's: `:date`, `:local`, `:utc` or `:zoned(name)`. |
+| `lines.to_series(time_zone)` | Returns that event's series, or fails with a `ReadError`. The zone is the start's, and is needed only if a value or `UNTIL` is in UTC and the start isn't. |
+| `series.to_lines(form)` | Writes the lines, with CRLF and folded at 75 bytes. The form says which clock the times are on, and doesn't convert them. It fails with a `WriteError` if the form or its name can't carry the series. |
 
-Moving a series to another day is up to you. If you do that, or change its time without `moved_to`, move its exclusions and its `UNTIL` too. Otherwise a canceled occurrence can come back, and the last one can be lost.
+Moving a series to another day is up to you. If you do that, or change its time without `moved_to`, move its exclusions and its `UNTIL` too. Otherwise a canceled occurrence can come back, and the last one can be lost. If you build a series from another's parts, pass its `extra_times` too. A series doesn't keep its zone, so to move one that was read with its start and its `UNTIL` in UTC, pass `Zone.new_utc()`.
 
-Searching, skipping and splitting take time for each day that they pass, and not for each second. A rule that never occurs is searched through all 10,000 years in under a second. A move searches for a new start only if the old one was later in the day than the rule's time, and has no horizon.
+Searching, skipping and splitting take time for each day that they pass, and not for each second. A rule that never occurs is searched through all 10,000 years in under a second. A move searches for a new start only if the old one was later in the day than the rule's time, and has no horizon. Beginning a search sorts the extra times, and rescheduling begins four.
 
 [NOTES.md](NOTES.md) says what the package does where calendars disagree.
 
 ## What's proved
-[src/meaning.stet](src/meaning.stet) says which times a rule describes, as a plain test of each second of the calendar. A series' occurrences are those times, from its start to its end and without its exclusions. The search, the split and the move are proved against that, and [src/proved.stet](src/proved.stet) has the claims in a caller's terms.
+[src/meaning.stet](src/meaning.stet) says which times a rule describes, as a plain test of each second of the calendar. A series' occurrences are those times, from its start to its end, and its extra times, all without its exclusions. The search, the split, the move and rescheduling are proved against that, and [src/proved.stet](src/proved.stet) has the claims in a caller's terms.
 
 For any series, and any sequence of calls to `next` and `skip_to`:
-- `next` gives the earliest occurrence that you haven't been given or skipped. It says `:reached_horizon` only if none is due by the horizon and the series hasn't reached its count or its end date by then, and `:ended` only if none is left. A rule with no `COUNT` or `UNTIL` is never said to have ended.
-- Each occurrence is later than the one before it.
-- None is before the start, after the horizon, after an `UNTIL` that's a date or a local time, or at an excluded time or date.
-- There are never more than `COUNT`. Only the times that the rule describes use it up, including excluded and skipped ones, so a date that doesn't exist uses none.
-- None is after an `UNTIL` in UTC, in any zone. The series stops exactly at the first time that its rule describes whose instant is after that end. A time that the clocks show twice means the first, and one that they skip has the offset from before the jump.
+- `next` gives the earliest occurrence that you haven't been given or skipped. It says `:reached_horizon` only if none is due by the horizon, and either the rule hasn't reached its count or its end date by then or an extra time remains. It says `:ended` only if none is left. A rule with no `COUNT` or `UNTIL` is never said to have ended.
+- Each occurrence is later than the one before it, so nothing happens twice.
+- None is after the horizon, or at an excluded time or date. Only extra times are before the start, or after an `UNTIL` that's a date or a local time.
+- Apart from extra times, there are never more than `COUNT`. Only the times that the rule describes use it up, including excluded and skipped ones, so a date that doesn't exist uses none.
+- Only extra times are after an `UNTIL` in UTC, in any zone. The rule stops exactly at the first time that it describes whose instant is after that end. A time that the clocks show twice means the first, and one that they skip has the offset from before the jump.
 
 For any split:
-- The earlier half has exactly the occurrences before the cut, and the later half has exactly the rest. Each starts on its own first occurrence, or is none if it has none.
-- It fails exactly when nothing occurs from the cut to the horizon, and the series hasn't reached its count or its end date by the later of the two. The later half never starts after the horizon.
+- The earlier half has exactly the occurrences before the cut, and the later half has exactly the rest. Each starts on the rule's first occurrence on its side, or failing that on its first uncanceled extra time, or is none.
+- It fails exactly when the rule gives nothing from the cut to the horizon, and hasn't reached its count or its end date by the later of the two. The later half starts after the horizon only if it has nothing but extra times.
 
 For any move:
-- The result occurs at the new time on exactly the dates that the original had, and at no other time.
-- Its end has the same form, and a count or a date is unchanged. Nothing occurs after an end in UTC.
-- It's refused exactly when the time has a fraction of a second, the rule hasn't exactly one time of day, an end in UTC has no zone, or no end of the same form gives the same dates from the new start.
+- The result has exactly the original's occurrences, with those at the old time of day at the new one. So it has the same dates, and nothing canceled comes back.
+- Its end has the same form, and a count or a date is unchanged. Only extra times are after an end in UTC.
+- It's refused exactly when the time has a fraction of a second, the rule hasn't exactly one time of day, an end in UTC has no zone, no end of the same form gives the rule the same dates from the new start, or two occurrences would become one.
+
+For any rescheduling:
+- It takes away exactly the old occurrence and adds exactly the new one. The rule and the start are unchanged.
+- It's refused exactly when the old time isn't an occurrence, or the new one already is, has a fraction of a second or is on an excluded date.
 
 Also:
 - `between` gives exactly the occurrences from one time to the other, in order.
-- No call panics or runs forever, whatever the rule or its text. That doesn't cover running out of memory, or say how long a call takes.
-- `Series(…)` succeeds exactly when the rule's BY parts fit its frequency and each other by the RFC's conditions, the start is a whole second, and an `UNTIL` in UTC has a zone.
+- No call panics or runs forever, whatever the rule or the text. That doesn't cover running out of memory, or say how long a call takes.
+- `Series(…)` succeeds exactly when the rule's BY parts fit its frequency and each other by the RFC's conditions, the start and the extra times are whole seconds, and an `UNTIL` in UTC has a zone.
 - `Rule.parse` returns only rules whose parts fit together.
+- In any zone, an exclusion in UTC is converted to exactly the local times that have its instant, and an extra time in UTC to one that has it. Getting those values from their lines is only tested.
 
-The proofs take the claims of Stet's `time` and `zone` as given. A program's own `must not panic` doesn't accept this package's proof, and so rejects calls that make, search, split or move a series. Use `must only panic explicitly` there.
+The proofs take the claims of Stet's `time` and `zone` as given. A program's own `must not panic` doesn't accept this package's proof, and so rejects calls that make, search, split, move, reschedule, read or write a series. Use `must only panic explicitly` there.
 
 ## What's only tested
 - That src/meaning.stet is a right reading of the RFC. The occurrences are compared with examples from the RFC and with a separate, plain model ([tests/model.tests](tests/model.tests)). [slow/against_dateutil.py](slow/against_dateutil.py) also compares them with python-dateutil.
 - That a rule's text is read and written correctly, and so that a half or a moved series still has its occurrences after it's saved as text and read back. So is the reason that a refusal gives, and that an `UNTIL` that isn't written in full is refused.
-- That each half gets only the exclusions on its side of the cut.
-- Which start, exclusions and `UNTIL` a moved series gets, of all those that would give the right dates.
+- That a series that's written as lines and read back has the same occurrences, that a line that isn't understood is refused, and which forms and names are refused.
+- That each half gets only the exclusions and canceled extra times on its side of the cut, and that one with only extra times has `FREQ=DAILY;COUNT=1`.
+- Which start, exclusions, extra times and `UNTIL` a moved or rescheduled series gets, of all those that would give the right occurrences.
