@@ -1,12 +1,11 @@
 # Notes
 
 ## Open questions
-- Should writing in the UTC form convert a series' times? It doesn't: a series' times are on its own clock, so 09:00 is written as `T090000Z`. Converting the start would shift the later occurrences whenever the clocks change.
-- Can a date carry a rule such as `FREQ=HOURLY` or `BYHOUR=9` that starts at midnight? Such lines are read, but that form is refused in writing, since other calendars would show whole days.
+None.
 
 ## Rules that must always hold
 1. I get every date that my rule describes and every extra time that I gave, and no other.
-2. Each occurrence is later than the one before it, so nothing happens twice, even if an extra time is repeated or my rule gives it too.
+2. Each occurrence is later than the one before it, so nothing happens twice, even if an extra time is repeated or my rule gives it too. Each instant is later than the one before it too, even when the clocks change.
 3. A date that doesn't exist, such as February 30, is skipped, and doesn't use up the count.
 4. My rule gives nothing before the start, after the end date (even one in UTC, when the clocks change) or beyond the count. Nothing occurs at a time that I excluded, not even an extra time.
 5. The two halves of a split together give exactly the original occurrences, including the extra ones.
@@ -18,12 +17,13 @@
 11. Rescheduling takes away exactly one occurrence and adds exactly one.
 12. A series that's written and read back, in the same zone, has exactly the same occurrences.
 13. A line that isn't understood is refused, never skipped.
+14. An instant is given exactly when it's within my range and an occurrence has it.
 
 ## Other rules that a user would notice
 - SPEC.md names no standard. Its example is an iCalendar RRULE, so the package follows RFC 5545, section 3.3.10.
 - A start that doesn't match its rule isn't an occurrence, and uses none of the count.
 - An excluded occurrence uses up the count, so canceling one of ten lessons doesn't add an eleventh.
-- A time that a clock change skips is listed and counted, if it's within the end. Occurrences are wall-clock times, and the caller turns them into instants.
+- A time that a clock change skips is listed and counted, if it's within the end.
 - What a rule leaves out comes from its start: the time, the weekday of a weekly rule, the day of a monthly one, and the day and month of a yearly one. `FREQ=YEARLY;BYMONTHDAY=15` names its days, so it occurs in every month.
 - `BYWEEKNO` with no part that names days gives the start's weekday, and not the whole week.
 - With `BYWEEKNO`, a year runs from its week 1 to its last week, for both `INTERVAL` and `BYSETPOS`. So a start on 2027-01-01, which is in week 53 of 2026, counts its interval from 2026.
@@ -33,8 +33,10 @@
 - A rule that can never occur, such as February 30, is accepted. Its search reaches the horizon or the end date.
 - After the spaces around it, an `UNTIL` is eight digits, or eight digits, `T`, six digits and an optional `Z`, in either case. Anything else is a bad value.
 - `UNTIL` is included. It may be a date whatever the start's time is, and then includes all of that day. If it's before the start, the series is empty.
-- Against an `UNTIL` in UTC, a time that the clocks show twice means the first, and one that they skip is read with the offset from before the jump. If they jump over a time and then go back and show it, it means when it's shown.
+- Against an `UNTIL` in UTC, and when it's given as an instant, a time that the clocks show twice means the first, and one that they skip is read with the offset from before the jump. If they jump over a time and then go back and show it, it means when it's shown.
 - An `UNTIL` in UTC stops a series at the first time that its rule describes, from its start on, whose instant is after that end, whether or not that time is excluded. Nothing follows it, not even a 03:15 whose instant is earlier than a skipped 02:30's.
+- Instants come in their own order, so 03:15 comes before a skipped 02:30. A skipped 02:30 and 03:30 have the same instant, which is given once, though both use up the count. An instant may be just outside the years 0 to 9999, if its local time is inside them.
+- The zone that's passed for instants only converts the occurrences. An `UNTIL` in UTC still stops the series where it did in the zone that the series was made with.
 - A rule's text may be in either case and any order, with a leading `RRULE:`, spaces around values and spare semicolons. Unknown parts such as `RSCALE`, repeated parts, `COUNT` with `UNTIL`, and a `COUNT` or an `INTERVAL` of 0 are refused.
 - Extra times are whole seconds. They use none of the count, and may be before the start or after the end. A series has ended when its rule has, and no uncanceled extra time remains.
 - Each half of a split starts on its rule's first occurrence, and gets the exclusions and extra times on its side of the cut. The earlier half always ends by a `COUNT`. The later one keeps the original's `UNTIL`, or what's left of its `COUNT`.
@@ -52,4 +54,4 @@
 - A repeated parameter is refused, and so is any on an `RRULE`. So is second 60 in a `DTSTART`, an `RDATE` or an `EXDATE`, since no occurrence can be at that time. Spaces around a value are accepted.
 - A refusal gives a line's number in the text, counting blank and folded lines. A folded line has the number of its first piece.
 - Writing gives each value once, leaves `UNTIL` as it is, and quotes a name only if it has `:`, `;` or `,`. It leaves out an exclusion that the form can't show, which canceled nothing: one with a fraction of a second, or in the date form, one that isn't at midnight.
-- The date form is refused unless the start and every extra time are at midnight, and that's the rule's one time of day, as a move counts them. The UTC form is refused if an `UNTIL` in UTC would then give other occurrences, because the series was made in another zone.
+- The date form is refused unless the start and every extra time are at midnight, and that's the rule's one time of day, as a move counts them. Lines with a date and a rule such as `FREQ=HOURLY` are still read. The UTC form doesn't convert times, so 09:00 is written as `T090000Z`. It's refused if an `UNTIL` in UTC would then give other occurrences, because the series was made in another zone.
