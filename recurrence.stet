@@ -13,6 +13,7 @@ import zone { LocalTime }
 import ./src/content_lines
 import ./src/exclusions
 import ./src/forms
+import ./src/instant_window
 import ./src/occurrences
 import ./src/reading
 import ./src/rules
@@ -24,6 +25,7 @@ pub type Exclusion = exclusions.Exclusion
 pub type Occurrences = occurrences.Occurrences
 pub type Next = occurrences.Next
 pub type Window = occurrences.Window
+pub type InstantWindow = instant_window.InstantWindow
 pub type Halves = series.Halves
 
 // The lines that calendars exchange.

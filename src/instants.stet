@@ -11,7 +11,8 @@ import ./meaning { Schedule, clock_at, first_passes, is_after_end }
 import ./pattern { Pattern }
 import ./rules { Rule }
 import ./wall_clock {
-  Boundary, Second, first_second, last_second, seconds_per_day, widest_change, widest_offset,
+  Boundary, Second, first_second, last_second, seconds_per_day, shown_at, widest_change,
+  widest_offset,
 }
 
 // Returns the boundary before the first time that a rule describes, from its start on, whose
@@ -160,6 +161,28 @@ pub fn seconds_at(instant: Second, time_zone: Zone) -> List<Second> {
   }
 
   found
+}
+
+// No time before this one has an instant that's at or after a moment. It's what the clocks show
+// then, unless they're about to go back or have just jumped forward.
+pub fn earliest_from(first: Moment, time_zone: Zone) -> Second {
+  var earliest = shown_at(first, time_zone), reached = first - widest_change
+  while time_zone.next_change(reached) is some(change) and change <= first + widest_change {
+    decreases (first + widest_change).micros() - reached.micros()
+
+    // A time that the change skips is read as if the clocks had carried on.
+    unchanged = first.seconds() + time_zone.offset_at(reached).seconds
+    if change > first {
+      earliest = min(earliest, shown_at(change, time_zone))
+    } else if unchanged <= shown_at(change, time_zone) {
+      earliest = min(earliest, unchanged)
+    }
+
+    reached = change
+  }
+
+  // The moment may be outside the calendar, where nothing occurs.
+  earliest.clamp(first_second, last_second)
 }
 
 // This is what `Zone.to_moment` gives, but that claims nothing about a skipped time's instant.

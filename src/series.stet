@@ -16,6 +16,7 @@ import ./counting { tally }
 import ./exclusions { Excluded, Exclusion, is_excluded }
 import ./extras { is_extra }
 import ./forms { Form }
+import ./instant_window { InstantWindow }
 import ./instants
 import ./meaning { Schedule, is_after_end, period_around }
 import ./occurrences { Occurrences, Window }
@@ -166,4 +167,16 @@ pub fn Series.between(self, first: LocalTime, last: LocalTime) -> Window {
   var search = @occurrences()
   search.skip_to(first)
   search.through(last)
+}
+
+// Goes through the occurrences from one instant to another, including both, as instants. The zone
+// is the one that the start is in. A time that the clocks show twice means the first, and one that
+// they skip has the offset from before the jump. The instants are in order, and none is repeated.
+pub fn Series.instants_between(
+  self,
+  take time_zone: Zone,
+  first: Moment,
+  last: Moment,
+) -> InstantWindow {
+  instant_window.begin(@occurrences(), time_zone, first, last)
 }
