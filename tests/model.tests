@@ -49,6 +49,14 @@ pub fn instant_of(local: LocalTime, time_zone: Zone) -> Moment {
   }
 }
 
+// Returns the instants in a range that some of these times have, in order and once each.
+pub fn instants(times: [LocalTime], time_zone: Zone, first: Moment, last: Moment) -> List<Moment> {
+  var found = times.map(one => instant_of(one, time_zone)).filter(one => first <= one <= last)
+  found.sort()
+  found.dedup()
+  found
+}
+
 // Returns when a period begins, and its days. The start is in period 0.
 fn period(rule: Rule, start: LocalTime, number: Int) -> (Moment, List<Date>) {
   (first, next) = match rule.frequency {

@@ -64,6 +64,24 @@ pub fn draw_among_changes(seed: Int) -> Sample {
   end_among_changes(edit rng, rule, step)
 }
 
+// Draws a series that runs through several changes of the clocks, and ends by its count. Its
+// interval needn't divide those changes, so its instants are often out of order.
+pub fn draw_through_changes(seed: Int) -> Sample {
+  var rng = random.new(u64.wrap(seed))
+  (middle, step) = (at("2027-03-14"), [1s, 20m, 8h][rng.below(3)])
+  time_zone = draw_zone(edit rng, middle, step * 3)
+  rule = Rule {
+    frequency: if step == 1s { :secondly } else { :minutely },
+    interval: max(step.seconds() / 60, 1) * (1 + rng.below(4)),
+    end: :count(1 + rng.below(40)),
+  }
+
+  start = plus(middle, step * (rng.below(20) - 15))
+  horizon = plus(start, step * 160)
+  expected = model.occurrences(rule, start, [], time_zone, horizon)
+  Sample { series: Series(rule, start), time_zone, horizon, expected }
+}
+
 pub fn draw_daily_among_changes(seed: Int) -> Sample {
   var rng = random.new(u64.wrap(seed))
   end_among_changes(edit rng, Rule { frequency: :daily }, 8h)
