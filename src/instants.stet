@@ -166,8 +166,15 @@ pub fn seconds_at(instant: Second, time_zone: Zone) -> List<Second> {
 // No time before this one has an instant that's at or after a moment. It's what the clocks show
 // then, unless they're about to go back or have just jumped forward.
 pub fn earliest_from(first: Moment, time_zone: Zone) -> Second {
+  claim terminates
+  claim every second in first_second..result {
+    every moment: Moment { moment < first or not has_instant(second, moment, time_zone) }
+  }
+
   var earliest = shown_at(first, time_zone), reached = first - widest_change
   while time_zone.next_change(reached) is some(change) and change <= first + widest_change {
+    invariant earliest <= shown_at(first, time_zone)
+    invariant is_early_enough(earliest, first, reached, time_zone)
     decreases (first + widest_change).micros() - reached.micros()
 
     // A time that the change skips is read as if the clocks had carried on.
@@ -180,6 +187,8 @@ pub fn earliest_from(first: Moment, time_zone: Zone) -> Second {
 
     reached = change
   }
+
+  proof nothing_earlier_is_due(earliest, first, time_zone)
 
   // The moment may be outside the calendar, where nothing occurs.
   earliest.clamp(first_second, last_second)

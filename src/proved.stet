@@ -1,14 +1,15 @@
-// What holds for a whole search, whatever calls it's made of, for a split, for a move and for
-// rescheduling. This file is only here for its proofs.
+// What holds for a whole search, whatever calls it's made of, for a range of instants, for a split,
+// for a move and for rescheduling. This file is only here for its proofs.
 
 import time { Date, TimeOfDay }
 import zone { LocalTime, Zone }
 import ./exclusions { Exclusion }
+import ./instants { has_instant }
 import ./meaning { is_after_end }
 import ./occurrences { Next }
 import ./rules { Rule }
 import ./series { ReachedHorizon, Series, describes_only_at }
-import ./wall_clock { SecondOfDay, at_time, boundary_at, second_of }
+import ./wall_clock { Second, SecondOfDay, at_time, boundary_at, second_of }
 
 pub type Call = next(horizon: LocalTime) | skip_to(LocalTime)
 
@@ -183,6 +184,65 @@ pub fn listed_between(series: Series, first: LocalTime, last: LocalTime) -> List
 
     found.push(window.next() else return found)
   }
+}
+
+spec fn rings_at(series: Series, time_zone: Zone, moment: Moment) -> Bool {
+  any at: LocalTime {
+    occurs(series, at) and has_instant(second_of(at), moment, time_zone)
+  }
+}
+
+pub fn listed_instants(
+  series: Series,
+  time_zone: Zone,
+  first: Moment,
+  last: Moment,
+) -> List<Moment> {
+  claim terminates
+  claim every index in 1..result.size { result[index - 1] < result[index] }
+  claim every moment: Moment {
+    result.has(moment) == (first <= moment <= last and rings_at(series, time_zone, moment))
+  }
+
+  var window = series.instants_between(time_zone, first, last), found = List<Moment>()
+  spec fresh = window
+  prove every second: Second {
+    occurs(series, wall_clock.local_time(second)) == series.occurs_at(second)
+  }
+
+  prove every moment: Moment {
+    fresh.is_due(moment) == (first <= moment <= last and rings_at(series, time_zone, moment))
+  }
+
+  loop {
+    invariant every moment: Moment {
+      (found.has(moment) or window.is_due(moment)) == fresh.is_due(moment)
+    }
+
+    invariant if found.last() is some(latest) {
+      latest <= last and every moment: Moment { moment > latest or not window.is_due(moment) }
+    }
+
+    decreases if found.last() is some(latest) { last.micros() - latest.micros() } else { 1 << 61 }
+
+    found.push(window.next() else return found)
+  }
+}
+
+// Each time has exactly one instant, which is the one that an end in UTC is compared with.
+pub proof fn instants_agree_with_ends(second: Second, time_zone: Zone) {
+  claim any instant: Moment {
+    (every moment: Moment {
+      has_instant(second, moment, time_zone) == (moment == instant)
+    })
+      and every end: Second {
+        is_after_end(second, end, time_zone) == (instant > Moment.from_seconds(end))
+      }
+  }
+
+  found = instants.instant_of(second, time_zone)
+  instants.has_one_instant(second, found, time_zone)
+  prove has_instant(second, Moment.from_seconds(found), time_zone)
 }
 
 spec fn half_occurs(half: Series?, at: LocalTime) -> Bool {

@@ -178,5 +178,12 @@ pub fn Series.instants_between(
   first: Moment,
   last: Moment,
 ) -> InstantWindow {
+  claim every moment: Moment {
+    result.is_due(moment)
+      == (first <= moment <= last and any second: Second {
+        @occurs_at(second) and instants.has_instant(second, moment, old time_zone)
+      })
+  }
+
   instant_window.begin(@occurrences(), time_zone, first, last)
 }

@@ -1,4 +1,4 @@
-// Proves which local times are after an end in UTC.
+// Proves which local times are after an end in UTC, and which can have an instant in a range.
 
 part of instants
 
@@ -9,6 +9,57 @@ pub spec fn is_instant(second: Second, instant: Int, time_zone: Zone) -> Bool {
       and every moment: Moment { moment >= first or clock_at(moment, time_zone) != local })
     or (is_skipped_at(second, instant, time_zone)
       and every moment: Moment { clock_at(moment, time_zone) != local })
+}
+
+pub spec fn has_instant(second: Second, moment: Moment, time_zone: Zone) -> Bool {
+  opaque
+
+  moment.micros() % 1_000_000 == 0 and is_instant(second, moment.seconds(), time_zone)
+}
+
+pub proof fn has_one_instant(second: Second, instant: Int, time_zone: Zone) {
+  require is_instant(second, instant, time_zone)
+
+  claim every moment: Moment {
+    has_instant(second, moment, time_zone) == (moment == Moment.from_seconds(instant))
+  }
+}
+
+// A time that the clocks haven't reached by a moment has a later instant.
+pub proof fn unreached_times_are_later(until: Moment, unreached: Boundary, time_zone: Zone) {
+  require every moment: Moment {
+    if moment <= until { unreached > min(shown_at(moment, time_zone), last_second) }
+  }
+
+  claim every second in unreached..last_second + 1 {
+    every moment: Moment { moment > until or not has_instant(second, moment, time_zone) }
+  }
+}
+
+// Whether a time is no later than any that the clocks show, or have just skipped, from one moment
+// on. That's as far as the changes up to another moment go.
+spec fn is_early_enough(earliest: Int, first: Moment, reached: Moment, time_zone: Zone) -> Bool {
+  (every moment: Moment {
+    if first <= moment <= reached { earliest <= shown_at(moment, time_zone) }
+  })
+    and every jump: Moment {
+      before = time_zone.offset_at(jump - 1us).seconds
+      if first - widest_change < jump <= min(first, reached)
+          and before < time_zone.offset_at(jump).seconds
+          and first.seconds() + before <= shown_at(jump, time_zone) {
+        earliest <= first.seconds() + before
+      }
+    }
+}
+
+proof fn nothing_earlier_is_due(earliest: Int, first: Moment, time_zone: Zone) {
+  require is_early_enough(earliest, first, first + widest_change, time_zone)
+
+  claim every second: Second {
+    every moment: Moment {
+      if moment >= first and has_instant(second, moment, time_zone) { second >= earliest }
+    }
+  }
 }
 
 spec fn is_skipped_at(second: Second, instant: Int, time_zone: Zone) -> Bool {
