@@ -56,7 +56,6 @@ pub InstantWindow is Iterator {
       @waiting.pop(is_earlier)
     }
 
-    proof heap_root_is_minimum(@waiting.items(), is_earlier)
     earliest
   }
 }

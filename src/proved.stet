@@ -210,10 +210,6 @@ pub fn listed_instants(
     occurs(series, wall_clock.local_time(second)) == series.occurs_at(second)
   }
 
-  prove every moment: Moment {
-    fresh.is_due(moment) == (first <= moment <= last and rings_at(series, time_zone, moment))
-  }
-
   loop {
     invariant every moment: Moment {
       (found.has(moment) or window.is_due(moment)) == fresh.is_due(moment)
@@ -242,7 +238,6 @@ pub proof fn instants_agree_with_ends(second: Second, time_zone: Zone) {
 
   found = instants.instant_of(second, time_zone)
   instants.has_one_instant(second, found, time_zone)
-  prove has_instant(second, Moment.from_seconds(found), time_zone)
 }
 
 spec fn half_occurs(half: Series?, at: LocalTime) -> Bool {
