@@ -18,9 +18,16 @@ fn main() {
     {dates.map(date => "RDATE:{date}T090000Z").join("\n")}
     """
   lines = EventLines.parse(text)
-  series = lines.to_series(tzdata.load("Asia/Tokyo"))
+  tokyo = tzdata.load("Asia/Tokyo") else panic("this zone exists")
+  series = lines.to_series(tokyo)
   all = listed(series)
   check("reading", all.size == days and all.all(one => one.time.hour == 18))
+
+  instants = all.map(one => one.date.start_of_day() + 9h)
+  check(
+    "ringing",
+    series.instants_between(tokyo, instants[1], instants[days - 1]).list() == instants[1..],
+  )
 
   halves = series.split(all[days / 2], horizon)
   check("splitting", listed(halves.earlier) + listed(halves.later) == all)
