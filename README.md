@@ -1,6 +1,6 @@
 # recurrence
 
-A Stet package that reads calendar recurrence rules, such as `FREQ=MONTHLY;BYDAY=TU,TH;BYSETPOS=-1`, lists their dates one at a time, splits them so that you can change only the later ones, and moves them to another time of day. A series can have extra times and rescheduled occurrences, and can be read from and written as the `DTSTART`, `RRULE`, `RDATE` and `EXDATE` lines that calendars exchange. It has every part of an iCalendar RRULE (RFC 5545), from `SECONDLY` to `YEARLY`, for the years 0 to 9999. Times are local, as `zone.LocalTime`, and the package does no input or output.
+A Stet package that reads calendar recurrence rules, such as `FREQ=MONTHLY;BYDAY=TU,TH;BYSETPOS=-1`, lists their dates one at a time, splits them so that you can change only the later ones, and moves them to another time of day. A series can have extra times and rescheduled occurrences, and can be read from and written as the `DTSTART`, `RRULE`, `RDATE` and `EXDATE` lines that calendars exchange. It has every part of an iCalendar RRULE (RFC 5545), from `SECONDLY` to `YEARLY`, for the years 0 to 9999. Times are local, as `zone.LocalTime`, and one call gives them as instants. The package does no input or output.
 
 Add it to your project, where DIR is this folder:
 
@@ -27,8 +27,21 @@ fn main() {
 }
 ```
 
+To set timers, ask for the occurrences between two instants, in the series' zone. This is from [examples/reminders.stet](examples/reminders.stet), where `start` is 2027-03-01T09:00 and `now` is earlier that day:
+
+```stet
+new_york = tzdata.load("America/New_York") else panic("this zone exists")
+reminders = Series(Rule.parse("FREQ=WEEKLY;COUNT=3"), start)
+
+// These are 14:00 in UTC on March 1 and 8, and 13:00 on March 15, after the clocks go forward.
+for instant in reminders.instants_between(new_york, now, now + 30 * 24h) {
+  Console.print("{instant}")
+}
+```
+
 [examples/lessons.stet](examples/lessons.stet) cancels two lessons and moves the later ones, [examples/put_off.stet](examples/put_off.stet) reads an event, reschedules one lesson and writes it out, and [examples/dates.stet](examples/dates.stet) lists any rule that needs no time zone:
 
+    stet run examples/reminders.stet
     stet run examples/lessons.stet
     stet run examples/put_off.stet
     stet run examples/dates.stet -- 'FREQ=MONTHLY;BYDAY=FR;BYMONTHDAY=13' 2027-01-01 2030-01-01
@@ -42,6 +55,7 @@ fn main() {
 | `rule.role(:by_day)` | Says whether a part `:adds` candidates, `:filters` them or is `:not_allowed`. |
 | `Series(rule, start, exclusions, time_zone, extra_times)` | Checks a rule, and gives it a start, which has to be a whole second. The last three are optional. An exclusion is `:at(time)` or `:on(date)`. The zone is needed only if `UNTIL` is in UTC, as in `20270301T140000Z`. Extra times are whole seconds, in any order. Exclusions cancel them, but the start, the end and the count bound only the rule's own times. |
 | `series.between(first, last)` | Gives a `for` loop the occurrences between two times, including both. |
+| `series.instants_between(time_zone, first, last)` | Gives a `for` loop the occurrences between two instants, including both, as `Moment`s. To take just one, call its `next()`. The zone is the start's. A time that the clocks show twice means the first, and one that they skip has the offset from before the jump. The instants are in order, and one that two occurrences share is given once. |
 | `series.occurrences()` | Begins a search. It can't be copied, so begin another to go through the occurrences again. |
 | `search.next(horizon)` | Returns `:found(time)`, `:ended` or `:reached_horizon`. The horizon is included, and you can carry on with a later one. |
 | `search.skip_to(time)` | Passes over what's earlier, without listing it. |
@@ -55,12 +69,12 @@ fn main() {
 
 Moving a series to another day is up to you. If you do that, or change its time without `moved_to`, move its exclusions and its `UNTIL` too. Otherwise a canceled occurrence can come back, and the last one can be lost. If you build a series from another's parts, pass its `extra_times` too. A series doesn't keep its zone, so to move one that was read with its start and its `UNTIL` in UTC, pass `Zone.new_utc()`.
 
-Searching, skipping and splitting take time for each day that they pass, and not for each second. A rule that never occurs is searched through all 10,000 years in under a second. A move searches for a new start only if the old one was later in the day than the rule's time, and has no horizon. Beginning a search sorts the extra times, and rescheduling begins four.
+Searching, skipping and splitting take time for each day that they pass, and not for each second. A rule that never occurs is searched through all 10,000 years in under a second. A move searches for a new start only if the old one was later in the day than the rule's time, and has no horizon. Beginning a search sorts the extra times, and rescheduling begins four. Getting to a first instant costs what skipping does. Near a change of the clocks it also goes through the occurrences in the time that's skipped or repeated, which takes about 2 ms for an hour of `FREQ=SECONDLY`.
 
 [NOTES.md](NOTES.md) says what the package does where calendars disagree.
 
 ## What's proved
-[src/meaning.stet](src/meaning.stet) says which times a rule describes, as a plain test of each second of the calendar. A series' occurrences are those times, from its start to its end, and its extra times, all without its exclusions. The search, the split, the move and rescheduling are proved against that, and [src/proved.stet](src/proved.stet) has the claims in a caller's terms.
+[src/meaning.stet](src/meaning.stet) says which times a rule describes, as a plain test of each second of the calendar. A series' occurrences are those times, from its start to its end, and its extra times, all without its exclusions. The search, its instants, the split, the move and rescheduling are proved against that, and [src/proved.stet](src/proved.stet) has the claims in a caller's terms.
 
 For any series, and any sequence of calls to `next` and `skip_to`:
 - `next` gives the earliest occurrence that you haven't been given or skipped. It says `:reached_horizon` only if none is due by the horizon, and either the rule hasn't reached its count or its end date by then or an extra time remains. It says `:ended` only if none is left. A rule with no `COUNT` or `UNTIL` is never said to have ended.
@@ -68,6 +82,11 @@ For any series, and any sequence of calls to `next` and `skip_to`:
 - None is after the horizon, or at an excluded time or date. Only extra times are before the start, or after an `UNTIL` that's a date or a local time.
 - Apart from extra times, there are never more than `COUNT`. Only the times that the rule describes use it up, including excluded and skipped ones, so a date that doesn't exist uses none.
 - Only extra times are after an `UNTIL` in UTC, in any zone. The rule stops exactly at the first time that it describes whose instant is after that end. A time that the clocks show twice means the first, and one that they skip has the offset from before the jump.
+
+For any range of instants, in any zone:
+- An instant is given exactly when it's within the range and an occurrence has it.
+- Each is later than the one before it, so none is given twice.
+- Each local time has exactly one instant, which is the one that an `UNTIL` in UTC is compared with.
 
 For any split:
 - The earlier half has exactly the occurrences before the cut, and the later half has exactly the rest. Each starts on the rule's first occurrence on its side, or failing that on its first uncanceled extra time, or is none.
@@ -97,3 +116,4 @@ The proofs take the claims of Stet's `time` and `zone` as given. A program's own
 - That a series that's written as lines and read back has the same occurrences, that a line that isn't understood is refused, and which forms and names are refused.
 - That each half gets only the exclusions and canceled extra times on its side of the cut, and that one with only extra times has `FREQ=DAILY;COUNT=1`.
 - Which start, exclusions, extra times and `UNTIL` a moved or rescheduled series gets, of all those that would give the right occurrences.
+- That instants are found without listing the rest of the range, or what's long before it.

@@ -1,6 +1,6 @@
 // Reads calendar recurrence rules, such as FREQ=MONTHLY;BYDAY=TU,TH;BYSETPOS=-1, and lists their
-// dates one at a time. It also reads and writes whole events, with their extra and excluded times.
-// The rules and the lines are iCalendar's (RFC 5545), and the times are local.
+// dates one at a time, as local times or as instants. It also reads and writes whole events, with
+// their extra and excluded times. The rules and the lines are iCalendar's (RFC 5545).
 
 pub module
 
