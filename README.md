@@ -76,17 +76,20 @@ Searching, skipping and splitting take time for each day that they pass, and not
 ## What's proved
 [src/meaning.stet](src/meaning.stet) says which times a rule describes, as a plain test of each second of the calendar. A series' occurrences are those times, from its start to its end, and its extra times, all without its exclusions. The search, its instants, the split, the move and rescheduling are proved against that, and [src/proved.stet](src/proved.stet) has the claims in a caller's terms.
 
+A series doesn't keep its zone, and nothing checks the one that you pass to `instants_between` or `moved_to`. Pass the zone that the series was made with, or `Zone.new_utc()` if it was read with its start in UTC. With any other, the instants can be hours off, and after an `UNTIL` in UTC.
+
 For any series, and any sequence of calls to `next` and `skip_to`:
-- `next` gives the earliest occurrence that you haven't been given or skipped. It says `:reached_horizon` only if none is due by the horizon, and either the rule hasn't reached its count or its end date by then or an extra time remains. It says `:ended` only if none is left. A rule with no `COUNT` or `UNTIL` is never said to have ended.
+- `next` gives the earliest occurrence that you haven't been given or skipped. It says `:ended` only if none is left, and `:reached_horizon` only if none is due by the horizon.
+- It doesn't say `:reached_horizon` if the rule has reached its count or its end date by the horizon, and no extra time remains. A rule with no `COUNT` or `UNTIL` is never said to have ended.
 - Each occurrence is later than the one before it, so nothing happens twice.
 - None is after the horizon, or at an excluded time or date. Only extra times are before the start, or after an `UNTIL` that's a date or a local time.
 - Apart from extra times, there are never more than `COUNT`. Only the times that the rule describes use it up, including excluded and skipped ones, so a date that doesn't exist uses none.
-- Only extra times are after an `UNTIL` in UTC, in any zone. The rule stops exactly at the first time that it describes whose instant is after that end. A time that the clocks show twice means the first, and one that they skip has the offset from before the jump.
+- Only extra times are after an `UNTIL` in UTC, whichever zone the series is made with. The rule stops exactly at the first time that it describes whose instant is after that end. A time that the clocks show twice means the first, and one that they skip has the offset from before the jump.
 
 For any range of instants, in any zone:
 - An instant is given exactly when it's within the range and an occurrence has it.
-- Each is later than the one before it, so none is given twice.
-- Each local time has exactly one instant, which is the one that an `UNTIL` in UTC is compared with.
+- Each is later than the one before it, so none is given twice. When the clocks go forward, two occurrences can share an instant, so there may be fewer instants than occurrences.
+- Each local time has exactly one instant in a zone. It's the one that's compared with an `UNTIL` in UTC.
 
 For any split:
 - The earlier half has exactly the occurrences before the cut, and the later half has exactly the rest. Each starts on the rule's first occurrence on its side, or failing that on its first uncanceled extra time, or is none.
@@ -95,7 +98,12 @@ For any split:
 For any move:
 - The result has exactly the original's occurrences, with those at the old time of day at the new one. So it has the same dates, and nothing canceled comes back.
 - Its end has the same form, and a count or a date is unchanged. Only extra times are after an end in UTC.
-- It's refused exactly when the time has a fraction of a second, the rule hasn't exactly one time of day, an end in UTC has no zone, no end of the same form gives the rule the same dates from the new start, or two occurrences would become one.
+- It's refused exactly when one of these is true:
+  - The time has a fraction of a second.
+  - The rule hasn't exactly one time of day.
+  - The end is in UTC, and you gave no zone.
+  - No end of the same form gives the rule the same dates from its new start.
+  - Two occurrences would become one.
 
 For any rescheduling:
 - It takes away exactly the old occurrence and adds exactly the new one. The rule and the start are unchanged.
@@ -106,13 +114,14 @@ Also:
 - No call panics or runs forever, whatever the rule or the text. That doesn't cover running out of memory, or say how long a call takes.
 - `Series(…)` succeeds exactly when the rule's BY parts fit its frequency and each other by the RFC's conditions, the start and the extra times are whole seconds, and an `UNTIL` in UTC has a zone.
 - `Rule.parse` returns only rules whose parts fit together.
-- In any zone, an exclusion in UTC is converted to exactly the local times that have its instant, and an extra time in UTC to one that has it. Getting those values from their lines is only tested.
+- When an exclusion in UTC is converted to a zone, it cancels exactly the local times that have its instant. When an extra time in UTC is converted, it keeps its instant. The rest of reading an event is only tested, including which zone is used, which values are refused and that each gets into the series.
 
 The proofs take the claims of Stet's `time` and `zone` as given. A program's own `must not panic` doesn't accept this package's proof, and so rejects calls that make, search, split, move, reschedule, read or write a series. Use `must only panic explicitly` there.
 
 ## What's only tested
 - That src/meaning.stet is a right reading of the RFC. The occurrences are compared with examples from the RFC and with a separate, plain model ([tests/model.tests](tests/model.tests)). [slow/against_dateutil.py](slow/against_dateutil.py) also compares them with python-dateutil.
-- That a rule's text is read and written correctly, and so that a half or a moved series still has its occurrences after it's saved as text and read back. So is the reason that a refusal gives, and that an `UNTIL` that isn't written in full is refused.
+- That a rule's text is read and written correctly, that an `UNTIL` that isn't written in full is refused, and that each refusal gives the right reason.
+- That a half or a moved series still has its occurrences after you save its parts and make a series from them again.
 - That a series that's written as lines and read back has the same occurrences, that a line that isn't understood is refused, and which forms and names are refused.
 - That each half gets only the exclusions and canceled extra times on its side of the cut, and that one with only extra times has `FREQ=DAILY;COUNT=1`.
 - Which start, exclusions, extra times and `UNTIL` a moved or rescheduled series gets, of all those that would give the right occurrences.
