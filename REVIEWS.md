@@ -20,3 +20,27 @@ Each of these follows a ticket or NOTES.md, but could hurt a user. The worst is 
 4. **Moving a half that has only extra times moves one that would otherwise stay.** `FREQ=WEEKLY;COUNT=3` from 03-01T09:00 has the extra times 04-07T14:00 and 04-08T10:00. Cut it at 03-10 and move the later half to 18:00, and both stay. Cut it at 03-20, and the first goes to 04-07T18:00, since it has become the half's rule.
 5. **Instants follow the wall clock, so a reminder can miss a turn.** `FREQ=HOURLY` from 11-07T00:00 gives 04:00Z, 05:00Z and then 07:00Z. `FREQ=HOURLY;COUNT=4` from 03-14T00:00 rings three times. And in `FREQ=DAILY;COUNT=3` from 03-13T02:30, rescheduling the last to 03-14T03:30 is accepted, and leaves two instants.
 6. **A date as the start doesn't override `BYHOUR`.** `DTSTART;VALUE=DATE:20270301` with `RRULE:FREQ=DAILY;COUNT=2;BYHOUR=9` gives 09:00, though RFC 5545 says to ignore that part there. The event then can't be written in the form that it was read in.
+
+## 2027-01-08, a second review, of 6cfa99b
+One bug was found. It's one of speed, in a rare kind of zone. No answer was wrong.
+
+### Bug: instants take minutes in a zone that keeps daylight saving time all year
+- **Input.** The zone is `zone.parse_posix("EST5EDT,0/0,J365/25")`, which is New York if it stayed on summer time. List `instants_between` from 2027-01-01T00:00Z to 2028-01-01T00:00Z, for `FREQ=MINUTELY;INTERVAL=5` from 2027-01-01T00:00.
+- **Right answer.** 105,073 instants, in well under a second. The call takes 15 ms in `EDT4`, whose clocks show the same. Using `between` and `Zone.to_moment` by hand, which the ticket asked this call to replace, takes 18 ms in the slow zone itself.
+- **What it did.** It took 205 s in an optimized build, or 2 ms an instant. The count and the sum of the instants were right. Asking what's due in one minute takes nearly 2 ms there too, and reading 10,000 exclusions in UTC takes 11 s, against 0.06 s.
+- **Who could meet it.** None of the 598 bundled zones does, but `zic` writes this rule for a place whose clocks go forward and never back. A file from `zic`, read by `zone.parse_tzif`, took 197 s. `XXX3EDT4,0/0,J365/23` and `<+01>-1<+02>,J1/0,J365/25` are about as slow for each instant.
+
+### What else was tried
+All of it went through a separate program that adds the package.
+- 5,000 drawn rules where the comparison with dateutil doesn't go: weeks 1, 52 and 53 from either end, each `WKST`, mixed `BYDAY`, and starts near New Year and in century years. They agreed with a new plain model, and still did after 29,000 splits, moves and reschedulings, each written and read back.
+- 400,000 events with damaged text, against a second reader written for this review. The two agreed on what's accepted, what it says and which line is refused.
+- 377,000 dates and times, valid or not, as a start and as an `UNTIL`. Each was refused or written back as it should be.
+- 13,900 clock changes before 1976 and in sample years from 2061 to 9999, in all zones, with an end and an exclusion in UTC. The instants agreed with zoneinfo.
+- `role` at each frequency, and copying the result of `between` or `instants_between`, which doesn't compile.
+- 5,000 reschedulings of one series (8 s in all), 200,000 canceled days (1 s), and 200,000 extra times on a rule that never occurs (0.3 s).
+
+### For the owner to decide
+These add to the six above. Each follows a ticket or NOTES.md. Dates are in 2027.
+
+7. **Written lines can mean something else to another program.** `to_lines` keeps an `UNTIL` in its own form, though RFC 5545 wants it to suit the start's, and it writes an excluded date as a date. From 03-01T09:00 in the local form, `FREQ=DAILY;UNTIL=20270303` has three days here, and python-dateutil reads the written lines as two. With `FREQ=DAILY;COUNT=3` and 03-02 excluded as a date, dateutil brings the canceled day back. With a `TZID`, it refuses an `UNTIL` that's a date or a local time. Should writing convert these, or should README.md warn of them?
+8. **An extra date can ring at a time that the rule never has.** `DTSTART:20270301T000000`, `RRULE:FREQ=WEEKLY;COUNT=2;BYHOUR=9` and `RDATE;VALUE=DATE:20270303` give 09:00 on March 1 and 8, but midnight on March 3, since that's the start's time. Should it take the rule's time, where there's just one?
