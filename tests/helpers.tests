@@ -13,6 +13,8 @@ pub fn new_york() -> Zone {
   zone.parse_posix("EST5EDT,M3.2.0,M11.1.0") else panic("this zone is valid")
 }
 
+pub fn tokyo() -> Zone { zone.parse_posix("JST-9") else panic("this zone is valid") }
+
 // Reads several times in 2027, such as "03-01T09:00 03-08T09:00".
 pub fn times(text: Str) -> List<LocalTime> { text.words().map(word => at("2027-{word}")) }
 

@@ -1,9 +1,7 @@
 import recurrence { Rule, Series }
 import zone { Offset, Zone }
-import ./helpers { at, end_of_time, new_york, series_of, times }
+import ./helpers { at, end_of_time, new_york, series_of, times, tokyo }
 import ./model { moment }
-
-fn tokyo() -> Zone { zone.parse_posix("JST-9") else panic("this zone is valid") }
 
 // Reads several instants in 2027, as UTC shows them.
 fn utc(text: Str) -> List<Moment> { times(text).map(moment) }
