@@ -18,6 +18,7 @@ None.
 12. A series that's written and read back, in the same zone, has exactly the same occurrences.
 13. A line that isn't understood is refused, never skipped.
 14. An instant is given exactly when it's within my range and an occurrence has it.
+15. An event that starts in UTC has the same instants, whatever zone I pass.
 
 ## Other rules that a user would notice
 - SPEC.md names no standard. Its example is an iCalendar RRULE, so the package follows RFC 5545, section 3.3.10.
@@ -49,6 +50,7 @@ None.
 - Rescheduling excludes the old time if the rule gives it, and takes it out of the extra times. It lifts any exclusion at the new time, and adds an extra time only if it has to. An occurrence can't be rescheduled to its own time.
 - In an event's lines, an excluded date cancels that whole day, and an extra date takes the start's time of day. A time without `Z` is on the start's clock. A missing `RRULE` means `FREQ=DAILY;COUNT=1`.
 - Reading needs a zone only for a value or an `UNTIL` in UTC, whatever the start's form. If the start is in UTC, a zone that's supplied is ignored.
+- A series that's read with its start in UTC stays in UTC through any split, move or rescheduling. One that's only made with `Zone.new_utc()` is like any other, and takes the zone that's passed.
 - An exclusion in UTC is read as one for each local time that has that instant. Just after the clocks go forward there are two, and in the second showing of a repeated hour there's none. An extra time in UTC is refused if it's such a second showing, or is outside the years 0 to 9999 on the start's clock.
 - A `TZID` has to be the start's, in the same case. It's refused on a time in UTC, and on a start that's a date. A zone's name can't be empty, or have a double quote or a control character.
 - A repeated parameter is refused, and so is any on an `RRULE`. So is second 60 in a `DTSTART`, an `RDATE` or an `EXDATE`, since no occurrence can be at that time. Spaces around a value are accepted.

@@ -53,7 +53,7 @@ for instant in reminders.instants_between(new_york, now, now + 30 * 24h) {
 | `Rule.parse(text)` | Reads a rule, or fails with a `ParseError` or a `Conflict` that says what's wrong. `"{rule}"` writes it again. |
 | `Rule { ..rule, interval: 2 }` | A rule is plain data, which you can build or change. [src/rules.stet](src/rules.stet) has its fields. |
 | `rule.role(:by_day)` | Says whether a part `:adds` candidates, `:filters` them or is `:not_allowed`. |
-| `Series(rule, start, exclusions, time_zone, extra_times)` | Checks a rule, and gives it a start, which has to be a whole second. The last three are optional. An exclusion is `:at(time)` or `:on(date)`. The zone is needed only if `UNTIL` is in UTC, as in `20270301T140000Z`. Extra times are whole seconds, in any order. Exclusions cancel them, but the start, the end and the count bound only the rule's own times. |
+| `Series(rule, start, exclusions, time_zone, extra_times, is_in_utc)` | Checks a rule, and gives it a start, which has to be a whole second. The last four are optional. An exclusion is `:at(time)` or `:on(date)`. The zone is needed only if `UNTIL` is in UTC, as in `20270301T140000Z`. Extra times are whole seconds, in any order. Exclusions cancel them, but the start, the end and the count bound only the rule's own times. A series that `is_in_utc` needs no zone, and its instants and its moves ignore one. |
 | `series.between(first, last)` | Gives a `for` loop the occurrences between two times, including both. |
 | `series.instants_between(time_zone, first, last)` | Gives a `for` loop the occurrences between two instants, including both, as `Moment`s. To take just one, call its `next()`. The zone is the start's. A time that the clocks show twice means the first, and one that they skip has the offset from before the jump. The instants are in order, and one that two occurrences share is given once. |
 | `series.occurrences()` | Begins a search. It can't be copied, so begin another to go through the occurrences again. |
@@ -61,13 +61,13 @@ for instant in reminders.instants_between(new_york, now, now + 30 * 24h) {
 | `search.skip_to(time)` | Passes over what's earlier, without listing it. |
 | `search.through(last)` | Gives a `for` loop the rest, up to and including a time, and uses up the search. To carry on afterward, call `next` instead. |
 | `series.split(cut, horizon)` | Returns `earlier`, with what's before the cut, and `later`, with the rest. Each is a series with its own `rule`, `start`, `exclusions` and `extra_times`, or none if it's empty. It fails with `ReachedHorizon` if it gets that far without finding the rule's next occurrence or its end, whatever extra times there are. |
-| `series.moved_to(time_of_day, time_zone)` | Returns a series with exactly the same dates, at another time of day. Its exclusions move with it, and its end keeps its form. Extra times move if they're at the old time, and otherwise stay. The zone is needed only if `UNTIL` is in UTC. It fails with a `MoveError` if the time isn't a whole second, the rule hasn't exactly one time of day, no end of that form gives the same dates, or two occurrences would become one. |
+| `series.moved_to(time_of_day, time_zone)` | Returns a series with exactly the same dates, at another time of day. Its exclusions move with it, and its end keeps its form. Extra times move if they're at the old time, and otherwise stay. The zone is needed only if `UNTIL` is in UTC and the series isn't. It fails with a `MoveError` if the time isn't a whole second, the rule hasn't exactly one time of day, no end of that form gives the same dates, or two occurrences would become one. |
 | `series.rescheduled(old_time, new_time)` | Returns a series with one occurrence at another time, which may be a canceled one. Swap the two to undo it. It fails with a `RescheduleError` if the old time isn't an occurrence, or the new one already is, isn't a whole second or is on an excluded date. |
 | `EventLines.parse(text)` | Reads an event's lines, or fails with a `ReadError` that names the line and the reason. Its `form` is the start's: `:date`, `:local`, `:utc` or `:zoned(name)`. |
-| `lines.to_series(time_zone)` | Returns that event's series, or fails with a `ReadError`. The zone is the start's, and is needed only if a value or `UNTIL` is in UTC and the start isn't. |
+| `lines.to_series(time_zone)` | Returns that event's series, or fails with a `ReadError`. The zone is the start's, and is needed only if a value or `UNTIL` is in UTC and the start isn't. If the start is, the series `is_in_utc`. |
 | `series.to_lines(form)` | Writes the lines, with CRLF and folded at 75 bytes. The form says which clock the times are on, and doesn't convert them. It fails with a `WriteError` if the form or its name can't carry the series. |
 
-Moving a series to another day is up to you. If you do that, or change its time without `moved_to`, move its exclusions and its `UNTIL` too. Otherwise a canceled occurrence can come back, and the last one can be lost. If you build a series from another's parts, pass its `extra_times` too. A series doesn't keep its zone, so to move one that was read with its start and its `UNTIL` in UTC, pass `Zone.new_utc()`.
+Moving a series to another day is up to you. If you do that, or change its time without `moved_to`, move its exclusions and its `UNTIL` too. Otherwise a canceled occurrence can come back, and the last one can be lost. If you build a series from another's parts, pass its `extra_times` and `is_in_utc` too.
 
 Searching, skipping and splitting take time for each day that they pass, and not for each second. A rule that never occurs is searched through all 10,000 years in under a second. A move searches for a new start only if the old one was later in the day than the rule's time, and has no horizon. Beginning a search sorts the extra times, and rescheduling begins four. Getting to a first instant costs what skipping does. Near a change of the clocks it also goes through the occurrences in the time that's skipped or repeated, which takes about 2 ms for an hour of `FREQ=SECONDLY`.
 
@@ -76,7 +76,7 @@ Searching, skipping and splitting take time for each day that they pass, and not
 ## What's proved
 [src/meaning.stet](src/meaning.stet) says which times a rule describes, as a plain test of each second of the calendar. A series' occurrences are those times, from its start to its end, and its extra times, all without its exclusions. The search, its instants, the split, the move and rescheduling are proved against that, and [src/proved.stet](src/proved.stet) has the claims in a caller's terms.
 
-A series doesn't keep its zone, and nothing checks the one that you pass to `instants_between` or `moved_to`. Pass the zone that the series was made with, or `Zone.new_utc()` if it was read with its start in UTC. With any other, the instants can be hours off, and after an `UNTIL` in UTC.
+Unless it's in UTC, a series doesn't keep its zone, and nothing checks the one that you pass to `instants_between` or `moved_to`. Pass the zone that the series was made with. With any other, the instants can be hours off, and after an `UNTIL` in UTC.
 
 For any series, and any sequence of calls to `next` and `skip_to`:
 - `next` gives the earliest occurrence that you haven't been given or skipped. It says `:ended` only if none is left, and `:reached_horizon` only if none is due by the horizon.
@@ -90,6 +90,7 @@ For any range of instants, in any zone:
 - An instant is given exactly when it's within the range and an occurrence has it.
 - Each is later than the one before it, so none is given twice. When the clocks go forward, two occurrences can share an instant, so there may be fewer instants than occurrences.
 - Each local time has exactly one instant in a zone. It's the one that's compared with an `UNTIL` in UTC.
+- A series that's in UTC has just its occurrences as UTC shows them, whatever zone you pass. Its halves are in UTC too, and so is what a move or a rescheduling returns.
 
 For any split:
 - The earlier half has exactly the occurrences before the cut, and the later half has exactly the rest. Each starts on the rule's first occurrence on its side, or failing that on its first uncanceled extra time, or is none.
@@ -101,7 +102,7 @@ For any move:
 - It's refused exactly when one of these is true:
   - The time has a fraction of a second.
   - The rule hasn't exactly one time of day.
-  - The end is in UTC, and you gave no zone.
+  - The end is in UTC, the series isn't, and you gave no zone.
   - No end of the same form gives the rule the same dates from its new start.
   - Two occurrences would become one.
 
@@ -112,7 +113,7 @@ For any rescheduling:
 Also:
 - `between` gives exactly the occurrences from one time to the other, in order.
 - No call panics or runs forever, whatever the rule or the text. That doesn't cover running out of memory, or say how long a call takes.
-- `Series(…)` succeeds exactly when the rule's BY parts fit its frequency and each other by the RFC's conditions, the start and the extra times are whole seconds, and an `UNTIL` in UTC has a zone.
+- `Series(…)` succeeds exactly when the rule's BY parts fit its frequency and each other by the RFC's conditions, the start and the extra times are whole seconds, and an `UNTIL` in UTC has a zone or a series that's in UTC.
 - `Rule.parse` returns only rules whose parts fit together.
 - When an exclusion in UTC is converted to a zone, it cancels exactly the local times that have its instant. When an extra time in UTC is converted, it keeps its instant. The rest of reading an event is only tested, including which zone is used, which values are refused and that each gets into the series.
 

@@ -27,12 +27,14 @@ pub MoveError is Shown {
 // Returns a series that occurs on exactly the same dates, at another time of day. Its exclusions
 // move with it, and its end keeps its form. Extra times move if they're at the old time, and
 // otherwise stay. The zone is the one that the series was made with, and is used only for an UNTIL
-// that's in UTC.
+// that's in UTC, on a series that isn't.
 pub fn Series.moved_to(self, time_of_day: TimeOfDay, time_zone: Zone? = none) -> Series
     fails MoveError | SeriesError {
   spec wanted = time_of_day.ms_since_midnight() / 1000
+  spec clock = if @is_in_utc { some(Zone.new_utc()) } else { time_zone }
 
   claim terminates
+  claim if succeeds { result.is_in_utc == @is_in_utc }
   claim if succeeds {
     time_of_day.ms == 0 and @has_one_time() and has_same_form(result.rule.end, @rule.end)
   }
@@ -42,14 +44,13 @@ pub fn Series.moved_to(self, time_of_day: TimeOfDay, time_zone: Zone? = none) ->
       if succeeds {
         @is_moved(result, only, wanted) and not @would_merge(only, wanted)
       } else {
-        @has_no_end(@endless_at(only, wanted), wanted - only, time_zone)
-          or @would_merge(only, wanted)
+        @has_no_end(@endless_at(only, wanted), wanted - only, clock) or @would_merge(only, wanted)
       }
     }
   }
 
   claim if succeeds and result.rule.end is :until(:utc(last)) {
-    time_zone is some(known) and every second: Second {
+    clock is some(known) and every second: Second {
       not result.occurs_at(second)
         or is_extra(result.extra_times, second)
         or not is_after_end(second, second_of(last), known)
@@ -60,9 +61,10 @@ pub fn Series.moved_to(self, time_of_day: TimeOfDay, time_zone: Zone? = none) ->
   (old_time, new_time) = (@only_time(), time_of_day.ms_since_midnight() / 1000)
   endless = @endless_at(old_time, new_time)
   spec without_end = endless
-  rule = Rule { ..endless.rule, end: @moved_end(endless, new_time - old_time, time_zone) }
-  moved = Series { ..endless, rule, limit: limit_of(rule, second_of(endless.start), time_zone) }
-  proof ends_alike(self, without_end, moved, old_time, new_time, time_zone)
+  own = own_zone(@is_in_utc, time_zone)
+  rule = Rule { ..endless.rule, end: @moved_end(endless, new_time - old_time, own) }
+  moved = Series { ..endless, rule, limit: limit_of(rule, second_of(endless.start), own) }
+  proof ends_alike(self, without_end, moved, old_time, new_time, own)
   @with_moved_extras(moved, old_time, new_time)
 }
 
@@ -128,6 +130,7 @@ fn Series.only_time(self) -> SecondOfDay {
 fn Series.endless_at(self, old_time: SecondOfDay, new_time: SecondOfDay) -> Series {
   proved require @schedule().is_only_at(old_time)
   claim @is_endless_at(result, old_time, new_time) and result.extra_times.is_empty()
+  claim result.is_in_utc == @is_in_utc
   claim @extra_times.is_empty() or @are_exclusions_moved(result, old_time, new_time)
 
   old_start = second_of(@start)
@@ -154,7 +157,15 @@ fn Series.endless_at(self, old_time: SecondOfDay, new_time: SecondOfDay) -> Seri
 
   start = local_time(second_on(day, new_time))
   rule = endless_rule_at(@rule, new_time)
-  endless = Series { rule, start, exclusions, extra_times: [], limit: :endless }
+  endless = Series {
+    rule,
+    start,
+    exclusions,
+    extra_times: [],
+    is_in_utc: @is_in_utc,
+    limit: :endless,
+  }
+
   prove every second: Second {
     is_excluded(endless.exclusions, at_time(second, new_time))
       == (is_excluded(@exclusions, at_time(second, old_time))

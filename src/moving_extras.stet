@@ -18,6 +18,7 @@ fn Series.with_moved_extras(
       and result.rule == (old moved).rule
       and result.start == (old moved).start
       and result.limit == (old moved).limit
+      and result.is_in_utc == (old moved).is_in_utc
   }
 
   claim if succeeds {

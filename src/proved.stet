@@ -91,23 +91,26 @@ pub proof fn ends_in_utc(
   exclusions: List<Exclusion>,
   time_zone: Zone,
   extra_times: List<LocalTime>,
+  is_in_utc: Bool,
   last: LocalTime,
   at: LocalTime,
 ) {
+  spec clock = if is_in_utc { Zone.new_utc() } else { time_zone }
+
   require rule.end == :until(:utc(last)), at.time.ms == 0
 
-  claim if Series(rule, start, exclusions, time_zone, extra_times) returns series {
+  claim if Series(rule, start, exclusions, time_zone, extra_times, is_in_utc) returns series {
     not occurs(series, at)
       or extra_times.has(at)
-      or not is_after_end(second_of(at), second_of(last), time_zone)
+      or not is_after_end(second_of(at), second_of(last), clock)
   }
 
-  claim if Series(rule, start, exclusions, time_zone, extra_times) returns series {
+  claim if Series(rule, start, exclusions, time_zone, extra_times, is_in_utc) returns series {
     occurs(series, at)
       == (is_uncanceled_extra(series, at)
         or (series.schedule().describes(second_of(at))
           and is_in_bounds(series, at)
-          and series.schedule().gets_to(second_of(at), second_of(last), time_zone)))
+          and series.schedule().gets_to(second_of(at), second_of(last), clock)))
   }
 }
 
@@ -188,7 +191,12 @@ pub fn listed_between(series: Series, first: LocalTime, last: LocalTime) -> List
 
 spec fn rings_at(series: Series, time_zone: Zone, moment: Moment) -> Bool {
   any at: LocalTime {
-    occurs(series, at) and has_instant(second_of(at), moment, time_zone)
+    occurs(series, at)
+      and if series.is_in_utc {
+        moment == at.date.at(at.time)
+      } else {
+        has_instant(second_of(at), moment, time_zone)
+      }
   }
 }
 
@@ -208,6 +216,17 @@ pub fn listed_instants(
   spec fresh = window
   prove every second: Second {
     occurs(series, wall_clock.local_time(second)) == series.occurs_at(second)
+  }
+
+  prove every at: LocalTime {
+    every moment: Moment {
+      if at.time.ms == 0 {
+        has_instant(second_of(at), moment, Zone.new_utc()) == (moment == at.date.at(at.time))
+      }
+    }
+  } by {
+    instants.utc_shows_its_instant(second_of(at))
+    wall_clock.seconds_match_clock(at)
   }
 
   loop {

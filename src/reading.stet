@@ -172,6 +172,8 @@ fn read_value(word: Str, is_date: Bool?) -> Value {
 // The zone is the one that the start is in. It's needed only for a value or an UNTIL that's in UTC,
 // and is ignored if the start is in UTC too.
 pub fn EventLines.to_series(self, time_zone: Zone? = none) -> Series fails ReadError {
+  claim if succeeds { result.is_in_utc == (@form == :utc) }
+
   clock: Zone? = if @form == :utc { Zone.new_utc() } else { time_zone }
   var extra_times = List<zone.LocalTime>(), exclusions = List<Exclusion>()
   for given in @exceptions {
@@ -186,7 +188,14 @@ pub fn EventLines.to_series(self, time_zone: Zone? = none) -> Series fails ReadE
     }
   }
 
-  Series(@rule, local_time(@start), exclusions, clock, extra_times) catch reason {
+  Series(
+    @rule,
+    local_time(@start),
+    exclusions,
+    clock,
+    extra_times,
+    is_in_utc: @form == :utc,
+  ) catch reason {
     fail ReadError.bad_line(
       @rule_line,
       if reason is SeriesError.zone_needed { :zone_needed } else { :bad_rule("{reason}") },

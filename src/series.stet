@@ -34,6 +34,8 @@ pub type Series {
   pub readonly start: LocalTime,
   pub readonly exclusions: List<Exclusion>,
   pub readonly extra_times: List<LocalTime>,
+  // Whether its times are on UTC's clock, so that any zone that's passed for it is ignored.
+  pub readonly is_in_utc: Bool,
   // The rule's end, on the local clock.
   limit: Limit,
 }
@@ -63,24 +65,27 @@ pub SeriesError is Shown {
 
 // The start is an occurrence only if it matches the rule. An occurrence that's excluded still uses
 // up the count. The zone is the one that the start is in, and is used only for an UNTIL that's in
-// UTC. Extra times may be in any order, and aren't bounded by the start, the end or the count.
+// UTC. Extra times may be in any order, and aren't bounded by the start, the end or the count. A
+// series that's in UTC needs no zone, here or later, and ignores one.
 pub fn Series.new(
   take rule: Rule,
   start: LocalTime,
   take exclusions: List<Exclusion> = [],
   time_zone: Zone? = none,
   take extra_times: List<LocalTime> = [],
+  is_in_utc: Bool = false,
 ) -> Series fails Conflict | SeriesError {
   claim succeeds
     == ((old rule).fits_together()
       and start.time.ms == 0
-      and ((old rule).end is not :until(:utc(_)) or time_zone is not none)
+      and ((old rule).end is not :until(:utc(_)) or time_zone is not none or is_in_utc)
       and every extra in old extra_times { extra.time.ms == 0 })
   claim if succeeds {
     result.rule == old rule
       and result.start == start
       and result.exclusions == old exclusions
       and result.extra_times == old extra_times
+      and result.is_in_utc == is_in_utc
   }
 
   if rule.conflict() is some(conflict) { fail conflict }
@@ -88,8 +93,15 @@ pub fn Series.new(
   // Occurrences are whole seconds, so the one that was meant to be first would be before the start.
   if start.time.ms != 0 { fail SeriesError.fractional_start }
   if extra_times.any(extra => extra.time.ms != 0) { fail SeriesError.fractional_extra_time }
-  limit = limit_of(rule, second_of(start), time_zone)
-  Series { rule, start, exclusions, extra_times, limit }
+  limit = limit_of(rule, second_of(start), own_zone(is_in_utc, time_zone))
+  Series { rule, start, exclusions, extra_times, is_in_utc, limit }
+}
+
+const utc = Zone.new_utc()
+
+// Returns the zone that a series' times are in, given the one that a caller passed.
+fn own_zone(is_in_utc: Bool, passed: Zone?) -> read Zone? {
+  if is_in_utc { utc } else { passed }
 }
 
 fn limit_of(rule: Rule, start: Second, time_zone: Zone?) -> Limit {
@@ -170,20 +182,28 @@ pub fn Series.between(self, first: LocalTime, last: LocalTime) -> Window {
 }
 
 // Goes through the occurrences from one instant to another, including both, as instants. The zone
-// is the one that the start is in. A time that the clocks show twice means the first, and one that
-// they skip has the offset from before the jump. The instants are in order, and none is repeated.
+// is the one that the start is in, and is ignored if the series is in UTC. A time that the clocks
+// show twice means the first, and one that they skip has the offset from before the jump. The
+// instants are in order, and none is repeated.
 pub fn Series.instants_between(
   self,
   take time_zone: Zone,
   first: Moment,
   last: Moment,
 ) -> InstantWindow {
+  spec clock = if @is_in_utc { Zone.new_utc() } else { old time_zone }
+
   claim every moment: Moment {
     result.is_due(moment)
       == (first <= moment <= last and any second: Second {
-        @occurs_at(second) and instants.has_instant(second, moment, old time_zone)
+        @occurs_at(second) and instants.has_instant(second, moment, clock)
       })
   }
 
-  instant_window.begin(@occurrences(), time_zone, first, last)
+  instant_window.begin(
+    @occurrences(),
+    if @is_in_utc { Zone.new_utc() } else { time_zone },
+    first,
+    last,
+  )
 }

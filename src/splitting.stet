@@ -14,9 +14,9 @@ pub ReachedHorizon is Shown {
 }
 
 // Divides the occurrences into those before the cut, and those at or after it. Each half is an
-// ordinary series, which can be saved as its rule, its start, its exclusions and its extra times.
-// The horizon limits only the search for the rule's next occurrence, and the later half carries on
-// past it.
+// ordinary series, which can be saved as its rule, its start, its exclusions, its extra times and
+// whether it's in UTC. The horizon limits only the search for the rule's next occurrence, and the
+// later half carries on past it.
 pub fn Series.split(self, cut: LocalTime, horizon: LocalTime) -> Halves fails ReachedHorizon {
   claim terminates
   claim if succeeds and result.later is some(later) {
@@ -47,9 +47,11 @@ spec fn Series.is_later_half(self, half: Series?, cut: LocalTime) -> Bool {
   @is_part(half, boundary_at(cut), last_second + 1)
 }
 
-// Whether a half has just the occurrences from one boundary to another, and starts where it should.
+// Whether a half has just the occurrences from one boundary to another, starts where it should and
+// is on the same clock.
 spec fn Series.is_part(self, half: Series?, from: Boundary, to: Boundary) -> Bool {
-  (half is not some(series) or @is_start(second_of(series.start), from, to))
+  (half is not some(series)
+      or (@is_start(second_of(series.start), from, to) and series.is_in_utc == @is_in_utc))
     and every second: Second {
       half_occurs_at(half, second) == (@occurs_at(second) and from <= second < to)
     }
@@ -72,7 +74,11 @@ spec fn Series.is_start(self, start: Second, from: Boundary, to: Boundary) -> Bo
 }
 
 // Returns the half for a side of the cut on which the rule gives nothing.
-fn only_extras(take exclusions: List<Exclusion>, take extra_times: List<LocalTime>) -> Series? {
+fn Series.only_extras(
+  self,
+  take exclusions: List<Exclusion>,
+  take extra_times: List<LocalTime>,
+) -> Series? {
   proved require every extra in extra_times { extra.time.ms == 0 }
   claim every second: Second {
     half_occurs_at(result, second)
@@ -80,14 +86,22 @@ fn only_extras(take exclusions: List<Exclusion>, take extra_times: List<LocalTim
   }
 
   claim if result is some(half) {
-    half.occurs_at(second_of(half.start))
+    half.is_in_utc == @is_in_utc
+      and half.occurs_at(second_of(half.start))
       and every second in first_second..second_of(half.start) { not half.occurs_at(second) }
   }
 
   if extra_times.is_empty() { return none }
   start = local_time(try extras.uncanceled(extra_times, Excluded(exclusions)).first())
   proof occurs_once(Schedule { rule: rules.once, start: second_of(start) })
-  Series { rule: rules.once, start, exclusions, extra_times, limit: :remaining(1) }
+  Series {
+    rule: rules.once,
+    start,
+    exclusions,
+    extra_times,
+    is_in_utc: @is_in_utc,
+    limit: :remaining(1),
+  }
 }
 
 // This half ends by a COUNT, which means the same to every reader. An UNTIL would have to be a
@@ -115,8 +129,8 @@ fn Series.earlier_half(self, cut: LocalTime) -> Series? {
     every second in first_second..boundary_at(cut) { not @rule_occurs_at(second) }
   }
 
-  :found(start) = next else return only_extras(exclusions, extra_times)
-  if not is_before(start, cut) { return only_extras(exclusions, extra_times) }
+  :found(start) = next else return @only_extras(exclusions, extra_times)
+  if not is_before(start, cut) { return @only_extras(exclusions, extra_times) }
   prove search.position == second_of(start) + 1
   count = 1 + rule_search.count_to(search, boundary_at(cut))
   half = Series {
@@ -124,6 +138,7 @@ fn Series.earlier_half(self, cut: LocalTime) -> Series? {
     start,
     exclusions,
     extra_times,
+    is_in_utc: @is_in_utc,
     limit: :remaining(count),
   }
 
@@ -171,7 +186,7 @@ fn Series.later_half(self, cut: LocalTime, horizon: LocalTime) -> Series? {
 
   start = match next {
     :found(first) => first
-    :ended => return only_extras(exclusions, extra_times)
+    :ended => return @only_extras(exclusions, extra_times)
     :reached_horizon => fail ReachedHorizon { horizon }
   }
 
@@ -187,7 +202,15 @@ fn Series.later_half(self, cut: LocalTime, horizon: LocalTime) -> Series? {
   proof @schedule().counts_add(fresh.position, at_cut.position, second_of(start))
   prove search.position == second_of(start) + 1
   prove @limit == :remaining(count + @schedule().count_in(second_of(@start), second_of(start)))
-  half = Series { rule, start, exclusions, extra_times, limit: :remaining(count) }
+  half = Series {
+    rule,
+    start,
+    exclusions,
+    extra_times,
+    is_in_utc: @is_in_utc,
+    limit: :remaining(count),
+  }
+
   prove every second: Second {
     half.rule_occurs_at(second) == (@rule_occurs_at(second) and second >= boundary_at(cut))
   }

@@ -41,6 +41,11 @@ test "it stays in UTC when an occurrence is rescheduled" {
   expect rings(changed, new_york()) == utc("03-01T14:00 03-16T10:00")
 }
 
+test "it stays in UTC when it's made again from its parts" {
+  saved = calls(new_york())
+  expect Series(saved.rule, saved.start, time_zone: tokyo(), is_in_utc: saved.is_in_utc) == saved
+}
+
 type Edit = keep_earlier | keep_later | move(time.Hour) | reschedule
 type Edits = List<Edit> where it.size <= 6
 type HoursAhead = Int where -12 <= it <= 14
