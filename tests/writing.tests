@@ -115,3 +115,30 @@ test "any other name is read back, however it's folded" (piece: Text, repeats: u
   expect text.split_text("\r\n").all(line => line.size <= 75)
   expect EventLines.parse(text).form == :zoned(name)
 }
+
+fn written_exclusions(series: Series, form: Form = :local) -> List<Text> {
+  series.to_lines(form).lines().filter(line => line.starts_with("EXDATE")).map(line => "{line}")
+}
+
+fn on(dates: Str) -> List<Exclusion> { times(dates).map(one => Exclusion.on(one.date)) }
+
+test "an excluded date is written as each time that it cancels, which may be none" {
+  series = series_of(
+    "FREQ=DAILY;COUNT=6;BYHOUR=9,17",
+    "2027-03-01T09:00",
+    on("03-02 03-09"),
+    "03-02T12:00",
+  )
+  expect written_exclusions(series)
+    == ["EXDATE:20270302T090000", "EXDATE:20270302T120000", "EXDATE:20270302T170000"]
+}
+
+test "an excluded date stays a date if it cancels more than 24 times" {
+  hourly = series_of("FREQ=HOURLY", "2027-03-01", on("03-02"), each("", "03-02T05:00 03-03T05:30"))
+  expect written_exclusions(hourly)
+    == List.filled_by(24, hour => "EXDATE:20270302T{hour.zero_pad(2)}0000")
+
+  (rule, extras) = each(("FREQ=MINUTELY;INTERVAL=30", ""), ("FREQ=HOURLY", "03-02T05:30"))
+  expect written_exclusions(series_of(rule, "2027-03-01", on("03-02"), extras))
+    == ["EXDATE;VALUE=DATE:20270302"]
+}
