@@ -2,9 +2,26 @@
 
 import recurrence { EventLines, Exclusion, Form, ReadError, Rule, Series, Until, WriteError }
 import zone { LocalTime, Zone }
-import ./helpers { first, new_york }
+import ./helpers { at, first, new_york }
 import ./model { moment }
 import ./samples { Sample }
+
+// This package's reader accepts any mix of dates and times, so reading back can't show that lines
+// mean the same to another program. That takes an end and exclusions that suit the start.
+fn expect_suited(text: Str, form: Form, loaded: Series, time_zone: Zone) {
+  if loaded.rule.end is :until(until) {
+    expect (form, until) is (:date, :date(_)) | (:local, :local(_)) | (:utc | :zoned(_), :utc(_))
+  }
+
+  parameters = text.cut(':').0.trim_prefix("DTSTART")
+  uncanceled = Series(loaded.rule, loaded.start, [], time_zone, loaded.extra_times)
+  for line in text.lines().filter(one => one.starts_with("EXDATE")) {
+    if line.starts_with("EXDATE{parameters}:") { continue }
+    date = at(line.trim_prefix("EXDATE;VALUE=DATE:")).date
+    expect uncanceled.between(recurrence.start_of(date), recurrence.end_of(date)).get(24)
+      is not none
+  }
+}
 
 // Returns whether the form could carry the series.
 fn expect_read_back(sample: Sample, series: Series, form: Form) -> Bool {
@@ -14,6 +31,7 @@ fn expect_read_back(sample: Sample, series: Series, form: Form) -> Bool {
   expected = series.occurrences().through(sample.horizon).list()
   expect lines.form == form and first(loaded, expected.size + 1, sample.horizon) == expected
   expect loaded.to_lines(form) == text and text.lines().all(line => line.size <= 75)
+  expect_suited(text, form, loaded, sample.time_zone)
   true
 }
 
