@@ -1,7 +1,7 @@
 # Notes
 
 ## Open questions
-None.
+- Should a series that's in UTC be written beside the `TZID` of another zone? Its `UNTIL` in UTC suits that form, so it's left as it is, but the same times in that zone may fall on the other side of it. For now it's refused if the zone that's passed shows that, so that rule 12 holds. With no zone, it's written.
 
 ## Rules that must always hold
 1. I get every date that my rule describes and every extra time that I gave, and no other.
@@ -15,7 +15,7 @@ None.
 9. A date or a time that isn't written in full is refused, never guessed.
 10. A series that I move to another time of day has exactly the dates that it had. Nothing canceled comes back, and nothing is lost or gained.
 11. Rescheduling takes away exactly one occurrence and adds exactly one.
-12. A series that's written and read back, in the same zone, has exactly the same occurrences.
+12. A written end always suits its start, and a series that's written and read back, in the same zone, has exactly the same occurrences.
 13. A line that isn't understood is refused, never skipped.
 14. An instant is given exactly when it's within my range and an occurrence has it.
 15. An event that starts in UTC has the same instants, whatever zone I pass.
@@ -55,5 +55,7 @@ None.
 - A `TZID` has to be the start's, in the same case. It's refused on a time in UTC, and on a start that's a date. A zone's name can't be empty, or have a double quote or a control character.
 - A repeated parameter is refused, and so is any on an `RRULE`. So is second 60 in a `DTSTART`, an `RDATE` or an `EXDATE`, since no occurrence can be at that time. Spaces around a value are accepted.
 - A refusal gives a line's number in the text, counting blank and folded lines. A folded line has the number of its first piece.
-- Writing gives each value once, leaves `UNTIL` as it is, and quotes a name only if it has `:`, `;` or `,`. It leaves out an exclusion that the form can't show, which canceled nothing: one with a fraction of a second, or in the date form, one that isn't at midnight.
+- Writing gives each value once, and quotes a name only if it has `:`, `;` or `,`. It leaves out an exclusion that the form can't show, which canceled nothing: one with a fraction of a second, or in the date form, one that isn't at midnight.
+- A written end that suits its start is left as it is. Any other is converted: a time to its own date, an instant to what the clocks show then, and a time beside a `TZID` to its instant. It then changes by as little as keeps the same occurrences, within the years 0 to 9999. Unlike in a move, a time that's excluded, or is an extra time anyway, may change sides.
+- An end that goes from UTC always needs the zone, unless the series is in UTC. One that goes to UTC beside a `TZID` needs that `TZID`'s zone even then.
 - The date form is refused unless the start and every extra time are at midnight, and that's the rule's one time of day, as a move counts them. Lines with a date and a rule such as `FREQ=HOURLY` are still read. The UTC form doesn't convert times, so 09:00 is written as `T090000Z`. It's refused if an `UNTIL` in UTC would then give other occurrences, because the series was made in another zone.

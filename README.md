@@ -65,18 +65,18 @@ for instant in reminders.instants_between(new_york, now, now + 30 * 24h) {
 | `series.rescheduled(old_time, new_time)` | Returns a series with one occurrence at another time, which may be a canceled one. Swap the two to undo it. It fails with a `RescheduleError` if the old time isn't an occurrence, or the new one already is, isn't a whole second or is on an excluded date. |
 | `EventLines.parse(text)` | Reads an event's lines, or fails with a `ReadError` that names the line and the reason. Its `form` is the start's: `:date`, `:local`, `:utc` or `:zoned(name)`. |
 | `lines.to_series(time_zone)` | Returns that event's series, or fails with a `ReadError`. The zone is the start's, and is needed only if a value or `UNTIL` is in UTC and the start isn't. If the start is, the series `is_in_utc`. |
-| `series.to_lines(form)` | Writes the lines, with CRLF and folded at 75 bytes. The form says which clock the times are on, and doesn't convert them. It fails with a `WriteError` if the form or its name can't carry the series. |
+| `series.to_lines(form, time_zone)` | Writes the lines, with CRLF and folded at 75 bytes. The form says which clock the times are on, and doesn't convert them. The end is converted to suit the start: a date in the date form, a local time in the local form, and UTC in the other two. A date means its last second. The zone is needed only for an end that goes from UTC, or to UTC beside a `TZID`. It fails with a `WriteError` if that zone is missing, no suitable end gives the same occurrences, or the form or its name can't carry the series. |
 
 Moving a series to another day is up to you. If you do that, or change its time without `moved_to`, move its exclusions and its `UNTIL` too. Otherwise a canceled occurrence can come back, and the last one can be lost. If you build a series from another's parts, pass its `extra_times` and `is_in_utc` too.
 
-Searching, skipping and splitting take time for each day that they pass, and not for each second. A rule that never occurs is searched through all 10,000 years in under a second. A move searches for a new start only if the old one was later in the day than the rule's time, and has no horizon. Beginning a search sorts the extra times, and rescheduling begins four. Getting to a first instant costs what skipping does. Near a change of the clocks it also goes through the occurrences in the time that's skipped or repeated, which takes about 2 ms for an hour of `FREQ=SECONDLY`.
+Searching, skipping and splitting take time for each day that they pass, and not for each second. A rule that never occurs is searched through all 10,000 years in under a second. A move searches for a new start only if the old one was later in the day than the rule's time, and has no horizon. Beginning a search sorts the extra times, and rescheduling begins four. Getting to a first instant costs what skipping does. Near a change of the clocks it also goes through the occurrences in the time that's skipped or repeated, which takes about 2 ms for an hour of `FREQ=SECONDLY`. Writing an end that has to change there goes through a month of the rule's times.
 
 [NOTES.md](NOTES.md) says what the package does where calendars disagree.
 
 ## What's proved
 [src/meaning.stet](src/meaning.stet) says which times a rule describes, as a plain test of each second of the calendar. A series' occurrences are those times, from its start to its end, and its extra times, all without its exclusions. The search, its instants, the split, the move and rescheduling are proved against that, and [src/proved.stet](src/proved.stet) has the claims in a caller's terms.
 
-Unless it's in UTC, a series doesn't keep its zone, and nothing checks the one that you pass to `instants_between` or `moved_to`. Pass the zone that the series was made with. With any other, the instants can be hours off, and after an `UNTIL` in UTC.
+Unless it's in UTC, a series doesn't keep its zone, and nothing checks the one that you pass to `instants_between`, `moved_to` or `to_lines`. Pass the zone that the series was made with. With any other, the instants can be hours off, and after an `UNTIL` in UTC.
 
 For any series, and any sequence of calls to `next` and `skip_to`:
 - `next` gives the earliest occurrence that you haven't been given or skipped. It says `:ended` only if none is left, and `:reached_horizon` only if none is due by the horizon.
@@ -110,6 +110,11 @@ For any rescheduling:
 - It takes away exactly the old occurrence and adds exactly the new one. The rule and the start are unchanged.
 - It's refused exactly when the old time isn't an occurrence, or the new one already is, has a fraction of a second or is on an excluded date.
 
+For the end that's chosen for writing:
+- It suits the form. If it had to be converted, it gives exactly the same occurrences, which beside a `TZID` is in the zone that you pass.
+- Converting it is refused exactly when a needed zone is missing, or no end that suits gives the same occurrences.
+- Putting it into the lines is only tested.
+
 Also:
 - `between` gives exactly the occurrences from one time to the other, in order.
 - No call panics or runs forever, whatever the rule or the text. That doesn't cover running out of memory, or say how long a call takes.
@@ -125,5 +130,5 @@ The proofs take the claims of Stet's `time` and `zone` as given. A program's own
 - That a half or a moved series still has its occurrences after you save its parts and make a series from them again.
 - That a series that's written as lines and read back has the same occurrences, that a line that isn't understood is refused, and which forms and names are refused.
 - That each half gets only the exclusions and canceled extra times on its side of the cut, and that one with only extra times has `FREQ=DAILY;COUNT=1`.
-- Which start, exclusions, extra times and `UNTIL` a moved or rescheduled series gets, of all those that would give the right occurrences.
+- Which start, exclusions, extra times and `UNTIL` a moved or rescheduled series gets, of all those that would give the right occurrences. The same goes for a written end.
 - That instants are found without listing the rest of the range, or what's long before it.

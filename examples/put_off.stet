@@ -17,7 +17,7 @@ fn main() {
   time_zone = if lines.form is :zoned(name) { tzdata.load(name) } else { none }
   lessons = lines.to_series(time_zone)
   changed = lessons.rescheduled(at("2027-03-08T09:00"), at("2027-03-10T14:00"))
-  Stdout.write(changed.to_lines(lines.form))
+  Stdout.write(changed.to_lines(lines.form, time_zone))
 }
 
 fn at(text: Str) -> LocalTime { LocalTime.read(text) else panic("the times above are valid") }

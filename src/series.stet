@@ -5,9 +5,11 @@ part moving_extras
 part rescheduling
 part splitting
 part writing
+part writing_ends
 part proofs/moving
 part proofs/moving_extras
 part proofs/splitting
+part proofs/writing_ends
 
 import time { TimeOfDay }
 import zone { LocalTime, Zone }
@@ -22,7 +24,7 @@ import ./meaning { Schedule, is_after_end, period_around }
 import ./occurrences { Occurrences, Window }
 import ./pattern { Pattern }
 import ./rule_search { Limit, RuleSearch, is_reached }
-import ./rules { Conflict, End, Frequency, Rule }
+import ./rules { Conflict, End, Frequency, Rule, Until }
 import ./timetable
 import ./wall_clock {
   Boundary, Second, SecondOfDay, after_day, at_time, boundary_at, day_of, first_second, is_before,

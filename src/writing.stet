@@ -2,7 +2,13 @@
 
 part of series
 
-pub type WriteError = not_all_day | end_moves_in_utc | bad_zone_name(Text)
+pub type WriteError =
+  | not_all_day
+  | end_moves_in_utc
+  | bad_zone_name(Text)
+  | zone_needed
+  | no_such_end
+  | end_moves_in_zone
 
 pub WriteError is Shown {
   fn text(self) -> Text {
@@ -11,23 +17,28 @@ pub WriteError is Shown {
       :end_moves_in_utc =>
         "the series isn't in UTC, and its UNTIL would give other occurrences if its start were"
       :bad_zone_name(_) => "a TZID can't be empty, or have a double quote or a control character"
+      :zone_needed => "the rule's UNTIL has to be converted to or from UTC, so the time zone of its start is needed"
+      :no_such_end => "no UNTIL that suits this form of the start gives the same occurrences"
+      :end_moves_in_zone => "the series is in UTC, and its UNTIL would give other occurrences if its start were in this zone"
     }
   }
 }
 
-// The form says which clock the series' times are on, and doesn't convert them. Reading the lines
-// back, in the zone that the series was made with, gives exactly the same occurrences.
-pub fn Series.to_lines(self, form: Form) -> Text fails WriteError {
+// The form says which clock the series' times are on, and doesn't convert them. Only the end is
+// converted, if it doesn't suit the form. The zone is the one that the series was made with, and is
+// needed only for an end that goes from UTC, or to UTC beside a TZID. Reading the lines back in
+// that zone gives exactly the same occurrences.
+pub fn Series.to_lines(self, form: Form, time_zone: Zone? = none) -> Text fails WriteError {
   match form {
     :date => if not @is_all_day() { fail WriteError.not_all_day }
-    :local => {}
-    :utc => if not @is_same_in_utc() { fail WriteError.end_moves_in_utc }
+    :local | :utc => {}
     :zoned(name) => if not forms.is_zone_name(name) { fail WriteError.bad_zone_name(name) }
   }
 
+  suited = @with_end_for(form, time_zone)
   var out = ""
   content_lines.write(edit out, form.line("DTSTART", @start))
-  content_lines.write(edit out, "RRULE:{@rule}")
+  content_lines.write(edit out, "RRULE:{suited.rule}")
   for extra in in_order(@extra_times.map(second_of)) {
     content_lines.write(edit out, form.line("RDATE", local_time(extra)))
   }
@@ -69,36 +80,11 @@ fn written(exclusion: Exclusion, form: Form) -> (Second, Bool)? {
 fn is_midnight(at: LocalTime) -> Bool { at.time.ms_since_midnight() == 0 }
 
 fn Series.is_all_day(self) -> Bool {
+  claim if result { @schedule().is_only_at(0) }
   claim if result {
     every second: Second { not @occurs_at(second) or time_of(second) == 0 }
   }
 
   rule_time = @only_time() catch _ { return false }
   rule_time == 0 and is_midnight(@start) and @extra_times.all(is_midnight)
-}
-
-// A start in UTC is read back on UTC's clock, where an UNTIL in UTC may stop the rule elsewhere.
-fn Series.is_same_in_utc(self) -> Bool {
-  claim result
-    == (@rule.end is not :until(:utc(last)) or every second: Second {
-      @occurs_at(second)
-        == (@extra_occurs_at(second) or (@would_occur_at(second) and second <= second_of(last)))
-    })
-
-  :until(:utc(last)) = @rule.end else return true
-  :before(stop) = @limit else return true
-  stop_in_utc = second_of(last) + 1
-
-  // Between the two stops, the rule may give only what's excluded, or is an extra time anyway.
-  exclusions = @exclusions + @extra_times.map(extra => :at(extra))
-  prove every second: Second {
-    is_excluded(exclusions, second)
-      == (is_excluded(@exclusions, second) or is_extra(@extra_times, second))
-  }
-
-  from = Second.of(max(min(stop, stop_in_utc), second_of(@start))) else return true
-  pattern = Pattern(@rule, second_of(@start))
-  var search =
-    rule_search.begin(pattern, Excluded(exclusions), from, :before(max(stop, stop_in_utc)))
-  search.next(local_time(last_second)) is not :found(_)
 }

@@ -25,7 +25,7 @@ fn expect_suited(text: Str, form: Form, loaded: Series, time_zone: Zone) {
 
 // Returns whether the form could carry the series.
 fn expect_read_back(sample: Sample, series: Series, form: Form) -> Bool {
-  text = series.to_lines(form) catch WriteError(_) { return false }
+  text = series.to_lines(form, sample.time_zone) catch WriteError(_) { return false }
   lines = EventLines.parse(text)
   loaded = lines.to_series(sample.time_zone)
   expected = series.occurrences().through(sample.horizon).list()
