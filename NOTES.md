@@ -58,4 +58,5 @@
 - Writing gives each value once, and quotes a name only if it has `:`, `;` or `,`. It leaves out an exclusion that the form can't show, which canceled nothing: one with a fraction of a second, or in the date form, one that isn't at midnight.
 - A written end that suits its start is left as it is. Any other is converted: a time to its own date, an instant to what the clocks show then, and a time beside a `TZID` to its instant. It then changes by as little as keeps the same occurrences, within the years 0 to 9999. Unlike in a move, a time that's excluded, or is an extra time anyway, may change sides.
 - An end that goes from UTC always needs the zone, unless the series is in UTC. One that goes to UTC beside a `TZID` needs that `TZID`'s zone even then.
+- The times that an excluded date cancels are all that the series would have on it with no exclusions, each counted once, even one that's also excluded by itself. In writing, they're the times within the written end.
 - The date form is refused unless the start and every extra time are at midnight, and that's the rule's one time of day, as a move counts them. Lines with a date and a rule such as `FREQ=HOURLY` are still read. The UTC form doesn't convert times, so 09:00 is written as `T090000Z`. It's refused if an `UNTIL` in UTC would then give other occurrences, because the series was made in another zone.

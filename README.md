@@ -67,6 +67,8 @@ for instant in reminders.instants_between(new_york, now, now + 30 * 24h) {
 | `lines.to_series(time_zone)` | Returns that event's series, or fails with a `ReadError`. The zone is the start's, and is needed only if a value or `UNTIL` is in UTC and the start isn't. If the start is, the series `is_in_utc`. |
 | `series.to_lines(form, time_zone)` | Writes the lines, with CRLF and folded at 75 bytes. The form says which clock the times are on, and doesn't convert them. The end is converted to suit the start: a date in the date form, a local time in the local form, and UTC in the other two. A date means its last second. The zone is needed only for an end that goes from UTC, or to UTC beside a `TZID`. It fails with a `WriteError` if that zone is missing, no suitable end gives the same occurrences, or the form or its name can't carry the series. |
 
+In a form with a time, an excluded date is written as each time that it cancels, extra or not, which may be none. If there are more than 24, it stays a date, which some programs take to cancel only midnight.
+
 Moving a series to another day is up to you. If you do that, or change its time without `moved_to`, move its exclusions and its `UNTIL` too. Otherwise a canceled occurrence can come back, and the last one can be lost. If you build a series from another's parts, pass its `extra_times` and `is_in_utc` too.
 
 Searching, skipping and splitting take time for each day that they pass, and not for each second. A rule that never occurs is searched through all 10,000 years in under a second. A move searches for a new start only if the old one was later in the day than the rule's time, and has no horizon. Beginning a search sorts the extra times, and rescheduling begins four. Getting to a first instant costs what skipping does. Near a change of the clocks it also goes through the occurrences in the time that's skipped or repeated, which takes about 2 ms for an hour of `FREQ=SECONDLY`. Writing an end that has to change there goes through a month of the rule's times.
@@ -110,10 +112,11 @@ For any rescheduling:
 - It takes away exactly the old occurrence and adds exactly the new one. The rule and the start are unchanged.
 - It's refused exactly when the old time isn't an occurrence, or the new one already is, has a fraction of a second or is on an excluded date.
 
-For the end that's chosen for writing:
-- It suits the form. If it had to be converted, it gives exactly the same occurrences, which beside a `TZID` is in the zone that you pass.
+For what's chosen to be written:
+- The end suits the form. If it had to be converted, it gives exactly the same occurrences, which beside a `TZID` is in the zone that you pass.
 - Converting it is refused exactly when a needed zone is missing, or no end that suits gives the same occurrences.
-- Putting it into the lines is only tested.
+- The times that replace excluded dates cancel just what those dates did.
+- Putting these into the lines is only tested, and so is the limit of 24.
 
 Also:
 - `between` gives exactly the occurrences from one time to the other, in order.

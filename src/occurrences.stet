@@ -1,10 +1,12 @@
 // Goes through a series' occurrences one at a time, merging its rule's with its extra times.
 
+import time { DayNumber }
 import zone { LocalTime }
 import ./extras { is_extra }
 import ./rule_search { RuleSearch }
 import ./wall_clock {
-  Boundary, Second, boundary_at, first_second, is_before, local_time, second_of,
+  Boundary, Second, after_day, boundary_at, day_of, first_second, is_before, local_time, second_of,
+  second_on,
 }
 
 // What a search for the next occurrence comes to.
@@ -89,6 +91,38 @@ internal fn Occurrences.finds(edit self, second: Second) -> Bool {
   at = local_time(second)
   @skip_to(at)
   @next(at) is :found(_)
+}
+
+// Skips to a day, and returns the first of what's due on it, up to a number of times.
+internal fn Occurrences.first_on(edit self, day: DayNumber, most: Size) -> List<Second> {
+  claim terminates
+  claim every later in after_day(day)..wall_clock.last_second + 1 {
+    @is_due(later) == (old self).is_due(later)
+  }
+
+  claim result.size <= most and every index in 1..result.size { result[index - 1] < result[index] }
+  claim every second in result { day_of(second) == day and (old self).is_due(second) }
+  claim result.size == most or every second: Second {
+    day_of(second) != day or not (old self).is_due(second) or result.has(second)
+  }
+
+  @skip_to(local_time(second_on(day, 0)))
+  last = local_time(after_day(day) - 1)
+  var times = List<Second>()
+  while times.size < most and @next(last) is :found(occurrence) {
+    invariant times.size <= most
+    invariant every second in times { day_of(second) == day and second < @position }
+    invariant every second: Second {
+      (times.has(second) or @is_due(second))
+        == (day_of(second) >= day and (old self).is_due(second))
+    }
+
+    decreases most - times.size
+
+    times.push(second_of(occurrence))
+  }
+
+  times
 }
 
 // Whether this could be a later state of a search, which has found so many of the rule's

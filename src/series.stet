@@ -1,5 +1,6 @@
 // A repeating event: a rule, the local time that it starts from, and the exceptions to it.
 
+part excluded_dates
 part moving
 part moving_extras
 part rescheduling
@@ -11,7 +12,7 @@ part proofs/moving_extras
 part proofs/splitting
 part proofs/writing_ends
 
-import time { TimeOfDay }
+import time { Date, DayNumber, TimeOfDay }
 import zone { LocalTime, Zone }
 import ./content_lines
 import ./counting { tally }

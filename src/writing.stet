@@ -43,7 +43,9 @@ pub fn Series.to_lines(self, form: Form, time_zone: Zone? = none) -> Text fails 
     content_lines.write(edit out, form.line("RDATE", local_time(extra)))
   }
 
-  for (second, is_time) in in_order(@exclusions.filter_map(exclusion => written(exclusion, form))) {
+  // The new end may take in a canceled time that the old one left out.
+  exclusions = if form == :date { @exclusions } else { suited.exclusions_as_times() }
+  for (second, is_time) in in_order(exclusions.filter_map(exclusion => written(exclusion, form))) {
     own_form: Form = if is_time { form } else { :date }
     content_lines.write(edit out, own_form.line("EXDATE", local_time(second)))
   }

@@ -36,7 +36,7 @@ fn exclusions() -> List<Exclusion> {
   at_times + times("03-05 03-04").map(one => Exclusion.on(one.date))
 }
 
-test "times take the start's form, dates stay dates, and each is written once, in order" {
+test "times and excluded dates take the start's form, and each is written once, in order" {
   (form, zone_name, z) = each(
     (Form.local, "", ""),
     (Form.utc, "", "Z"),
@@ -50,9 +50,8 @@ test "times take the start's form, dates stay dates, and each is written once, i
     RDATE{zone_name}:20270201T000000{z}
     RDATE{zone_name}:20270401T140000{z}
     EXDATE{zone_name}:20270302T000000{z}
-    EXDATE;VALUE=DATE:20270304
+    EXDATE{zone_name}:20270304T000000{z}
     EXDATE{zone_name}:20270304T120000{z}
-    EXDATE;VALUE=DATE:20270305
     EXDATE{zone_name}:20270305T000000{z}
     """)
 }
@@ -141,4 +140,12 @@ test "an excluded date stays a date if it cancels more than 24 times" {
   (rule, extras) = each(("FREQ=MINUTELY;INTERVAL=30", ""), ("FREQ=HOURLY", "03-02T05:30"))
   expect written_exclusions(series_of(rule, "2027-03-01", on("03-02"), extras))
     == ["EXDATE;VALUE=DATE:20270302"]
+}
+
+test "an excluded date cancels a time that only the written end takes in" {
+  // In New York, this end is before 09:00 on March 3.
+  rule = Rule.parse("FREQ=DAILY;UNTIL=20270303T120000Z")
+  series = Series(rule, at("2027-03-01T09:00"), on("03-03"), new_york())
+  expect written_exclusions(series, :utc) == ["EXDATE:20270303T090000Z"]
+  expect written_exclusions(series, :zoned("America/New_York")) == []
 }
