@@ -1,8 +1,12 @@
 // Events that start on a date, from programs that write their other values as times in UTC.
 
-import recurrence { EventLines, ReadError }
-import zone { LocalTime, Zone }
+import random { Rng }
+import recurrence { EventLines, Exclusion, ReadError, Rule, Until }
+import time { Date }
+import zone { LocalTime, Offset, Zone }
 import ./helpers { first, new_york, times, tokyo }
+import ./model
+import ./samples
 
 fn listed(text: Str, time_zone: Zone?) -> List<LocalTime> {
   first(EventLines.parse(text).to_series(time_zone), 9)
@@ -37,4 +41,48 @@ test "so is midnight in UTC, if the start has a time" {
 test "a local time is still a time" {
   expect listed(all_day("20270302", "EXDATE:20270302T235959\nRDATE:20270305T235959"), none)
     == times("03-01 03-02 03-05T23:59:59")
+}
+
+// Writes a date in one of the ways that programs do.
+fn spelled(edit rng: Rng, date: Date) -> Text {
+  "{Until.date(date)}{["", "T000000Z", "T235959Z", "t000000z"][rng.below(4)]}"
+}
+
+type HoursAhead = Int where -12 <= it <= 14
+
+test "an all-day event has the model's dates in every zone, however its dates are spelled" (
+  seed: Int,
+  hours_ahead: HoursAhead,
+) {
+  var rng = random.new(u64.wrap(seed))
+  sample = samples.draw(seed).with_extras(seed)
+  (drawn, start) = (sample.series, recurrence.start_of(sample.series.start.date))
+  rule = Rule { ..drawn.rule, end: :endless }
+  if rule.frequency is :secondly | :minutely | :hourly { return }
+  last = (rng.choice(sample.expected) else start).date
+  extra_times = drawn.extra_times.map(one => recurrence.start_of(one.date))
+  canceled = sample.expected.filter(_ => rng.below(8) == 0).map(one => one.date)
+
+  var lines: List<Text> = [
+    "DTSTART;VALUE=DATE:{Until.date(start.date)}",
+    "RRULE:{rule};UNTIL={spelled(edit rng, last)}",
+  ]
+  for extra in extra_times { lines.push("RDATE:{spelled(edit rng, extra.date)}") }
+  for date in canceled.first_items(3) { lines.push("EXDATE:{spelled(edit rng, date)}") }
+  rng.shuffle(edit lines)
+
+  expected = model.occurrences(
+    Rule { ..rule, end: :until(:date(last)) },
+    start,
+    canceled.first_items(3).map(date => Exclusion.on(date)),
+    Zone.new_utc(),
+    sample.horizon,
+    extra_times,
+  )
+
+  mine = Zone.from_changes(Offset { seconds: 3600 * hours_ahead, name: "MINE" }, [])
+  for time_zone in [some(mine), none] {
+    series = EventLines.parse(lines.join("\n")).to_series(time_zone)
+    expect series.occurrences().through(sample.horizon).list() == expected
+  }
 }
