@@ -49,8 +49,9 @@
 - A move is refused for a time with a fraction of a second, for a rule that's more frequent than `DAILY`, and for one whose `BYHOUR`, `BYMINUTE` and `BYSECOND` give several times that exist, or none, whatever `BYSETPOS` picks. It's also refused if no end of the same form gives the same dates, which can happen at either end of the calendar, or where the clocks skip a whole day.
 - Rescheduling excludes the old time if the rule gives it, and takes it out of the extra times. It lifts any exclusion at the new time, and adds an extra time only if it has to. An occurrence can't be rescheduled to its own time.
 - In an event's lines, an excluded date cancels that whole day, and an extra date takes the start's time of day. A time without `Z` is on the start's clock. A missing `RRULE` means `FREQ=DAILY;COUNT=1`.
-- Reading needs a zone only for a value or an `UNTIL` in UTC, whatever the start's form. If the start is in UTC, a zone that's supplied is ignored.
+- Reading needs a zone only for a value or an `UNTIL` in UTC that isn't read as a date, whatever the start's form. If the start is in UTC, a zone that's supplied is ignored.
 - A series that's read with its start in UTC stays in UTC through any split, move or rescheduling. One that's only made with `Zone.new_utc()` is like any other, and takes the zone that's passed.
+- A time in UTC that an all-day event reads as a date is a date from then on, so it cancels the whole day, and is written as one. `VALUE=DATE` still can't go with it, and `T235960Z` isn't such a time.
 - An exclusion in UTC is read as one for each local time that has that instant. Just after the clocks go forward there are two, and in the second showing of a repeated hour there's none. An extra time in UTC is refused if it's such a second showing, or is outside the years 0 to 9999 on the start's clock.
 - A `TZID` has to be the start's, in the same case. It's refused on a time in UTC, and on a start that's a date. A zone's name can't be empty, or have a double quote or a control character.
 - A repeated parameter is refused, and so is any on an `RRULE`. So is second 60 in a `DTSTART`, an `RDATE` or an `EXDATE`, since no occurrence can be at that time. Spaces around a value are accepted.

@@ -67,6 +67,8 @@ for instant in reminders.instants_between(new_york, now, now + 30 * 24h) {
 | `lines.to_series(time_zone)` | Returns that event's series, or fails with a `ReadError`. The zone is the start's, and is needed only if a value or `UNTIL` is in UTC and the start isn't. If the start is, the series `is_in_utc`. |
 | `series.to_lines(form, time_zone)` | Writes the lines, with CRLF and folded at 75 bytes. The form says which clock the times are on, and doesn't convert them. The end is converted to suit the start: a date in the date form, a local time in the local form, and UTC in the other two. A date means its last second. The zone is needed only for an end that goes from UTC, or to UTC beside a `TZID`. It fails with a `WriteError` if that zone is missing, no suitable end gives the same occurrences, or the form or its name can't carry the series. |
 
+When the start is a date, an end, an exclusion or an extra time that ends in `T000000Z` or `T235959Z` is read as the date that's written, and needs no zone. Any other time in UTC is converted to your zone. Such lines are ambiguous, and this rule is only a guess at what was meant. If their writer did mean that instant, the date can be a day off: `T235959Z` is already the next morning in Tokyo. And if it converted its own midnight, as in `T150000Z` from Tokyo, you have to pass the writer's zone to get the right date.
+
 In a form with a time, an excluded date is written as each time that it cancels, extra or not, which may be none. If there are more than 24, it stays a date, which some programs take to cancel only midnight.
 
 Moving a series to another day is up to you. If you do that, or change its time without `moved_to`, move its exclusions and its `UNTIL` too. Otherwise a canceled occurrence can come back, and the last one can be lost. If you build a series from another's parts, pass its `extra_times` and `is_in_utc` too.

@@ -107,7 +107,28 @@ pub fn EventLines.parse(text: Str) -> EventLines fails ReadError {
   }
 
   (rule_line, given) = rule else (start_line, rules.once)
-  EventLines { form, start: second, rule: given, rule_line, exceptions }
+  var lines = EventLines { form, start: second, rule: given, rule_line, exceptions }
+  if form == :date { lines.restore_dates() }
+  lines
+}
+
+// Some programs write an all-day event's dates as their first or last second in UTC. Converting
+// those to the reader's zone could give the day before or after.
+fn EventLines.restore_dates(edit self) {
+  for edit given in @exceptions { given.values = given.values.map(as_date) }
+
+  // By now, an UNTIL on a leap second looks like the second before it.
+  is_leap_second = @rule_line.text.upper_ascii().contains("T235960Z")
+  if @rule.end is :until(until) and not is_leap_second { @rule.end = :until(as_date(until)) }
+}
+
+fn as_date(value: Value) -> Value {
+  :utc(at) = value else return value
+  if (at.time.hour, at.time.minute, at.time.second) is (0, 0, 0) | (23, 59, 59) {
+    :date(at.date)
+  } else {
+    value
+  }
 }
 
 fn read_start(line: Line, content: Content) -> (Form, Second) {
