@@ -1,4 +1,4 @@
-import recurrence { Exclusion, RescheduleError, Series }
+import recurrence { EventLines, Exclusion, RescheduleError, Series }
 import zone { LocalTime }
 import ./helpers { at, first, series_of, times }
 import ./model { moment }
@@ -49,6 +49,46 @@ test "a refusal gives its reason" {
 
   series = lessons([:on(at("2027-03-01").date)], "03-20T14:00")
   expect refusal(series, at("2027-{old_time}"), at("2027-{new_time}")) == reason
+}
+
+test "an all-day event that has been saved can have a rescheduling undone" {
+  weeks = "DTSTART;VALUE=DATE:20270301\r\nRRULE:FREQ=WEEKLY;COUNT=3\r\n"
+  text = EventLines.parse(weeks)
+    .to_series()
+    .rescheduled(at("2027-03-08"), at("2027-03-10"))
+    .to_lines(:date)
+  expect text == "{weeks}RDATE;VALUE=DATE:20270310\r\nEXDATE;VALUE=DATE:20270308\r\n"
+
+  saved = EventLines.parse(text).to_series()
+  expect refusal(saved, at("2027-03-10"), at("2027-03-08T14:00")) == "all of 2027-03-08 is excluded"
+  undone = saved.rescheduled(at("2027-03-10"), at("2027-03-08"))
+  expect first(undone, 9) == times("03-01 03-08 03-15") and undone.to_lines(:date) == weeks
+}
+
+test "an occurrence can go to the one time that an excluded date cancels, extra or not" {
+  (new_time, extras) = each(
+    ("03-08T09:00", ""),
+    ("03-08T09:00", "03-08T09:00"),
+    ("03-09T14:00", "03-09T14:00 03-09T14:00"),
+  )
+  wanted = at("2027-{new_time}")
+  series = lessons([:on(wanted.date), :at(wanted), :on(wanted.date)], extras)
+  changed = series.rescheduled(series.start, wanted)
+  expect first(changed, 9).has(wanted) and changed.exclusions == [:at(series.start)]
+}
+
+test "it can't go to a date that cancels several times, or none" {
+  exclusions = times("03-02 03-09").map(one => Exclusion.on(one.date))
+  (rule, extras, new_time) = each(
+    ("FREQ=DAILY;COUNT=6;BYHOUR=9,17", "03-02T12:00", "03-02T09:00"),
+    ("FREQ=DAILY;COUNT=6;BYHOUR=9,17", "03-02T12:00", "03-09T09:00"),
+    ("FREQ=DAILY", "03-02T12:00", "03-02T09:00"),
+    ("FREQ=DAILY", "03-02T12:00", "03-02T12:00"),
+  )
+
+  (series, wanted) =
+    (series_of(rule, "2027-03-01T09:00", exclusions, extras), at("2027-{new_time}"))
+  expect refusal(series, series.start, wanted) == "all of {wanted.date} is excluded"
 }
 
 fn expect_one_swapped(sample: Sample, old_time: LocalTime, new_time: LocalTime) {
