@@ -7,6 +7,13 @@ internal spec fn Series.is_scheduled_at(self, second: Second) -> Bool {
   is_reached(@schedule(), second_of(@start), @limit, second) or is_extra(@extra_times, second)
 }
 
+// Whether a second is the one time that excluding its date would cancel.
+spec fn Series.is_alone_on_its_date(self, only: Second) -> Bool {
+  every second: Second {
+    if day_of(second) == day_of(only) { @is_scheduled_at(second) == (second == only) }
+  }
+}
+
 // Begins a search that takes no notice of the exclusions.
 fn Series.scheduled(self) -> Occurrences {
   claim every second: Second { result.is_due(second) == @is_scheduled_at(second) }

@@ -29,7 +29,7 @@ pub fn Series.rescheduled(self, old_time: LocalTime, new_time: LocalTime) -> Ser
       and @occurs_at(second_of(old_time))
       and new_time.time.ms == 0
       and not @occurs_at(second_of(new_time))
-      and not @exclusions.has(:on(new_time.date)))
+      and (not @exclusions.has(:on(new_time.date)) or @is_alone_on_its_date(second_of(new_time))))
   claim if succeeds { result.is_in_utc == @is_in_utc }
   claim if succeeds {
     result.rule == @rule and result.start == @start and every second: Second {

@@ -1,4 +1,5 @@
-import recurrence { EventLines, Exclusion, RescheduleError, Series }
+import recurrence { EventLines, Exclusion, Form, RescheduleError, Rule, Series }
+import time { Date }
 import zone { LocalTime }
 import ./helpers { at, first, series_of, times }
 import ./model { moment }
@@ -91,11 +92,25 @@ test "it can't go to a date that cancels several times, or none" {
   expect refusal(series, series.start, wanted) == "all of {wanted.date} is excluded"
 }
 
+// Returns the model's times on a date, as if nothing were excluded.
+fn scheduled_on(sample: Sample, date: Date) -> List<LocalTime> {
+  series = sample.series
+  model.occurrences(
+    series.rule,
+    series.start,
+    [],
+    sample.time_zone,
+    recurrence.end_of(date),
+    series.extra_times,
+  ).filter(one => one.date == date)
+}
+
 fn expect_one_swapped(sample: Sample, old_time: LocalTime, new_time: LocalTime) {
   (series, before) = (sample.series, sample.expected)
   is_free = new_time.time.ms == 0
     and not before.has(new_time)
-    and not series.exclusions.has(:on(new_time.date))
+    and (not series.exclusions.has(:on(new_time.date))
+      or scheduled_on(sample, new_time.date) == [new_time])
   expect (refusal(series, old_time, new_time) is none) == (before.has(old_time) and is_free)
   changed = series.rescheduled(old_time, new_time) catch RescheduleError(_) { return }
   expected = (before.filter(one => one != old_time) + [new_time]).sorted_by(moment)
@@ -110,5 +125,21 @@ test "rescheduling swaps one of the model's occurrences for another, and can be 
   places = sample.cuts() + sample.series.extra_times
   for index, old_time in places {
     expect_one_swapped(sample, old_time, places[(index * 7 + 3) % places.size])
+  }
+}
+
+test "a rescheduling can be undone after the series is saved, in any form" (seed: Int) {
+  sample = samples.draw(seed).with_extras(seed)
+  drawn = sample.series
+  if drawn.rule.frequency is :secondly | :minutely | :hourly { return }
+  rule = Rule { ..drawn.rule, end: :count(9), by_hour: [0], by_minute: [], by_second: [] }
+  extra_times = drawn.extra_times.map(one => recurrence.start_of(one.date))
+  series = Series(rule, recurrence.start_of(drawn.start.date), drawn.exclusions, none, extra_times)
+  (before, new_time) = (first(series, 20, sample.horizon), at("1800-01-01"))
+  for form in [Form.date, :local, :utc, :zoned("Some/Where")] {
+    for old_time in before {
+      saved = EventLines.parse(series.rescheduled(old_time, new_time).to_lines(form)).to_series()
+      expect first(saved.rescheduled(new_time, old_time), 20, sample.horizon) == before
+    }
   }
 }
