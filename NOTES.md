@@ -14,7 +14,7 @@
 8. No rule or event, whoever wrote it, can make a call crash or run forever.
 9. A date or a time that isn't written in full is refused, never guessed.
 10. A series that I move to another time of day has exactly the dates that it had. Nothing canceled comes back, and nothing is lost or gained.
-11. Rescheduling takes away exactly one occurrence and adds exactly one.
+11. Rescheduling takes away exactly one occurrence and adds exactly one. Nothing else that was canceled comes back.
 12. A written end always suits its start, and a series that's written and read back, in the same zone, has exactly the same occurrences.
 13. A line that isn't understood is refused, never skipped.
 14. An instant is given exactly when it's within my range and an occurrence has it.
@@ -47,7 +47,7 @@
 - In a move, extra times at the old time of day move, and the others stay. It's refused if an occurrence would land on one that stays. If that one was canceled, it's dropped instead, with its exclusion. An exclusion that would land on an uncanceled one is dropped too.
 - A moved series' end keeps its form. One with a time changes by as little as keeps the same dates within it. That includes canceled dates where it can, so that one can be restored.
 - A move is refused for a time with a fraction of a second, for a rule that's more frequent than `DAILY`, and for one whose `BYHOUR`, `BYMINUTE` and `BYSECOND` give several times that exist, or none, whatever `BYSETPOS` picks. It's also refused if no end of the same form gives the same dates, which can happen at either end of the calendar, or where the clocks skip a whole day.
-- Rescheduling excludes the old time if the rule gives it, and takes it out of the extra times. It lifts any exclusion at the new time, and adds an extra time only if it has to. An occurrence can't be rescheduled to its own time.
+- Rescheduling excludes the old time if the rule gives it, and takes it out of the extra times. It lifts any exclusion at the new time or of its date, and adds an extra time only if it has to. An occurrence can't be rescheduled to its own time.
 - In an event's lines, an excluded date cancels that whole day, and an extra date takes the start's time of day. A time without `Z` is on the start's clock. A missing `RRULE` means `FREQ=DAILY;COUNT=1`.
 - Reading needs a zone only for a value or an `UNTIL` in UTC that isn't read as a date, whatever the start's form. If the start is in UTC, a zone that's supplied is ignored.
 - A series that's read with its start in UTC stays in UTC through any split, move or rescheduling. One that's only made with `Zone.new_utc()` is like any other, and takes the zone that's passed.

@@ -62,7 +62,7 @@ for instant in reminders.instants_between(new_york, now, now + 30 * 24h) {
 | `search.through(last)` | Gives a `for` loop the rest, up to and including a time, and uses up the search. To carry on afterward, call `next` instead. |
 | `series.split(cut, horizon)` | Returns `earlier`, with what's before the cut, and `later`, with the rest. Each is a series with its own `rule`, `start`, `exclusions` and `extra_times`, or none if it's empty. It fails with `ReachedHorizon` if it gets that far without finding the rule's next occurrence or its end, whatever extra times there are. |
 | `series.moved_to(time_of_day, time_zone)` | Returns a series with exactly the same dates, at another time of day. Its exclusions move with it, and its end keeps its form. Extra times move if they're at the old time, and otherwise stay. The zone is needed only if `UNTIL` is in UTC and the series isn't. It fails with a `MoveError` if the time isn't a whole second, the rule hasn't exactly one time of day, no end of that form gives the same dates, or two occurrences would become one. |
-| `series.rescheduled(old_time, new_time)` | Returns a series with one occurrence at another time, which may be a canceled one. Swap the two to undo it. It fails with a `RescheduleError` if the old time isn't an occurrence, or the new one already is, isn't a whole second or is on an excluded date. |
+| `series.rescheduled(old_time, new_time)` | Returns a series with one occurrence at another time, which may be a canceled one. Swap the two to undo it. The new time may be on an excluded date if it's the one time that the date cancels, extra or not, and that date is then no longer excluded. It fails with a `RescheduleError` if the old time isn't an occurrence, or the new one already is, isn't a whole second or is any other time on an excluded date. |
 | `EventLines.parse(text)` | Reads an event's lines, or fails with a `ReadError` that names the line and the reason. Its `form` is the start's: `:date`, `:local`, `:utc` or `:zoned(name)`. |
 | `lines.to_series(time_zone)` | Returns that event's series, or fails with a `ReadError`. The zone is the start's, and is needed only if a value or `UNTIL` is in UTC and the start isn't. If the start is, the series `is_in_utc`. |
 | `series.to_lines(form, time_zone)` | Writes the lines, with CRLF and folded at 75 bytes. The form says which clock the times are on, and doesn't convert them. The end is converted to suit the start: a date in the date form, a local time in the local form, and UTC in the other two. A date means its last second. The zone is needed only for an end that goes from UTC, or to UTC beside a `TZID`. It fails with a `WriteError` if that zone is missing, no suitable end gives the same occurrences, or the form or its name can't carry the series. |
@@ -73,7 +73,7 @@ In a form with a time, an excluded date is written as each time that it cancels,
 
 Moving a series to another day is up to you. If you do that, or change its time without `moved_to`, move its exclusions and its `UNTIL` too. Otherwise a canceled occurrence can come back, and the last one can be lost. If you build a series from another's parts, pass its `extra_times` and `is_in_utc` too.
 
-Searching, skipping and splitting take time for each day that they pass, and not for each second. A rule that never occurs is searched through all 10,000 years in under a second. A move searches for a new start only if the old one was later in the day than the rule's time, and has no horizon. Beginning a search sorts the extra times, and rescheduling begins four. Getting to a first instant costs what skipping does. Near a change of the clocks it also goes through the occurrences in the time that's skipped or repeated, which takes about 2 ms for an hour of `FREQ=SECONDLY`. Writing an end that has to change there goes through a month of the rule's times.
+Searching, skipping and splitting take time for each day that they pass, and not for each second. A rule that never occurs is searched through all 10,000 years in under a second. A move searches for a new start only if the old one was later in the day than the rule's time, and has no horizon. Beginning a search sorts the extra times, and rescheduling begins up to five. Getting to a first instant costs what skipping does. Near a change of the clocks it also goes through the occurrences in the time that's skipped or repeated, which takes about 2 ms for an hour of `FREQ=SECONDLY`. Writing an end that has to change there goes through a month of the rule's times.
 
 [NOTES.md](NOTES.md) says what the package does where calendars disagree.
 
@@ -111,8 +111,8 @@ For any move:
   - Two occurrences would become one.
 
 For any rescheduling:
-- It takes away exactly the old occurrence and adds exactly the new one. The rule and the start are unchanged.
-- It's refused exactly when the old time isn't an occurrence, or the new one already is, has a fraction of a second or is on an excluded date.
+- It takes away exactly the old occurrence and adds exactly the new one, so nothing else that was canceled comes back. The rule and the start are unchanged.
+- It's refused exactly when the old time isn't an occurrence, or the new one already is, has a fraction of a second, or is on an excluded date without being the one time that the date cancels.
 
 For what's chosen to be written:
 - The end suits the form. If it had to be converted, it gives exactly the same occurrences, which beside a `TZID` is in the zone that you pass.

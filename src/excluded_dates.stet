@@ -14,6 +14,13 @@ spec fn Series.is_alone_on_its_date(self, only: Second) -> Bool {
   }
 }
 
+fn Series.is_only_time_on_date(self, second: Second) -> Bool {
+  claim result == @is_alone_on_its_date(second)
+
+  var search = @scheduled()
+  search.first_on(day_of(second), 2) == [second]
+}
+
 // Begins a search that takes no notice of the exclusions.
 fn Series.scheduled(self) -> Occurrences {
   claim every second: Second { result.is_due(second) == @is_scheduled_at(second) }

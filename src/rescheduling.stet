@@ -20,7 +20,8 @@ pub RescheduleError is Shown {
 }
 
 // Returns a series in which one occurrence, extra or not, is at another time. That may be a time
-// that was canceled, so swapping the two times undoes it.
+// that was canceled, so swapping the two times undoes it. It may be on an excluded date only if
+// it's the one time that the date cancels, and then that date is no longer excluded.
 pub fn Series.rescheduled(self, old_time: LocalTime, new_time: LocalTime) -> Series
     fails RescheduleError {
   claim terminates
@@ -42,19 +43,30 @@ pub fn Series.rescheduled(self, old_time: LocalTime, new_time: LocalTime) -> Ser
   if new_time.time.ms != 0 { fail RescheduleError.fractional_time }
   if @has_occurrence(new_time) { fail RescheduleError.already_an_occurrence(new_time) }
 
-  // Lifting this exclusion could bring back the date's other occurrences.
-  if @exclusions.has(:on(new_time.date)) { fail RescheduleError.excluded_date(new_time.date) }
+  // Lifting a date's exclusion would bring back any other time that it cancels.
+  if @exclusions.has(:on(new_time.date)) and not @is_only_time_on_date(second_of(new_time)) {
+    fail RescheduleError.excluded_date(new_time.date)
+  }
 
   // Entries are taken away first, and added only if that isn't enough, so that none pile up.
   var changed = Series {
     ..self,
-    exclusions: @exclusions.filter(exclusion => exclusion != :at(new_time)),
+    exclusions: @exclusions.filter(
+      exclusion => exclusion != :at(new_time) and exclusion != :on(new_time.date)
+    ),
     extra_times: @extra_times.filter(extra => extra != old_time),
   }
 
+  prove every exclusion: Exclusion {
+    exclusion.covers(second_of(new_time))
+      == (exclusion == :at(new_time) or exclusion == :on(new_time.date))
+  }
+
   prove every second: Second {
-    is_excluded(changed.exclusions, second)
-      == (is_excluded(@exclusions, second) and second != second_of(new_time))
+    if @is_scheduled_at(second) or second == second_of(new_time) {
+      is_excluded(changed.exclusions, second)
+        == (is_excluded(@exclusions, second) and second != second_of(new_time))
+    }
   }
 
   prove every second: Second {
