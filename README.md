@@ -73,7 +73,7 @@ In a form with a time, an excluded date is written as each time that it cancels,
 
 Moving a series to another day is up to you. If you do that, or change its time without `moved_to`, move its exclusions and its `UNTIL` too. Otherwise a canceled occurrence can come back, and the last one can be lost. If you build a series from another's parts, pass its `extra_times` and `is_in_utc` too.
 
-Searching, skipping and splitting take time for each day that they pass, and not for each second. A rule that never occurs is searched through all 10,000 years in under a second. A move searches for a new start only if the old one was later in the day than the rule's time, and has no horizon. Beginning a search sorts the extra times, and rescheduling begins up to five. Getting to a first instant costs what skipping does. Near a change of the clocks it also goes through the occurrences in the time that's skipped or repeated, which takes about 2 ms for an hour of `FREQ=SECONDLY`. Writing an end that has to change there goes through a month of the rule's times.
+Searching, skipping and splitting take time for each day that they pass, and not for each second. A rule that never occurs is searched through all 10,000 years in under a second. A move searches for a new start only if the old one was later in the day than the rule's time, and has no horizon. Beginning a search sorts the extra times, and rescheduling begins up to five. Getting to a first instant costs what skipping does. Near a change of the clocks it also goes through the occurrences in the time that's skipped or repeated, which takes about 2 ms for an hour of `FREQ=SECONDLY`. Writing an end that has to change there goes through a month of the rule's times. In a zone that keeps summer time all year, a call that uses the zone takes a few milliseconds more, however many times it converts.
 
 [NOTES.md](NOTES.md) says what the package does where calendars disagree.
 
@@ -136,4 +136,4 @@ The proofs take the claims of Stet's `time` and `zone` as given. A program's own
 - That a series that's written as lines and read back has the same occurrences, that a line that isn't understood is refused, and which forms and names are refused.
 - That each half gets only the exclusions and canceled extra times on its side of the cut, and that one with only extra times has `FREQ=DAILY;COUNT=1`.
 - Which start, exclusions, extra times and `UNTIL` a moved or rescheduled series gets, of all those that would give the right occurrences. The same goes for a written end.
-- That instants are found without listing the rest of the range, or what's long before it.
+- That instants are found without listing the rest of the range, or what's long before it, and that calls are quick where summer time lasts all year.

@@ -2,4 +2,4 @@ stet 55
 
 limits
   // This call can take a millisecond, so it mustn't be made for each occurrence or value.
-  nobody may use zone.Zone.next_change
+  only src/clocks may use zone.Zone.next_change

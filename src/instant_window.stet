@@ -3,6 +3,7 @@
 // same instant as 03:30. So each instant waits until no occurrence that's left could come as early.
 
 import zone { Zone }
+import ./clocks { Clocks }
 import ./instants { has_instant, instant_of }
 import ./occurrences { Occurrences }
 import ./wall_clock { Second, after_instant, last_second, local_time, second_of }
@@ -10,7 +11,7 @@ import ./wall_clock { Second, after_instant, last_second, local_time, second_of 
 // The instants in a range, for a `for` loop. Each is later than the one before it.
 pub type InstantWindow {
   search: Occurrences,
-  time_zone: Zone,
+  clocks: Clocks,
   first: Moment,
   last: Moment,
   // The instants that have been found and not yet given.
@@ -29,8 +30,9 @@ pub fn begin(
     result.is_due(moment) == (first <= moment <= last and finds(old search, moment, old time_zone))
   }
 
-  search.skip_to(local_time(instants.earliest_from(first, time_zone)))
-  InstantWindow { search, time_zone, first, last, waiting: Heap() }
+  clocks = Clocks(time_zone)
+  search.skip_to(local_time(instants.earliest_from(first, clocks)))
+  InstantWindow { search, clocks, first, last, waiting: Heap() }
 }
 
 pub InstantWindow is Iterator {
@@ -65,7 +67,7 @@ pub InstantWindow is Iterator {
 fn InstantWindow.look_ahead(edit self) {
   claim every moment: Moment { @is_due(moment) == (old self).is_due(moment) }
   claim every moment: Moment {
-    if finds(@search, moment, @time_zone) { moment > (@waiting.peek() else @last) }
+    if finds(@search, moment, @clocks.time_zone) { moment > (@waiting.peek() else @last) }
   }
 
   var from = @search.position
@@ -74,13 +76,17 @@ fn InstantWindow.look_ahead(edit self) {
     invariant every moment: Moment { @is_due(moment) == (old self).is_due(moment) }
     decreases last_second + 1 - from
 
-    unreached = after_instant(@waiting.peek() else @last, @time_zone)
-    proof instants.unreached_times_are_later(@waiting.peek() else @last, unreached, @time_zone)
+    unreached = after_instant(@waiting.peek() else @last, @clocks)
+    proof instants.unreached_times_are_later(
+      @waiting.peek() else @last,
+      unreached,
+      @clocks.time_zone,
+    )
     if from >= unreached { return }
     :found(occurrence) = @search.next(local_time(unreached - 1)) else return
     second = second_of(occurrence)
-    instant = Moment.from_seconds(instant_of(second, @time_zone))
-    proof instants.has_one_instant(second, instant.seconds(), @time_zone)
+    instant = Moment.from_seconds(instant_of(second, @clocks))
+    proof instants.has_one_instant(second, instant.seconds(), @clocks.time_zone)
     if @first <= instant <= @last { @waiting.push(instant, is_earlier) }
     from = max(from, second) + 1  // The max is for `stet add`, as in RuleSearch.next.
   }
@@ -90,7 +96,8 @@ fn is_earlier(a: Moment, b: Moment) -> Bool { a < b }
 
 // Whether a window has yet to give an instant.
 internal spec fn InstantWindow.is_due(self, moment: Moment) -> Bool {
-  @waiting.items().has(moment) or (@first <= moment <= @last and finds(@search, moment, @time_zone))
+  @waiting.items().has(moment)
+    or (@first <= moment <= @last and finds(@search, moment, @clocks.time_zone))
 }
 
 // Whether a search has yet to give an occurrence that has an instant.

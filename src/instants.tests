@@ -4,7 +4,7 @@ import ./wall_clock { local_time, second_of }
 fn shown_in_new_york(instant: Str) -> List<Text> {
   time_zone = zone.parse_posix("EST5EDT,M3.2.0,M11.1.0") else panic("this zone is valid")
   in_utc = zone.LocalTime.read(instant) else panic("a test's times are valid")
-  seconds_at(second_of(in_utc), time_zone).map(second => "{local_time(second)}")
+  seconds_at(second_of(in_utc), Clocks(time_zone)).map(second => "{local_time(second)}")
 }
 
 expect shown_in_new_york("2027-03-14T06:59:59") == ["2027-03-14T01:59:59"]
@@ -16,7 +16,7 @@ expect shown_in_new_york("0000-01-01T04:59:59") == []
 fn earliest_in_new_york(instant: Str) -> Text {
   time_zone = zone.parse_posix("EST5EDT,M3.2.0,M11.1.0") else panic("this zone is valid")
   first = time.parse(instant) else panic("a test's times are valid")
-  "{local_time(earliest_from(first, time_zone))}"
+  "{local_time(earliest_from(first, Clocks(time_zone)))}"
 }
 
 test "a search for instants begins before what the clocks show only within an hour of a change" {

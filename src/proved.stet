@@ -3,6 +3,7 @@
 
 import time { Date, TimeOfDay }
 import zone { LocalTime, Zone }
+import ./clocks { Clocks }
 import ./exclusions { Exclusion }
 import ./instants { has_instant }
 import ./meaning { is_after_end }
@@ -255,7 +256,7 @@ pub proof fn instants_agree_with_ends(second: Second, time_zone: Zone) {
       }
   }
 
-  found = instants.instant_of(second, time_zone)
+  found = instants.instant_of(second, Clocks(time_zone))
   instants.has_one_instant(second, found, time_zone)
 }
 

@@ -2,6 +2,7 @@
 // can see the name of the start's zone before it has to supply one.
 
 import zone { Zone }
+import ./clocks { Clocks }
 import ./content_lines { Content, Line }
 import ./exclusions { Exclusion, is_excluded }
 import ./forms { Form }
@@ -195,14 +196,14 @@ fn read_value(word: Str, is_date: Bool?) -> Value {
 pub fn EventLines.to_series(self, time_zone: Zone? = none) -> Series fails ReadError {
   claim if succeeds { result.is_in_utc == (@form == :utc) }
 
-  clock: Zone? = if @form == :utc { Zone.new_utc() } else { time_zone }
+  clocks = @clocks_for_values(time_zone)
   var extra_times = List<zone.LocalTime>(), exclusions = List<Exclusion>()
   for given in @exceptions {
     {
       if given.cancels {
-        exclusions.extend(given.values.flat_map(value => exclusions_of(value, clock)))
+        exclusions.extend(given.values.flat_map(value => exclusions_of(value, clocks)))
       } else {
-        extra_times.extend(given.values.map(value => local_time(@extra_time(value, clock))))
+        extra_times.extend(given.values.map(value => local_time(@extra_time(value, clocks))))
       }
     } catch problem {
       fail ReadError.bad_line(given.line, problem)
@@ -213,7 +214,7 @@ pub fn EventLines.to_series(self, time_zone: Zone? = none) -> Series fails ReadE
     @rule,
     local_time(@start),
     exclusions,
-    clock,
+    time_zone,
     extra_times,
     is_in_utc: @form == :utc,
   ) catch reason {
@@ -224,18 +225,24 @@ pub fn EventLines.to_series(self, time_zone: Zone? = none) -> Series fails ReadE
   }
 }
 
-fn EventLines.extra_time(self, value: Value, clock: Zone?) -> Second {
+// Returns none if there's no zone, or no value to convert, since some zones are slow to prepare.
+fn EventLines.clocks_for_values(self, time_zone: Zone?) -> Clocks? {
+  if not @exceptions.any(given => given.values.any(value => value is :utc(_))) { return none }
+  Clocks(if @form == :utc { Zone.new_utc() } else { try time_zone })
+}
+
+fn EventLines.extra_time(self, value: Value, clocks: Clocks?) -> Second {
   claim if succeeds and value is :utc(extra) {
-    clock is some(known) and is_instant(result, second_of(extra), known)
+    clocks is some(known) and is_instant(result, second_of(extra), known.time_zone)
   }
 
   match value {
     :date(date) => second_on(date.day_number(), time_of(@start))
     :local(extra) => second_of(extra)
     :utc(extra) => {
-      known = clock else fail LineProblem.zone_needed
+      known = clocks else fail LineProblem.zone_needed
       instant = second_of(extra)
-      second = Second.of(wall_clock.shown_at(Moment.from_seconds(instant), known))
+      second = Second.of(wall_clock.shown_at(Moment.from_seconds(instant), known.time_zone))
         else fail LineProblem.outside_calendar("{value}")
 
       // As a local time, it would mean the first showing.
@@ -248,10 +255,10 @@ fn EventLines.extra_time(self, value: Value, clock: Zone?) -> Second {
   }
 }
 
-fn exclusions_of(value: Value, clock: Zone?) -> List<Exclusion> {
+fn exclusions_of(value: Value, clocks: Clocks?) -> List<Exclusion> {
   claim if succeeds and value is :utc(excluded) {
-    clock is some(known) and every second: Second {
-      is_excluded(result, second) == is_instant(second, second_of(excluded), known)
+    clocks is some(known) and every second: Second {
+      is_excluded(result, second) == is_instant(second, second_of(excluded), known.time_zone)
     }
   }
 
@@ -259,7 +266,7 @@ fn exclusions_of(value: Value, clock: Zone?) -> List<Exclusion> {
     :date(date) => [:on(date)]
     :local(excluded) => [:at(excluded)]
     :utc(excluded) => {
-      known = clock else fail LineProblem.zone_needed
+      known = clocks else fail LineProblem.zone_needed
       instants.seconds_at(second_of(excluded), known).map(second => :at(local_time(second)))
     }
   }

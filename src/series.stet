@@ -14,6 +14,7 @@ part proofs/writing_ends
 
 import time { Date, DayNumber, TimeOfDay }
 import zone { LocalTime, Zone }
+import ./clocks { Clocks }
 import ./content_lines
 import ./counting { tally }
 import ./exclusions { Excluded, Exclusion, is_excluded }

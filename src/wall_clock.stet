@@ -2,6 +2,7 @@
 
 import time { Date, DayNumber, TimeOfDay }
 import zone { LocalTime, Zone }
+import ./clocks { Clocks }
 import ./periods { first_day, last_day }
 
 pub const seconds_per_day = 86_400
@@ -60,26 +61,28 @@ pub const widest_change = 2s * widest_offset
 // Returns the boundary after the latest time that a zone's clocks have shown by an instant. Just
 // after they go back, that's the time before the change, since iCalendar takes a time that's shown
 // twice to mean the first.
-pub fn after_instant(instant: Moment, time_zone: Zone) -> Boundary {
+pub fn after_instant(instant: Moment, clocks: Clocks) -> Boundary {
   claim terminates
   claim every moment: Moment {
-    if moment <= instant { result > min(shown_at(moment, time_zone), last_second) }
+    if moment <= instant {
+      result > min(shown_at(moment, clocks.time_zone), last_second)
+    }
   }
 
   claim result == first_second or any moment: Moment {
-    moment <= instant and result <= shown_at(moment, time_zone) + 1
+    moment <= instant and result <= shown_at(moment, clocks.time_zone) + 1
   }
 
   // The clocks may have changed again since they went back, if only in name.
-  var latest = shown_at(instant, time_zone), reached = instant - widest_change
-  while time_zone.next_change(reached) is some(change) and change <= instant {
+  var latest = shown_at(instant, clocks.time_zone), reached = instant - widest_change
+  while clocks.next_change(reached) is some(change) and change <= instant {
     invariant every moment: Moment {
-      if moment < reached { shown_at(moment, time_zone) <= latest }
+      if moment < reached { shown_at(moment, clocks.time_zone) <= latest }
     }
 
     decreases instant.micros() - reached.micros()
 
-    latest = max(latest, shown_at(change - 1us, time_zone))
+    latest = max(latest, shown_at(change - 1us, clocks.time_zone))
     reached = change
   }
 

@@ -48,7 +48,7 @@ fn Series.with_end_for(self, form: Form, time_zone: Zone?) -> Series fails Write
     (:date | :local | :utc, _) => @ending_near(@local_end(until, time_zone), form, utc)
     (:zoned(_), _) => {
       known = time_zone else fail WriteError.zone_needed
-      @ending_near(instants.instant_of(@local_end(until, known), known), form, known)
+      @ending_near(instants.instant_of(@local_end(until, known), Clocks(known)), form, known)
     }
   }
 }

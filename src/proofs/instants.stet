@@ -125,7 +125,7 @@ proof fn only_near_end_varies(
   claim every second: Second {
     if second >= unreached { is_after_end(second, end, time_zone) }
   } by {
-    prove instant_of(second, time_zone) > end
+    prove instant_of(second, Clocks(time_zone)) > end
   }
 
   claim every second: Second {
@@ -163,7 +163,7 @@ proof fn far_times_are_decided(time_zone: Zone) {
         and (second - widest_offset <= end or is_after_end(second, end, time_zone))
     }
   } by {
-    prove is_after_end(second, end, time_zone) == (instant_of(second, time_zone) > end)
+    prove is_after_end(second, end, time_zone) == (instant_of(second, Clocks(time_zone)) > end)
   }
 }
 
@@ -216,8 +216,8 @@ pub proof fn utc_keeps_order(schedule: Schedule) {
   prove every second: Second {
     every end: Second { is_after_end(second, end, Zone.new_utc()) == (second > end) }
   } by {
-    has_nearby_offset(second, instant_of(second, Zone.new_utc()), Zone.new_utc())
-    prove instant_of(second, Zone.new_utc()) == second
+    has_nearby_offset(second, instant_of(second, Clocks(Zone.new_utc())), Zone.new_utc())
+    prove instant_of(second, Clocks(Zone.new_utc())) == second
   }
 }
 
