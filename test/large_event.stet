@@ -1,7 +1,7 @@
 // Runs an event with 300,000 extra times and as many exclusions through every call. A step whose
 // time grew with the square of that number wouldn't finish.
 
-import recurrence { EventLines, Series, Until }
+import recurrence { EventLines, Exclusion, Series, Until }
 import time { Date, TimeOfDay }
 import tzdata
 import zone { LocalTime }
@@ -39,6 +39,17 @@ fn main() {
   new_time = recurrence.start_of(horizon.date)
   check("rescheduling", listed(series.rescheduled(all[0], new_time)) == all[1..] + [new_time])
   check("writing", listed(EventLines.parse(series.to_lines(lines.form)).to_series()) == all)
+
+  // With every date excluded, each cancels the rule's time and an extra one.
+  all_dates = all.map(one => Exclusion.on(one.date))
+  canceled = Series(series.rule, series.start, all_dates, extra_times: series.extra_times)
+  saved = EventLines.parse(canceled.to_lines(lines.form)).to_series()
+  check("writing excluded dates", saved.exclusions.size == 2 * days and listed(saved).is_empty())
+
+  last = all[days - 1]
+  put_back = Series(series.rule, series.start, all_dates, extra_times: [new_time])
+    .rescheduled(new_time, LocalTime { ..last, time: series.start.time })
+  check("lifting a date", listed(put_back).map(one => one.date) == [last.date])
 }
 
 const horizon = recurrence.end_of(Date { year: 9999, month: 12, day: 31 })
