@@ -3,7 +3,7 @@
 part of series
 
 // Whether a series would occur at a second if nothing were excluded.
-internal spec fn Series.is_scheduled_at(self, second: Second) -> Bool {
+spec fn Series.is_scheduled_at(self, second: Second) -> Bool {
   is_reached(@schedule(), second_of(@start), @limit, second) or is_extra(@extra_times, second)
 }
 
@@ -67,20 +67,10 @@ fn Series.exclusions_as_times(self) -> List<Exclusion> {
     }
 
     times = search.first_on(day, most_times_for_a_date + 1)
-    added: List<Exclusion> = if times.size > most_times_for_a_date {
-      [:on(Date.from_day_number(day))]
+    if times.size > most_times_for_a_date {
+      exclusions.push(:on(Date.from_day_number(day)))
     } else {
-      times.map(second => :at(local_time(second)))
-    }
-
-    prove every second: Second {
-      if @is_scheduled_at(second) { is_excluded(added, second) == (day_of(second) == day) }
-    }
-
-    spec before = exclusions
-    exclusions.extend(added)
-    prove every second: Second {
-      is_excluded(exclusions, second) == (is_excluded(before, second) or is_excluded(added, second))
+      exclusions.extend(times.map(second => :at(local_time(second))))
     }
   }
 
@@ -100,9 +90,7 @@ fn excluded_days(exclusions: [Exclusion]) -> List<DayNumber> {
     none
   })
 
-  spec unsorted = days
   days.sort()
   days.dedup()
-  prove every day: DayNumber { days.has(day) == unsorted.has(day) }
   days
 }

@@ -225,9 +225,6 @@ pub fn listed_instants(
         has_instant(second_of(at), moment, Zone.new_utc()) == (moment == at.date.at(at.time))
       }
     }
-  } by {
-    instants.utc_shows_its_instant(second_of(at))
-    wall_clock.seconds_match_clock(at)
   }
 
   loop {

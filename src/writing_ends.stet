@@ -184,11 +184,5 @@ fn Series.settled(self) -> Excluded {
     result.covers(second) == (is_excluded(@exclusions, second) or is_extra(@extra_times, second))
   }
 
-  exclusions = @exclusions + @extra_times.map(extra => :at(extra))
-  prove every second: Second {
-    is_excluded(exclusions, second)
-      == (is_excluded(@exclusions, second) or is_extra(@extra_times, second))
-  }
-
-  Excluded(exclusions)
+  Excluded(@exclusions + @extra_times.map(extra => :at(extra)))
 }

@@ -220,13 +220,3 @@ pub proof fn utc_keeps_order(schedule: Schedule) {
     prove instant_of(second, Clocks(Zone.new_utc())) == second
   }
 }
-
-pub proof fn utc_shows_its_instant(second: Second) {
-  claim every moment: Moment {
-    has_instant(second, moment, Zone.new_utc()) == (moment == Moment.from_seconds(second))
-  }
-
-  prove every moment: Moment { Zone.new_utc().offset_at(moment).seconds == 0 }
-
-  has_one_instant(second, second, Zone.new_utc())
-}

@@ -35,5 +35,4 @@ proof fn ends_in_seconds(series: Series, form: Form, clock: Zone) {
   }
 
   instants.utc_keeps_order(series.schedule())
-  if form == :date { describes_only_at(series.schedule(), 0) }
 }
