@@ -44,3 +44,6 @@ These add to the six above. Each follows a ticket or NOTES.md. Dates are in 2027
 
 7. **Written lines can mean something else to another program.** `to_lines` keeps an `UNTIL` in its own form, though RFC 5545 wants it to suit the start's, and it writes an excluded date as a date. From 03-01T09:00 in the local form, `FREQ=DAILY;UNTIL=20270303` has three days here, and python-dateutil reads the written lines as two. With `FREQ=DAILY;COUNT=3` and 03-02 excluded as a date, dateutil brings the canceled day back. With a `TZID`, it refuses an `UNTIL` that's a date or a local time. Should writing convert these, or should README.md warn of them?
 8. **An extra date can ring at a time that the rule never has.** `DTSTART:20270301T000000`, `RRULE:FREQ=WEEKLY;COUNT=2;BYHOUR=9` and `RDATE;VALUE=DATE:20270303` give 09:00 on March 1 and 8, but midnight on March 3, since that's the start's time. Should it take the rule's time, where there's just one?
+
+## Since then
+The ticket "Five faults" fixed the bug, and settled 1, 2, 3 and 7. That leaves 4, 5, 6 and 8.
