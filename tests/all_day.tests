@@ -4,13 +4,9 @@ import random { Rng }
 import recurrence { EventLines, Exclusion, ReadError, Rule, Until }
 import time { Date }
 import zone { LocalTime, Offset, Zone }
-import ./helpers { first, new_york, times, tokyo }
+import ./helpers { HoursAhead, fixed_zone, listed, new_york, times, tokyo }
 import ./model
 import ./samples
-
-fn listed(text: Str, time_zone: Zone?) -> List<LocalTime> {
-  first(EventLines.parse(text).to_series(time_zone), 9)
-}
 
 fn all_day(until: Str, line: Str) -> Text {
   "DTSTART;VALUE=DATE:20270301\nRRULE:FREQ=DAILY;UNTIL={until}\n{line}"
@@ -18,10 +14,10 @@ fn all_day(until: Str, line: Str) -> Text {
 
 test "the first or last second of a day in UTC is read as that date, and needs no zone" {
   time_zone = each(some(new_york()), some(tokyo()), none)
-  clock = each("T000000Z", "T235959Z")
-  text = all_day("20270303{each("T000000Z", "T235959Z")}", "EXDATE:20270302{clock}")
+  ending = each("T000000Z", "T235959Z")
+  text = all_day("20270303{each("T000000Z", "T235959Z")}", "EXDATE:20270302{ending}")
   expect listed(text, time_zone) == times("03-01 03-03")
-  expect listed("{text}\nRDATE:20270310{clock}", time_zone) == times("03-01 03-03 03-10")
+  expect listed("{text}\nRDATE:20270310{ending}", time_zone) == times("03-01 03-03 03-10")
 }
 
 test "any other time in UTC is converted, and needs the zone" {
@@ -48,19 +44,18 @@ fn spelled(edit rng: Rng, date: Date) -> Text {
   "{Until.date(date)}{["", "T000000Z", "T235959Z", "t000000z"][rng.below(4)]}"
 }
 
-type HoursAhead = Int where -12 <= it <= 14
-
 test "an all-day event has the model's dates in every zone, however its dates are spelled" (
   seed: Int,
   hours_ahead: HoursAhead,
 ) {
   var rng = random.new(u64.wrap(seed))
   sample = samples.draw(seed).with_extras(seed)
-  (drawn, start) = (sample.series, recurrence.start_of(sample.series.start.date))
-  rule = Rule { ..drawn.rule, end: :endless }
-  if rule.frequency is :secondly | :minutely | :hourly { return }
+  days = sample.all_day() else return
+  (start, extra_times) = (days.start, days.extra_times)
+
+  // The lines keep any times of day that the drawn rule has.
+  rule = Rule { ..sample.series.rule, end: :endless }
   last = (rng.choice(sample.expected) else start).date
-  extra_times = drawn.extra_times.map(one => recurrence.start_of(one.date))
   canceled = sample.expected.filter(_ => rng.below(8) == 0).map(one => one.date)
 
   var lines: List<Text> = [
@@ -80,8 +75,7 @@ test "an all-day event has the model's dates in every zone, however its dates ar
     extra_times,
   )
 
-  mine = Zone.from_changes(Offset { seconds: 3600 * hours_ahead, name: "MINE" }, [])
-  for time_zone in [some(mine), none] {
+  for time_zone in [some(fixed_zone(hours_ahead)), none] {
     series = EventLines.parse(lines.join("\n")).to_series(time_zone)
     expect series.occurrences().through(sample.horizon).list() == expected
   }

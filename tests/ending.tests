@@ -1,7 +1,7 @@
 import recurrence { Exclusion, Rule, Series, SeriesError }
 import time
 import zone { Offset, Zone }
-import ./helpers { at, dates, end_of_time, first, series_of }
+import ./helpers { at, dates, end_of_time, first, new_york, series_of, tokyo }
 
 test "dates that don't exist are skipped without using up the count" {
   expect dates(first(series_of("FREQ=MONTHLY;COUNT=3", "2027-01-31"), 9))
@@ -38,26 +38,23 @@ test "an end before the start leaves nothing" {
   expect search.next(end_of_time) == :ended
 }
 
-const new_york = "EST5EDT,M3.2.0,M11.1.0"
-const tokyo = "JST-9"
-
-fn count_in(time_zone: Str, until: Str, start: Str) -> Int {
+fn count_in(time_zone: Zone, until: Str, start: Str) -> Int {
   rule = Rule.parse("FREQ=DAILY;UNTIL={until}")
-  first(Series(rule, at(start), time_zone: zone.parse_posix(time_zone)), 9).size
+  first(Series(rule, at(start), time_zone: time_zone), 9).size
 }
 
 expect series_of("FREQ=DAILY;UNTIL=20270103T000000Z", "2027-01-01") fails SeriesError.zone_needed
 
 test "an end in UTC is read on the local clock" {
-  expect count_in(new_york, "20270103T135959Z", "2027-01-01T09:00") == 2
-  expect count_in(new_york, "20270103T140000Z", "2027-01-01T09:00") == 3
-  expect count_in(tokyo, "20270103T000000Z", "2027-01-01T09:00") == 3
+  expect count_in(new_york(), "20270103T135959Z", "2027-01-01T09:00") == 2
+  expect count_in(new_york(), "20270103T140000Z", "2027-01-01T09:00") == 3
+  expect count_in(tokyo(), "20270103T000000Z", "2027-01-01T09:00") == 3
 }
 
 test "an end in the repeated hour keeps what occurred before the clocks went back" {
   until = each("20271107T060000Z", "20271107T061500Z")
-  expect count_in(new_york, until, "2027-11-06T01:30") == 2
-  expect count_in(new_york, until, "2027-11-06T02:00") == 1
+  expect count_in(new_york(), until, "2027-11-06T01:30") == 2
+  expect count_in(new_york(), until, "2027-11-06T02:00") == 1
 }
 
 test "an end in the repeated hour keeps those even if the zone has changed again since" {
@@ -84,17 +81,17 @@ test "an end keeps those even if the clocks went back by a whole day" {
 }
 
 test "against an end in UTC, a time that the clocks skip has the offset from before the jump" {
-  expect count_in(new_york, "20270314T065959Z", "2027-03-13T02:30") == 1
-  expect count_in(new_york, "20270314T070000Z", "2027-03-13T02:30") == 1
-  expect count_in(new_york, "20270314T072959Z", "2027-03-13T02:30") == 1
-  expect count_in(new_york, "20270314T073000Z", "2027-03-13T02:30") == 2
-  expect count_in(new_york, "20270314T070000Z", "2027-03-13T03:00") == 2
+  expect count_in(new_york(), "20270314T065959Z", "2027-03-13T02:30") == 1
+  expect count_in(new_york(), "20270314T070000Z", "2027-03-13T02:30") == 1
+  expect count_in(new_york(), "20270314T072959Z", "2027-03-13T02:30") == 1
+  expect count_in(new_york(), "20270314T073000Z", "2027-03-13T02:30") == 2
+  expect count_in(new_york(), "20270314T070000Z", "2027-03-13T03:00") == 2
 }
 
 // The clocks skip 02:15 and 02:30. The end is after 02:15 and 03:15, and before 02:30.
 fn around_the_jump(start: Str, take exclusions: List<Exclusion> = []) -> Series {
   rule = Rule.parse("FREQ=DAILY;BYHOUR=2,3;BYMINUTE=15,30;UNTIL=20270314T072000Z")
-  Series(rule, at(start), exclusions, zone.parse_posix(new_york))
+  Series(rule, at(start), exclusions, new_york())
 }
 
 test "nothing follows a skipped time that's after the end, even if that time is excluded" {
@@ -118,12 +115,12 @@ test "a skipped time that's before the start doesn't end a series" {
 test "a series has ended once the search has got to its end in UTC, even near a change" {
   (until, last) = each(("20270313T170000Z", "2027-03-13"), ("20270314T160000Z", "2027-03-14"))
   rule = Rule.parse("FREQ=MONTHLY;BYMONTHDAY=1;UNTIL={until}")
-  var search = Series(rule, at("2027-03-02"), [], zone.parse_posix(new_york)).occurrences()
+  var search = Series(rule, at("2027-03-02"), [], new_york()).occurrences()
   expect search.next(at("{last}T11:59:59")) == :reached_horizon
   expect search.next(at("{last}T12:00")) == :ended
 }
 
 test "an end in UTC may be outside the local calendar" {
-  expect count_in(tokyo, "99991231T235959Z", "9999-12-31T23:59:59") == 1
-  expect count_in(new_york, "00000101T000000Z", "0000-01-01") == 0
+  expect count_in(tokyo(), "99991231T235959Z", "9999-12-31T23:59:59") == 1
+  expect count_in(new_york(), "00000101T000000Z", "0000-01-01") == 0
 }

@@ -4,7 +4,7 @@ import recurrence { EventLines, Exclusion, Form, ReadError, Rule, Series, Until,
 import zone { LocalTime, Zone }
 import ./helpers { at, first, new_york }
 import ./model { moment }
-import ./samples { Sample }
+import ./samples { Sample, modeled }
 
 // This package's reader accepts any mix of dates and times, so reading back can't show that lines
 // mean the same to another program. That takes an end and exclusions that suit the start.
@@ -60,26 +60,15 @@ test "a series that's written and read back has the same occurrences, and so do 
 test "UTC is refused only if it would change the occurrences" (seed: Int) {
   sample = samples.draw_among_changes(seed).with_extras(seed)
   series = sample.series
-  in_utc = model.occurrences(
-    series.rule,
-    series.start,
-    series.exclusions,
-    Zone.new_utc(),
-    sample.horizon,
-    series.extra_times,
-  )
+  in_utc = modeled(series, Zone.new_utc(), sample.horizon)
   expect expect_read_back(sample, series, :utc) == (in_utc == sample.expected)
 }
 
 test "a series at midnight is read back from dates" (seed: Int) {
   sample = samples.draw(seed).with_extras(seed)
-  drawn = sample.series
-  if drawn.rule.frequency is :secondly | :minutely | :hourly { return }
-  rule = Rule { ..drawn.rule, by_hour: [0], by_minute: [], by_second: [] }
-  extra_times = drawn.extra_times.map(one => recurrence.start_of(one.date))
-  exclusions = drawn.exclusions + extra_times.first_items(1).map(one => Exclusion.at(one))
-  series =
-    Series(rule, recurrence.start_of(drawn.start.date), exclusions, sample.time_zone, extra_times)
+  days = sample.all_day() else return
+  exclusions = days.exclusions + days.extra_times.first_items(1).map(one => Exclusion.at(one))
+  series = Series(days.rule, days.start, exclusions, sample.time_zone, days.extra_times)
   expect expect_read_back(sample, series, :date)
 }
 

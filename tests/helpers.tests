@@ -1,6 +1,7 @@
-import recurrence { Exclusion, Rule, Series }
+import recurrence { EventLines, Exclusion, Rule, Series }
 import time { Date }
-import zone { LocalTime, Zone }
+import zone { LocalTime, Offset, Zone }
+import ./model { moment }
 
 pub const end_of_time = recurrence.end_of(Date { year: 9999, month: 12, day: 31 })
 
@@ -15,8 +16,18 @@ pub fn new_york() -> Zone {
 
 pub fn tokyo() -> Zone { zone.parse_posix("JST-9") else panic("this zone is valid") }
 
+pub type HoursAhead = Int where -12 <= it <= 14
+
+// Returns a zone whose clocks never change.
+pub fn fixed_zone(hours_ahead: HoursAhead) -> Zone {
+  Zone.from_changes(Offset { seconds: 3600 * hours_ahead, name: "MINE" }, [])
+}
+
 // Reads several times in 2027, such as "03-01T09:00 03-08T09:00".
 pub fn times(text: Str) -> List<LocalTime> { text.words().map(word => at("2027-{word}")) }
+
+// Reads several instants in 2027, as UTC shows them.
+pub fn utc(text: Str) -> List<Moment> { times(text).map(moment) }
 
 pub fn series_of(
   rule: Str,
@@ -32,6 +43,33 @@ pub fn first(series: Series, most: Int, horizon: LocalTime = end_of_time) -> Lis
   var search = series.occurrences(), found = List<LocalTime>()
   while found.size < most and search.next(horizon) is :found(occurrence) { found.push(occurrence) }
   found
+}
+
+// Reads an event's lines, and lists its first few occurrences.
+pub fn listed(text: Str, time_zone: Zone? = none) -> List<LocalTime> {
+  first(EventLines.parse(text).to_series(time_zone), 9)
+}
+
+// Lists a series' instants. A range can be given as times in 2027, as UTC shows them.
+pub fn rings(series: Series, time_zone: Zone, from: Str = "", to: Str = "") -> List<Moment> {
+  (earliest, latest) =
+    (utc(from).first() else Moment.epoch(), utc(to).first() else moment(end_of_time))
+  series.instants_between(time_zone, earliest, latest).list()
+}
+
+// Makes a series again from all of its parts, as a program would that had saved them, and checks
+// that it's the same.
+pub fn rebuilt(saved: Series, time_zone: Zone? = none) -> Series {
+  loaded = Series(
+    Rule.parse(saved.rule.text()),
+    saved.start,
+    saved.exclusions,
+    time_zone,
+    saved.extra_times,
+    saved.is_in_utc,
+  )
+  expect loaded == saved
+  loaded
 }
 
 pub fn dates(occurrences: [LocalTime]) -> Text {

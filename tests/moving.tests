@@ -1,25 +1,19 @@
 import recurrence { Exclusion, MoveError, Rule, Series, SeriesError }
 import time { TimeOfDay }
 import zone { LocalTime, Offset, Zone }
-import ./helpers { at, dates, end_of_time, first, new_york, series_of, times }
+import ./helpers { at, dates, end_of_time, first, new_york, rebuilt, series_of, times }
 
-fn clock(text: Str) -> TimeOfDay { TimeOfDay.parse(text) else panic("a test's times are valid") }
+fn time_of_day(text: Str) -> TimeOfDay {
+  TimeOfDay.parse(text) else panic("a test's times are valid")
+}
 
 // Moves a series, and checks that it's the same after it's saved and read back.
 fn moved(series: Series, new_time: Str, time_zone: Zone? = none) -> Series {
-  saved = series.moved_to(clock(new_time), time_zone)
-  expect Series(
-    Rule.parse(saved.rule.text()),
-    saved.start,
-    saved.exclusions,
-    time_zone,
-    saved.extra_times,
-  ) == saved
-  saved
+  rebuilt(series.moved_to(time_of_day(new_time), time_zone), time_zone)
 }
 
 fn refusal(series: Series, new_time: Str, time_zone: Zone? = none) -> Text? {
-  _ = series.moved_to(clock(new_time), time_zone) catch problem { return "{problem}" }
+  _ = series.moved_to(time_of_day(new_time), time_zone) catch problem { return "{problem}" }
   none
 }
 
@@ -56,7 +50,7 @@ test "an end in UTC stays in UTC, and needs the zone" {
   late = moved(series, "21:30", new_york())
   expect first(late, 9) == [at("2027-03-01T21:30"), at("2027-03-08T21:30"), at("2027-03-15T21:30")]
   expect late.rule.text() == "FREQ=WEEKLY;UNTIL=20270316T013000Z"
-  expect series.moved_to(clock("21:30")) fails SeriesError.zone_needed
+  expect series.moved_to(time_of_day("21:30")) fails SeriesError.zone_needed
 }
 
 test "a last date can be moved to a time that the clocks skip" {

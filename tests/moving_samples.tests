@@ -4,15 +4,9 @@ import random
 import recurrence { Exclusion, MoveError, Rule, Series }
 import time { TimeOfDay }
 import zone { LocalTime }
-import ./helpers { first }
+import ./helpers { first, rebuilt }
 import ./model { moment }
-import ./samples { Sample }
-
-fn modeled(sample: Sample, series: Series, horizon: LocalTime) -> List<LocalTime> {
-  model.occurrences(
-    series.rule, series.start, series.exclusions, sample.time_zone, horizon, series.extra_times,
-  )
-}
+import ./samples { Sample, modeled }
 
 fn form(rule: Rule) -> Text {
   match rule.end {
@@ -27,12 +21,13 @@ fn form(rule: Rule) -> Text {
 // Moves a series, checks what it has after it's saved and read back, and returns it.
 fn expect_same_dates(sample: Sample, series: Series, new_time: TimeOfDay) -> Series {
   horizon = recurrence.end_of(sample.horizon.date)
-  expected = modeled(sample, series, horizon).map(one => LocalTime { ..one, time: new_time })
+  expected =
+    modeled(series, sample.time_zone, horizon).map(one => LocalTime { ..one, time: new_time })
   moved = series.moved_to(new_time, sample.time_zone)
-  loaded = Series(Rule.parse(moved.rule.text()), moved.start, moved.exclusions, sample.time_zone)
-  expect loaded == moved and form(moved.rule) == form(series.rule)
+  loaded = rebuilt(moved, sample.time_zone)
+  expect form(moved.rule) == form(series.rule)
   expect first(loaded, expected.size + 1, horizon) == expected
-  expect modeled(sample, loaded, horizon) == expected
+  expect modeled(loaded, sample.time_zone, horizon) == expected
   moved
 }
 
@@ -133,7 +128,7 @@ fn expect_extras_moved(sample: Sample, shift: Duration) -> Bool {
   }
 
   new_time = old_time.plus(shift)
-  expected = modeled(sample, series, horizon)
+  expected = modeled(series, sample.time_zone, horizon)
     .map(one => if one.time == old_time { LocalTime { ..one, time: new_time } } else { one })
     .sorted_by(moment)
   if Set.of(expected.map(moment)).size < expected.size {
@@ -143,7 +138,7 @@ fn expect_extras_moved(sample: Sample, shift: Duration) -> Bool {
 
   moved = series.moved_to(new_time, sample.time_zone)
   expect first(moved, expected.size + 1, horizon) == expected
-  expect modeled(sample, moved, horizon) == expected
+  expect modeled(moved, sample.time_zone, horizon) == expected
   false
 }
 

@@ -1,6 +1,6 @@
 import recurrence { EventLines, Form, ReadError, Series }
 import zone { LocalTime, Zone }
-import ./helpers { at, first, new_york, times }
+import ./helpers { at, first, listed, new_york, times }
 
 const lessons = """
   DTSTART;TZID=America/New_York:20270301T090000
@@ -8,10 +8,6 @@ const lessons = """
   RRULE:FREQ=WEEKLY;UNTIL=20270329T130000Z
   RDATE;VALUE=DATE:20270317
   """
-
-fn listed(text: Str, time_zone: Zone? = none) -> List<LocalTime> {
-  first(EventLines.parse(text).to_series(time_zone), 9)
-}
 
 test "an event's lines give its series, and the name of its zone comes first" {
   expect EventLines.parse(lessons).form == :zoned("America/New_York")

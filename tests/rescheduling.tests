@@ -130,11 +130,9 @@ test "rescheduling swaps one of the model's occurrences for another, and can be 
 
 test "a rescheduling can be undone after the series is saved, in any form" (seed: Int) {
   sample = samples.draw(seed).with_extras(seed)
-  drawn = sample.series
-  if drawn.rule.frequency is :secondly | :minutely | :hourly { return }
-  rule = Rule { ..drawn.rule, end: :count(9), by_hour: [0], by_minute: [], by_second: [] }
-  extra_times = drawn.extra_times.map(one => recurrence.start_of(one.date))
-  series = Series(rule, recurrence.start_of(drawn.start.date), drawn.exclusions, none, extra_times)
+  days = sample.all_day() else return
+  rule = Rule { ..days.rule, end: :count(9) }
+  series = Series(rule, days.start, days.exclusions, none, days.extra_times)
   (before, new_time) = (first(series, 20, sample.horizon), at("1800-01-01"))
   for form in [Form.date, :local, :utc, :zoned("Some/Where")] {
     for old_time in before {

@@ -1,19 +1,7 @@
 import recurrence { Rule, Series }
 import zone { Offset, Zone }
-import ./helpers { at, end_of_time, new_york, series_of, times, tokyo }
+import ./helpers { at, end_of_time, new_york, rings, series_of, times, tokyo, utc }
 import ./model { moment }
-
-// Reads several instants in 2027, as UTC shows them.
-fn utc(text: Str) -> List<Moment> { times(text).map(moment) }
-
-fn rings(
-  series: Series,
-  time_zone: Zone,
-  first: Str = "01-01",
-  last: Str = "12-31T23:59:59.999",
-) -> List<Moment> {
-  series.instants_between(time_zone, utc(first)[0], utc(last)[0]).list()
-}
 
 test "a series keeps its local time when the clocks change, so its instants shift" {
   series = series_of("FREQ=WEEKLY;COUNT=3", "2027-03-01T09:00")
@@ -68,8 +56,8 @@ test "the next instants are taken from a wide range, without listing those befor
 test "instants are in order, though a skipped time's is after that of a later time" {
   series = series_of("FREQ=MINUTELY;INTERVAL=45;COUNT=4", "2027-03-14T01:45")
   expect rings(series, new_york()) == utc("03-14T06:45 03-14T07:15 03-14T07:30 03-14T08:00")
-  expect rings(series, new_york(), last: "03-14T07:20") == utc("03-14T06:45 03-14T07:15")
-  expect rings(series, new_york(), first: "03-14T07:20") == utc("03-14T07:30 03-14T08:00")
+  expect rings(series, new_york(), to: "03-14T07:20") == utc("03-14T06:45 03-14T07:15")
+  expect rings(series, new_york(), from: "03-14T07:20") == utc("03-14T07:30 03-14T08:00")
 }
 
 test "an instant that two occurrences have is given once, and both use up the count" {

@@ -2,7 +2,7 @@
 // ever occurs, so these have only a few.
 
 import random { Rng }
-import recurrence { Day, Exclusion, Frequency, Rule, Series, Weekday }
+import recurrence { Day, End, Exclusion, Frequency, Rule, Series, Weekday }
 import zone { LocalTime, Offset, Zone }
 import ./helpers { at }
 import ./model
@@ -133,6 +133,26 @@ pub fn Sample.with_extras(self, seed: Int) -> Sample {
     series: Series(rule, start, exclusions, @time_zone, extra_times),
     expected: model.occurrences(rule, start, exclusions, @time_zone, @horizon, extra_times),
   }
+}
+
+// Returns the sample's series with its start, its rule and its extra times all at midnight, or none
+// if it's more frequent than daily.
+pub fn Sample.all_day(self) -> Series? {
+  if @series.rule.frequency is :secondly | :minutely | :hourly { return none }
+  rule = Rule { ..@series.rule, by_hour: [0], by_minute: [], by_second: [] }
+  extra_times = @series.extra_times.map(one => recurrence.start_of(one.date))
+  Series(rule, recurrence.start_of(@series.start.date), @series.exclusions, @time_zone, extra_times)
+}
+
+// Returns the occurrences that the model gives a series' parts, with another end if one is given.
+pub fn modeled(
+  series: Series,
+  time_zone: Zone,
+  horizon: LocalTime,
+  end: End? = none,
+) -> List<LocalTime> {
+  rule = Rule { ..series.rule, end: end else series.rule.end }
+  model.occurrences(rule, series.start, series.exclusions, time_zone, horizon, series.extra_times)
 }
 
 // Returns times to cut a series at: on, beside and between its occurrences and its exclusions.

@@ -1,6 +1,6 @@
 import recurrence { Exclusion, Halves, ReachedHorizon, Rule, Series }
 import zone { LocalTime, Zone }
-import ./helpers { at, dates, end_of_time, first, series_of }
+import ./helpers { at, dates, end_of_time, first, rebuilt, series_of, tokyo }
 import ./model { moment }
 import ./samples
 
@@ -62,7 +62,7 @@ test "an exclusion goes to each half that it overlaps" {
 
 test "an end in UTC stays as it was written" {
   rule = Rule.parse("FREQ=DAILY;UNTIL=20270103T000000Z")
-  time_zone = zone.parse_posix("JST-9")
+  time_zone = tokyo()
   series = Series(rule, at("2027-01-01T09:00"), [], time_zone)
   expect series.split(at("2027-01-02"), end_of_time).later
     == Series(rule, at("2027-01-02T09:00"), [], time_zone)
@@ -86,17 +86,9 @@ test "a split says when its horizon is too near to tell whether there's a later 
   expect dates(saved_and_listed(later, at("2033-01-01"))) == "2028-02-29 2032-02-29"
 }
 
-// Lists a half as a program would that had only been sent its rule's text, its start and its lists.
+// Lists a half as a program would that had saved its parts.
 fn saved_and_listed(half: Series?, horizon: LocalTime, time_zone: Zone? = none) -> List<LocalTime> {
-  saved = half else return []
-  loaded = Series(
-    Rule.parse(saved.rule.text()),
-    saved.start,
-    saved.exclusions,
-    time_zone,
-    saved.extra_times,
-  )
-  expect loaded == saved
+  loaded = rebuilt(half else return [], time_zone)
   expect first(Series(loaded.rule, loaded.start, loaded.exclusions, time_zone), 1) == [loaded.start]
   loaded.occurrences().through(horizon).list()
 }

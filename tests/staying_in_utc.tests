@@ -3,7 +3,7 @@
 import recurrence { EventLines, Series, Until }
 import time
 import zone { Offset, Zone }
-import ./helpers { at, end_of_time, new_york, times, tokyo }
+import ./helpers { HoursAhead, at, end_of_time, fixed_zone, new_york, rebuilt, rings, tokyo, utc }
 import ./model { moment }
 import ./samples
 
@@ -11,12 +11,6 @@ fn calls(time_zone: Zone) -> Series {
   EventLines.parse("DTSTART:20270301T140000Z\nRRULE:FREQ=WEEKLY;UNTIL=20270308T140000Z")
     .to_series(time_zone)
 }
-
-fn rings(series: Series, time_zone: Zone) -> List<Moment> {
-  series.instants_between(time_zone, Moment.epoch(), moment(end_of_time)).list()
-}
-
-fn utc(text: Str) -> List<Moment> { times(text).map(moment) }
 
 test "an event in UTC rings at its own times, whatever zone is passed" {
   series = calls(each(new_york(), tokyo()))
@@ -42,13 +36,11 @@ test "it stays in UTC when an occurrence is rescheduled" {
 }
 
 test "it stays in UTC when it's made again from its parts" {
-  saved = calls(new_york())
-  expect Series(saved.rule, saved.start, time_zone: tokyo(), is_in_utc: saved.is_in_utc) == saved
+  expect rebuilt(calls(new_york()), tokyo()).is_in_utc
 }
 
 type Edit = keep_earlier | keep_later | move(time.Hour) | reschedule
 type Edits = List<Edit> where it.size <= 6
-type HoursAhead = Int where -12 <= it <= 14
 
 // Returns none if the edit is refused, or leaves nothing.
 fn edited(series: Series, change: Edit, middle: zone.LocalTime, time_zone: Zone) -> Series? {
@@ -69,7 +61,7 @@ test "however an event in UTC is edited, no zone makes any difference to it" (
   edits: Edits,
   hours_ahead: HoursAhead,
 ) {
-  mine = Zone.from_changes(Offset { seconds: 3600 * hours_ahead, name: "MINE" }, [])
+  mine = fixed_zone(hours_ahead)
   for drawn in [samples.draw(seed), samples.draw_daily_among_changes(seed)] {
     (given, horizon) = (drawn.with_extras(seed).series, drawn.horizon)
     extras = given.extra_times.map(extra => "RDATE:{Until.utc(extra)}").join("\n")

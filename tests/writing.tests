@@ -1,6 +1,6 @@
 import recurrence { EventLines, Exclusion, Form, Rule, Series, WriteError }
 import zone { Zone }
-import ./helpers { at, first, new_york, series_of, times }
+import ./helpers { at, first, new_york, series_of, times, tokyo }
 
 fn with_crlf(lines: Str) -> Text { lines.replace("\n", "\r\n") + "\r\n" }
 
@@ -81,10 +81,7 @@ test "dates can't carry a time of day" {
 }
 
 test "UTC can't carry a series whose end in UTC would then gain or lose an occurrence" {
-  (time_zone, until) = each(
-    (new_york(), "20270303T135959Z"),
-    (zone.parse_posix("JST-9") else panic("it's valid"), "20270303T000000Z"),
-  )
+  (time_zone, until) = each((new_york(), "20270303T135959Z"), (tokyo(), "20270303T000000Z"))
   (rule, start, last) =
     (Rule.parse("FREQ=DAILY;UNTIL={until}"), at("2027-03-01T09:00"), at("2027-03-03T09:00"))
   expect Series(rule, start, [], time_zone).to_lines(:utc) fails WriteError.end_moves_in_utc

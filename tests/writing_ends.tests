@@ -4,7 +4,7 @@ import recurrence { EventLines, Exclusion, Form, Rule, Series, Until, WriteError
 import zone { LocalTime, Zone }
 import ./helpers { at, first, new_york, series_of, times, tokyo }
 import ./model { moment }
-import ./samples { Sample, plus }
+import ./samples { Sample, modeled, plus }
 
 test "a series with a date as its end and an excluded date is written with times" {
   series = series_of("FREQ=DAILY;UNTIL=20270304", "2027-03-01T09:00", [:on(at("2027-03-02").date)])
@@ -123,22 +123,16 @@ test "it can't be given the TZID of a zone in which that end would lose an occur
   expect written_end(series, :zoned("Etc/UTC"), Zone.new_utc()) == "20270308T150000Z"
 }
 
-fn modeled(sample: Sample, until: Until) -> List<LocalTime> {
-  series = sample.series
-  rule = Rule { ..series.rule, end: :until(until) }
-  model.occurrences(
-    rule, series.start, series.exclusions, sample.time_zone, sample.horizon, series.extra_times,
-  )
-}
-
 fn is_right_end(sample: Sample, end: LocalTime, form: Form, expected: [LocalTime]) -> Bool {
-  modeled(sample, if form == :local { :local(end) } else { :utc(end) }) == expected
+  until: Until = if form == :local { :local(end) } else { :utc(end) }
+  modeled(sample.series, sample.time_zone, sample.horizon, :until(until)) == expected
 }
 
 type Outcome = converted | changed | refused
 
 fn expect_nearest_end(sample: Sample, until: Until, form: Form, converted: LocalTime) -> Outcome {
-  (given, expected) = (sample.series, modeled(sample, until))
+  given = sample.series
+  expected = modeled(given, sample.time_zone, sample.horizon, :until(until))
   rule = Rule { ..given.rule, end: :until(until) }
   series = Series(rule, given.start, given.exclusions, sample.time_zone, given.extra_times)
   text = series.to_lines(form, sample.time_zone) catch WriteError.no_such_end {
