@@ -4,7 +4,7 @@ import random { Rng }
 import recurrence { EventLines, Exclusion, ReadError, Rule, Until }
 import time { Date }
 import zone { LocalTime, Offset, Zone }
-import ./helpers { HoursAhead, fixed_zone, listed, new_york, times, tokyo }
+import ./helpers { HoursAhead, first, fixed_zone, listed, new_york, time_of_day, times, tokyo }
 import ./model
 import ./samples
 
@@ -29,6 +29,11 @@ test "any other time in UTC is converted, and needs the zone" {
   expect listed(all_day(until, ""), none) fails ReadError.bad_line(_, :zone_needed)
 }
 
+test "an end on a leap second in UTC is converted too, however it's written" {
+  until = each("20270303T235960Z", "20270303T2359\r\n 60z")
+  expect listed(all_day(until, ""), tokyo()) == times("03-01 03-02 03-03 03-04")
+}
+
 test "so is midnight in UTC, if the start has a time" {
   text = "DTSTART:20270301T190000\nRRULE:FREQ=DAILY;COUNT=3\nEXDATE:20270302T000000Z"
   expect listed(text, new_york()) == times("03-02T19:00 03-03T19:00")
@@ -37,6 +42,28 @@ test "so is midnight in UTC, if the start has a time" {
 test "a local time is still a time" {
   expect listed(all_day("20270302", "EXDATE:20270302T235959\nRDATE:20270305T235959"), none)
     == times("03-01 03-02 03-05T23:59:59")
+}
+
+test "an exclusion can't be on a leap second, or be a time on a line of dates" {
+  expect listed(all_day("20270303", "EXDATE:20270302T235960Z"), tokyo()) fails ReadError.bad_line(
+    _,
+    :bad_value(_),
+  )
+  expect listed(
+    all_day("20270303", "EXDATE;VALUE=DATE:20270302T000000Z"),
+    tokyo(),
+  ) fails ReadError.bad_line(_, :wrong_value_type(_))
+}
+
+test "what's read as a date stays one when the event is moved, and is then written as a time" {
+  text = all_day("20270303T235959Z", "EXDATE:20270302T000000Z")
+  evenings = EventLines.parse(text).to_series().moved_to(time_of_day("18:00"))
+  expect first(evenings, 9) == times("03-01T18:00 03-03T18:00")
+  expect evenings.to_lines(:zoned("America/New_York"), new_york()).lines() == [
+    "DTSTART;TZID=America/New_York:20270301T180000",
+    "RRULE:FREQ=DAILY;UNTIL=20270304T045959Z",
+    "EXDATE;TZID=America/New_York:20270302T180000",
+  ]
 }
 
 // Writes a date in one of the ways that programs do.

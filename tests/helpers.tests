@@ -1,5 +1,5 @@
 import recurrence { EventLines, Exclusion, Rule, Series }
-import time { Date }
+import time { Date, TimeOfDay }
 import zone { LocalTime, Offset, Zone }
 import ./model { moment }
 
@@ -8,6 +8,10 @@ pub const end_of_time = recurrence.end_of(Date { year: 9999, month: 12, day: 31 
 // Reads a time such as 2027-03-01T09:00, or a date alone, which means midnight.
 pub fn at(text: Str) -> LocalTime {
   (zone.parse_iso8601(text) else panic("a test's times are valid")).local_time()
+}
+
+pub fn time_of_day(text: Str) -> TimeOfDay {
+  TimeOfDay.parse(text) else panic("a test's times are valid")
 }
 
 pub fn new_york() -> Zone {

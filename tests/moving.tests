@@ -1,11 +1,7 @@
 import recurrence { Exclusion, MoveError, Rule, Series, SeriesError }
 import time { TimeOfDay }
 import zone { LocalTime, Offset, Zone }
-import ./helpers { at, dates, end_of_time, first, new_york, rebuilt, series_of, times }
-
-fn time_of_day(text: Str) -> TimeOfDay {
-  TimeOfDay.parse(text) else panic("a test's times are valid")
-}
+import ./helpers { at, dates, end_of_time, first, new_york, rebuilt, series_of, time_of_day, times }
 
 // Moves a series, and checks that it's the same after it's saved and read back.
 fn moved(series: Series, new_time: Str, time_zone: Zone? = none) -> Series {

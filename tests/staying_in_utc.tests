@@ -3,7 +3,9 @@
 import recurrence { EventLines, Series, Until }
 import time
 import zone { Offset, Zone }
-import ./helpers { HoursAhead, at, end_of_time, fixed_zone, new_york, rebuilt, rings, tokyo, utc }
+import ./helpers {
+  HoursAhead, at, end_of_time, first, fixed_zone, new_york, rebuilt, rings, times, tokyo, utc,
+}
 import ./model { moment }
 import ./samples
 
@@ -21,6 +23,13 @@ test "its halves stay in UTC" {
   halves = calls(new_york()).split(at("2027-03-02"), end_of_time)
   expect rings(try halves.earlier, new_york()) == utc("03-01T14:00")
   expect rings(try halves.later, new_york()) == utc("03-08T14:00")
+}
+
+test "so does a half that has only an extra time" {
+  series = EventLines.parse("DTSTART:20270301T140000Z\nRDATE:20270310T100000Z").to_series(tokyo())
+  later = try series.split(at("2027-03-05"), end_of_time).later
+  expect first(later, 9) == times("03-10T10:00")
+  expect rings(rebuilt(later), tokyo()) == utc("03-10T10:00")
 }
 
 test "it's moved on UTC's clock, and needs no zone for that" {
