@@ -75,7 +75,8 @@ fn least_offset_near(end: Second, clocks: Clocks) -> zone.OffsetSeconds {
   least
 }
 
-// How far an end can be from where it stops a series, once that has moved to another time of day.
+// The search looks this far on either side of where a series has to stop. That covers any zone's
+// offset, for an end that's converted in writing, and a day more, for one that has moved.
 const farthest_end = widest_offset + seconds_per_day
 
 // What an end has to do: keep a schedule's times before a boundary, and none from there on. A time

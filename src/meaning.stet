@@ -1,6 +1,6 @@
-// What a rule means, as a test of each second of the calendar. This is what the search, the
-// split and the move are proved against, so it's written to be read, and is never run. It shares
-// only the calendar with the code: its periods and its clock.
+// What a rule means, as a test of each second of the calendar. The search, its instants, the split,
+// the move, rescheduling and writing are all proved against this, so it's written to be read, and
+// is never run. It shares only the calendar with the code: its periods and its count of seconds.
 
 import time { Date, DayNumber }
 import zone { Zone }

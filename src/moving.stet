@@ -58,7 +58,14 @@ pub fn Series.moved_to(self, time_of_day: TimeOfDay, time_zone: Zone? = none) ->
   }
 
   if time_of_day.ms != 0 { fail MoveError.fractional_time }
-  (old_time, new_time) = (@only_time(), time_of_day.ms_since_midnight() / 1000)
+  old_time = match @daily_times() {
+    :one(only) => only
+    :several => fail MoveError.several_times
+    :no_time => fail MoveError.no_time
+    :too_frequent => fail MoveError.too_frequent(@rule.frequency)
+  }
+
+  new_time = time_of_day.ms_since_midnight() / 1000
   endless = @endless_at(old_time, new_time)
   spec without_end = endless
   own = own_zone(@is_in_utc, time_zone)
@@ -110,22 +117,6 @@ spec fn has_same_form(end: End, other: End) -> Bool {
   }
 }
 
-spec fn Series.has_one_time(self) -> Bool {
-  any only: SecondOfDay { @schedule().is_only_at(only) }
-}
-
-fn Series.only_time(self) -> SecondOfDay {
-  claim if succeeds { @schedule().is_only_at(result) } else { not @has_one_time() }
-
-  if @rule.frequency is :secondly | :minutely | :hourly {
-    fail MoveError.too_frequent(@rule.frequency)
-  }
-
-  times = timetable.candidates_in_slot(@rule, second_of(@start))
-  if times.size > 1 { fail MoveError.several_times }
-  times.first() else fail MoveError.no_time
-}
-
 // Moves all but the end and the extra times, which it leaves off.
 fn Series.endless_at(self, old_time: SecondOfDay, new_time: SecondOfDay) -> Series {
   proved require @schedule().is_only_at(old_time)
@@ -157,15 +148,7 @@ fn Series.endless_at(self, old_time: SecondOfDay, new_time: SecondOfDay) -> Seri
 
   start = local_time(second_on(day, new_time))
   rule = endless_rule_at(@rule, new_time)
-  endless = Series {
-    rule,
-    start,
-    exclusions,
-    extra_times: [],
-    is_in_utc: @is_in_utc,
-    limit: :endless,
-  }
-
+  endless = Series { ..self, rule, start, exclusions, extra_times: [], limit: :endless }
   prove every second: Second {
     is_excluded(endless.exclusions, at_time(second, new_time))
       == (is_excluded(@exclusions, at_time(second, old_time))

@@ -9,6 +9,7 @@ part writing
 part writing_ends
 part proofs/moving
 part proofs/moving_extras
+part proofs/schedules
 part proofs/splitting
 part proofs/writing_ends
 
@@ -141,6 +142,13 @@ internal spec fn Series.rule_occurs_at(self, second: Second) -> Bool {
     and not is_excluded(@exclusions, second)
 }
 
+// Whether a series would occur at a second if it had no end.
+spec fn Series.would_occur_at(self, second: Second) -> Bool {
+  second >= second_of(@start)
+    and @schedule().describes(second)
+    and not is_excluded(@exclusions, second)
+}
+
 // Whether a series' count is used up, or its end date has passed, before a boundary.
 internal spec fn Series.is_over_at(self, boundary: Int) -> Bool {
   match @limit {
@@ -148,6 +156,22 @@ internal spec fn Series.is_over_at(self, boundary: Int) -> Bool {
     :remaining(count) => @schedule().count_in(second_of(@start), boundary) >= count
     :before(end) => end <= max(second_of(@start), boundary)
   }
+}
+
+spec fn Series.has_one_time(self) -> Bool {
+  any only: SecondOfDay { @schedule().is_only_at(only) }
+}
+
+// The times of day that a rule gives, whatever BYSETPOS picks.
+type DailyTimes = one(SecondOfDay) | several | no_time | too_frequent
+
+fn Series.daily_times(self) -> DailyTimes {
+  claim if result is :one(only) { @schedule().is_only_at(only) } else { not @has_one_time() }
+
+  if @rule.frequency is :secondly | :minutely | :hourly { return :too_frequent }
+  times = timetable.candidates_in_slot(@rule, second_of(@start))
+  if times.size > 1 { return :several }
+  :one(times.first() else return :no_time)
 }
 
 // Begins a search at the start of the series. Nothing is looked for until `next` is called.

@@ -94,14 +94,7 @@ fn Series.only_extras(
   if extra_times.is_empty() { return none }
   start = local_time(try extras.uncanceled(extra_times, Excluded(exclusions)).first())
   proof occurs_once(Schedule { rule: rules.once, start: second_of(start) })
-  Series {
-    rule: rules.once,
-    start,
-    exclusions,
-    extra_times,
-    is_in_utc: @is_in_utc,
-    limit: :remaining(1),
-  }
+  Series { ..self, rule: rules.once, start, exclusions, extra_times, limit: :remaining(1) }
 }
 
 // This half ends by a COUNT, which means the same to every reader. An UNTIL would have to be a
@@ -133,15 +126,8 @@ fn Series.earlier_half(self, cut: LocalTime) -> Series? {
   if not is_before(start, cut) { return @only_extras(exclusions, extra_times) }
   prove search.position == second_of(start) + 1
   count = 1 + rule_search.count_to(search, boundary_at(cut))
-  half = Series {
-    rule: Rule { ..@rule, end: :count(count) },
-    start,
-    exclusions,
-    extra_times,
-    is_in_utc: @is_in_utc,
-    limit: :remaining(count),
-  }
-
+  rule = Rule { ..@rule, end: :count(count) }
+  half = Series { ..self, rule, start, exclusions, extra_times, limit: :remaining(count) }
   proof counts_from(@schedule(), half.schedule())
   proof counts_to_cut(@schedule(), @limit, second_of(start), boundary_at(cut), count)
   prove every second: Second {
@@ -202,15 +188,7 @@ fn Series.later_half(self, cut: LocalTime, horizon: LocalTime) -> Series? {
   proof @schedule().counts_add(fresh.position, at_cut.position, second_of(start))
   prove search.position == second_of(start) + 1
   prove @limit == :remaining(count + @schedule().count_in(second_of(@start), second_of(start)))
-  half = Series {
-    rule,
-    start,
-    exclusions,
-    extra_times,
-    is_in_utc: @is_in_utc,
-    limit: :remaining(count),
-  }
-
+  half = Series { ..self, rule, start, exclusions, extra_times, limit: :remaining(count) }
   prove every second: Second {
     half.rule_occurs_at(second) == (@rule_occurs_at(second) and second >= boundary_at(cut))
   }

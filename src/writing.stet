@@ -87,6 +87,5 @@ fn Series.is_all_day(self) -> Bool {
     every second: Second { not @occurs_at(second) or time_of(second) == 0 }
   }
 
-  rule_time = @only_time() catch _ { return false }
-  rule_time == 0 and is_midnight(@start) and @extra_times.all(is_midnight)
+  @daily_times() == :one(0) and is_midnight(@start) and @extra_times.all(is_midnight)
 }

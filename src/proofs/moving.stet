@@ -227,13 +227,6 @@ proof fn moves(original: Schedule, moved: Schedule, old_time: SecondOfDay, new_t
   }
 }
 
-// Whether a series would occur at a second if it had no end.
-spec fn Series.would_occur_at(self, second: Second) -> Bool {
-  second >= second_of(@start)
-    and @schedule().describes(second)
-    and not is_excluded(@exclusions, second)
-}
-
 // Whether another series is this one at a new time without its end, and would use up a count alike.
 spec fn Series.is_endless_at(
   self,

@@ -2,61 +2,22 @@
 
 part of series
 
-// A rule describes the same seconds from its start or any that it describes, whatever its end.
-proof fn restarts(original: Schedule, moved: Schedule) {
-  require moved.rule == Rule { ..original.rule, end: moved.rule.end },
-    moved.start == original.start or original.describes(moved.start)
-
-  claim every second: Int { moved.describes(second) == original.describes(second) } by {
-    if wall_clock.first_second <= second <= wall_clock.last_second {
-      period = period_around(original.rule, second)
-      counting.tallies_agree(
-        period.from,
-        second,
-        other => original.is_candidate(other),
-        0,
-        other => moved.is_candidate(other),
-      )
-      counting.tallies_agree(
-        second + 1,
-        period.to,
-        other => original.is_candidate(other),
-        0,
-        other => moved.is_candidate(other),
-      )
-    }
-  }
-
-  keeps_candidates(original, moved)
-}
-
-// A candidate has all that the rule took from the old start, such as its day and its time.
-proof fn keeps_candidates(original: Schedule, moved: Schedule) {
-  require moved.rule == Rule { ..original.rule, end: moved.rule.end },
-    moved.start == original.start or original.is_candidate(moved.start)
-
-  claim every second: Int { moved.is_candidate(second) == original.is_candidate(second) } by {
-    unfold moved.is_candidate(second)
-  }
-
-  prove every time in 0..86_400 { moved.has_time(time) == original.has_time(time) }
-}
-
 // Counting from a later start leaves out just the seconds before it.
-proof fn counts_from(original: Schedule, moved: Schedule) {
-  require moved.rule == Rule { ..original.rule, end: moved.rule.end },
-    original.describes(moved.start)
-  require original.start <= moved.start
+proof fn counts_from(original: Schedule, restarted: Schedule) {
+  require restarted.rule == Rule { ..original.rule, end: restarted.rule.end },
+    original.describes(restarted.start)
+  require original.start <= restarted.start
 
-  claim every second: Second { moved.describes(second) == original.describes(second) }
+  claim every second: Second { restarted.describes(second) == original.describes(second) }
   claim every second: Second {
-    if moved.start <= second {
+    if restarted.start <= second {
       original.count_in(original.start, second)
-        == original.count_in(original.start, moved.start) + moved.count_in(moved.start, second)
+        == original.count_in(original.start, restarted.start)
+          + restarted.count_in(restarted.start, second)
     }
   }
 
-  restarts(original, moved)
+  restarts(original, restarted)
 }
 
 // Counting from a series' first occurrence up to the cut ends the earlier half in the right place.
