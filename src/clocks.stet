@@ -1,13 +1,23 @@
-// A zone's clocks, whose next change can be found quickly.
-//
-// Zone.next_change tries a zone's yearly rule on each year until the offset changes. If summer time
-// lasts all year, that's every year up to 9999. So that stretch is gone through once, and not for
-// each time that's converted.
+// What a zone's clocks show, and when they change.
 
 import time { Date }
 import zone { Zone }
-import ./wall_clock { first_second, widest_change }
+import ./wall_clock { first_second }
 
+// The most seconds that a zone can be from UTC, and the most that two of its offsets can differ by.
+pub const widest_offset = 611_999
+pub const widest_change = 2s * widest_offset
+
+// Returns the second that a zone's clocks show at an instant, which may be outside the calendar.
+pub fn shown_at(instant: Moment, time_zone: Zone) -> Int {
+  instant.ms().floor_div(1000) + time_zone.offset_at(instant).seconds
+}
+
+// A zone, made ready for converting times. Code that converts any takes one of these.
+//
+// Zone.next_change tries a zone's yearly rule on each year until the offset changes. If summer time
+// lasts all year, that's every year up to 9999. So that stretch is gone through once, when this is
+// made, and not for each time that's converted.
 pub type Clocks {
   pub readonly time_zone: Zone,
   // A stretch with one offset. If it has no end, it lasts for good.
@@ -29,6 +39,8 @@ pub fn Clocks.new(take time_zone: Zone) -> Clocks {
   steady_from = time_zone.previous_change(last_year) else before_calendar
   Clocks { steady_from, steady_until: time_zone.next_change(steady_from), time_zone }
 }
+
+pub const utc_clocks = Clocks(Zone.new_utc())
 
 // Gives what Zone.next_change does.
 pub fn Clocks.next_change(self, after: Moment) -> Moment? {

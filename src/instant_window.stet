@@ -4,9 +4,9 @@
 
 import zone { Zone }
 import ./clocks { Clocks }
-import ./instants { has_instant, instant_of }
+import ./instants { after_instant, has_instant, instant_of }
 import ./occurrences { Occurrences }
-import ./wall_clock { Second, after_instant, last_second, local_time, second_of }
+import ./wall_clock { Second, last_second, local_time, second_of }
 
 // The instants in a range, for a `for` loop. Each is later than the one before it.
 pub type InstantWindow {

@@ -31,7 +31,7 @@ pub MoveError is Shown {
 pub fn Series.moved_to(self, time_of_day: TimeOfDay, time_zone: Zone? = none) -> Series
     fails MoveError | SeriesError {
   spec wanted = time_of_day.ms_since_midnight() / 1000
-  spec clock = if @is_in_utc { some(Zone.new_utc()) } else { time_zone }
+  spec series_zone = if @is_in_utc { some(Zone.new_utc()) } else { time_zone }
 
   claim terminates
   claim if succeeds { result.is_in_utc == @is_in_utc }
@@ -44,13 +44,14 @@ pub fn Series.moved_to(self, time_of_day: TimeOfDay, time_zone: Zone? = none) ->
       if succeeds {
         @is_moved(result, only, wanted) and not @would_merge(only, wanted)
       } else {
-        @has_no_end(@endless_at(only, wanted), wanted - only, clock) or @would_merge(only, wanted)
+        @has_no_end(@endless_at(only, wanted), wanted - only, series_zone)
+          or @would_merge(only, wanted)
       }
     }
   }
 
   claim if succeeds and result.rule.end is :until(:utc(last)) {
-    clock is some(known) and every second: Second {
+    series_zone is some(known) and every second: Second {
       not result.occurs_at(second)
         or is_extra(result.extra_times, second)
         or not is_after_end(second, second_of(last), known)
@@ -186,7 +187,7 @@ fn Series.moved_end(self, endless: Series, shift: Shift, time_zone: Zone?) -> En
   stop = (old_stop + shift).clamp(first_second, last_second + 1)
 
   // A local end is like one in UTC whose zone is UTC, so the same search finds both.
-  proof instants.utc_keeps_order(endless.schedule())
+  proof ends.utc_keeps_order(endless.schedule())
   prove every last: LocalTime {
     @is_right_end(endless, :until(:local(last)), shift, time_zone)
       == endless.is_cut_at(stop, second_of(last), Zone.new_utc())
@@ -199,10 +200,10 @@ fn Series.moved_end(self, endless: Series, shift: Shift, time_zone: Zone?) -> En
 
   match @rule.end {
     :endless | :count(_) | :until(:date(_)) => @rule.end
-    :until(:local(last)) => :until(:local(endless.nearest_end(last, stop, Zone.new_utc())))
+    :until(:local(last)) => :until(:local(endless.nearest_end(last, stop, utc_clocks)))
     :until(:utc(last)) => {
       known = time_zone else fail SeriesError.zone_needed
-      :until(:utc(endless.nearest_end(last, stop, known)))
+      :until(:utc(endless.nearest_end(last, stop, Clocks(known))))
     }
   }
 }
@@ -238,18 +239,18 @@ spec fn Series.is_cut_at(self, stop: Int, end: Second, time_zone: Zone) -> Bool 
   }
 }
 
-fn Series.nearest_end(self, last: LocalTime, stop: Boundary, time_zone: Zone) -> LocalTime {
+fn Series.nearest_end(self, last: LocalTime, stop: Boundary, clocks: Clocks) -> LocalTime {
   proved require @limit == :endless
   claim if succeeds {
-    @is_cut_at(stop, second_of(result), time_zone)
+    @is_cut_at(stop, second_of(result), clocks.time_zone)
   } else {
-    every end: Second { not @is_cut_at(stop, end, time_zone) }
+    every end: Second { not @is_cut_at(stop, end, clocks.time_zone) }
   }
 
   // Canceled dates keep their side of the end too if they can, since a caller may restore one.
   (old_end, start) = (second_of(last), second_of(@start))
-  end = instants.nearest_end(old_end, stop, @rule, start, Excluded([]), time_zone)
-    else instants.nearest_end(old_end, stop, @rule, start, Excluded(@exclusions), time_zone)
+  end = ends.nearest_end(old_end, stop, @rule, start, Excluded([]), clocks)
+    else ends.nearest_end(old_end, stop, @rule, start, Excluded(@exclusions), clocks)
     else fail MoveError.no_such_end
   local_time(end)
 }

@@ -2,7 +2,7 @@
 // can see the name of the start's zone before it has to supply one.
 
 import zone { Zone }
-import ./clocks { Clocks }
+import ./clocks { Clocks, shown_at }
 import ./content_lines { Content, Line }
 import ./exclusions { Exclusion, is_excluded }
 import ./forms { Form }
@@ -242,7 +242,7 @@ fn EventLines.extra_time(self, value: Value, clocks: Clocks?) -> Second {
     :utc(extra) => {
       known = clocks else fail LineProblem.zone_needed
       instant = second_of(extra)
-      second = Second.of(wall_clock.shown_at(Moment.from_seconds(instant), known.time_zone))
+      second = Second.of(shown_at(Moment.from_seconds(instant), known.time_zone))
         else fail LineProblem.outside_calendar("{value}")
 
       // As a local time, it would mean the first showing.

@@ -15,9 +15,10 @@ part proofs/writing_ends
 
 import time { Date, DayNumber, TimeOfDay }
 import zone { LocalTime, Zone }
-import ./clocks { Clocks }
+import ./clocks { Clocks, utc_clocks }
 import ./content_lines
 import ./counting { tally }
+import ./ends
 import ./exclusions { Excluded, Exclusion, is_excluded }
 import ./extras { is_extra }
 import ./forms { Form }
@@ -28,6 +29,7 @@ import ./occurrences { Occurrences, Window }
 import ./pattern { Pattern }
 import ./rule_search { Limit, RuleSearch, is_reached }
 import ./rules { Conflict, End, Frequency, Rule, Until }
+import ./stops
 import ./timetable
 import ./wall_clock {
   Boundary, Second, SecondOfDay, after_day, at_time, boundary_at, day_of, first_second, is_before,
@@ -118,7 +120,7 @@ fn limit_of(rule: Rule, start: Second, time_zone: Zone?) -> Limit {
     :until(:utc(last)) => {
       // Taking it for a local time would add or lose a last occurrence.
       known = time_zone else fail SeriesError.zone_needed
-      :before(instants.stop_at(second_of(last), rule, start, known))
+      :before(stops.stop_at(second_of(last), rule, start, Clocks(known)))
     }
   }
 }

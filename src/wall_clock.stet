@@ -1,8 +1,7 @@
 // Local times as a count of seconds since 1970 began, on a clock whose days all have 24 hours.
 
 import time { Date, DayNumber, TimeOfDay }
-import zone { LocalTime, Zone }
-import ./clocks { Clocks }
+import zone { LocalTime }
 import ./periods { first_day, last_day }
 
 pub const seconds_per_day = 86_400
@@ -52,46 +51,6 @@ pub fn local_time(second: Second) -> LocalTime {
     date: Date.from_day_number(day_of(second)),
     time: TimeOfDay.from_ms_since_midnight(second.floor_mod(seconds_per_day) * 1000),
   }
-}
-
-// The most seconds that a zone can be from UTC, and the most that two of its offsets can differ by.
-pub const widest_offset = 611_999
-pub const widest_change = 2s * widest_offset
-
-// Returns the boundary after the latest time that a zone's clocks have shown by an instant. Just
-// after they go back, that's the time before the change, since iCalendar takes a time that's shown
-// twice to mean the first.
-pub fn after_instant(instant: Moment, clocks: Clocks) -> Boundary {
-  claim terminates
-  claim every moment: Moment {
-    if moment <= instant {
-      result > min(shown_at(moment, clocks.time_zone), last_second)
-    }
-  }
-
-  claim result == first_second or any moment: Moment {
-    moment <= instant and result <= shown_at(moment, clocks.time_zone) + 1
-  }
-
-  // The clocks may have changed again since they went back, if only in name.
-  var latest = shown_at(instant, clocks.time_zone), reached = instant - widest_change
-  while clocks.next_change(reached) is some(change) and change <= instant {
-    invariant every moment: Moment {
-      if moment < reached { shown_at(moment, clocks.time_zone) <= latest }
-    }
-
-    decreases instant.micros() - reached.micros()
-
-    latest = max(latest, shown_at(change - 1us, clocks.time_zone))
-    reached = change
-  }
-
-  // An offset can take it outside the calendar, where nothing occurs.
-  (latest + 1).clamp(first_second, last_second + 1)
-}
-
-pub fn shown_at(instant: Moment, time_zone: Zone) -> Int {
-  instant.ms().floor_div(1000) + time_zone.offset_at(instant).seconds
 }
 
 // A second has the date and the time that it stands for, as the standard library counts them.

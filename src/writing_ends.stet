@@ -6,7 +6,7 @@ part of series
 
 // Returns the series that a reader will make of the written lines.
 fn Series.with_end_for(self, form: Form, time_zone: Zone?) -> Series fails WriteError {
-  spec clock = if form is :zoned(_) { time_zone } else { some(Zone.new_utc()) }
+  spec form_zone = if form is :zoned(_) { time_zone } else { some(Zone.new_utc()) }
 
   proved require form != :date or @schedule().is_only_at(0)
   claim if succeeds { result.rule.end is not :until(until) or suits(until, form) }
@@ -17,7 +17,7 @@ fn Series.with_end_for(self, form: Form, time_zone: Zone?) -> Series fails Write
     if @lacks_zone(until, form, time_zone) {
       fails WriteError.zone_needed
     } else {
-      clock is some(known)
+      form_zone is some(known)
         and if succeeds { @is_suited(result, form, known) } else { @has_no_end_for(form, known) }
     }
   }
@@ -27,7 +27,7 @@ fn Series.with_end_for(self, form: Form, time_zone: Zone?) -> Series fails Write
     fails
       == (@rule.end is :until(:utc(last))
         and (form == :utc or @is_in_utc)
-        and clock is some(known)
+        and form_zone is some(known)
         and not @is_ended_by(:utc(last), known))
   }
 
@@ -36,19 +36,19 @@ fn Series.with_end_for(self, form: Form, time_zone: Zone?) -> Series fails Write
     (:date, :date(_)) | (:local, :local(_)) => self
     // These two are read on a clock that the series may not have been made with.
     (:utc, :utc(last)) => {
-      if not @can_end_at(second_of(last), utc) { fail WriteError.end_moves_in_utc }
-      @ending_at(second_of(last), form, utc)
+      if not @can_end_at(second_of(last), utc_clocks) { fail WriteError.end_moves_in_utc }
+      @ending_at(second_of(last), form, utc_clocks)
     }
     (:zoned(_), :utc(last)) => {
       if not @is_in_utc { return self }
-      known = time_zone else return self
+      known = Clocks(time_zone else return self)
       if not @can_end_at(second_of(last), known) { fail WriteError.end_moves_in_zone }
       @ending_at(second_of(last), form, known)
     }
-    (:date | :local | :utc, _) => @ending_near(@local_end(until, time_zone), form, utc)
+    (:date | :local | :utc, _) => @ending_near(@local_end(until, time_zone), form, utc_clocks)
     (:zoned(_), _) => {
-      known = time_zone else fail WriteError.zone_needed
-      @ending_near(instants.instant_of(@local_end(until, known), Clocks(known)), form, known)
+      known = Clocks(time_zone else fail WriteError.zone_needed)
+      @ending_near(instants.instant_of(@local_end(until, time_zone), known), form, known)
     }
   }
 }
@@ -66,15 +66,15 @@ spec fn Series.lacks_zone(self, until: Until, form: Form, time_zone: Zone?) -> B
 }
 
 // Whether another series is this one with an end that suits a form, and is right on its clock.
-spec fn Series.is_suited(self, other: Series, form: Form, clock: Zone) -> Bool {
+spec fn Series.is_suited(self, other: Series, form: Form, time_zone: Zone) -> Bool {
   other.rule.end is :until(until)
     and suits(until, form)
-    and @is_ended_by(until, clock)
+    and @is_ended_by(until, time_zone)
     and @is_alike_but_for_end(other)
 }
 
-spec fn Series.has_no_end_for(self, form: Form, clock: Zone) -> Bool {
-  every until: Until { not suits(until, form) or not @is_ended_by(until, clock) }
+spec fn Series.has_no_end_for(self, form: Form, time_zone: Zone) -> Bool {
+  every until: Until { not suits(until, form) or not @is_ended_by(until, time_zone) }
 }
 
 spec fn Series.is_alike_but_for_end(self, other: Series) -> Bool {
@@ -112,58 +112,62 @@ fn Series.local_end(self, until: Until, time_zone: Zone?) -> Second {
 
 // Changes an end by as little as keeps the same occurrences. A local end is like one in UTC whose
 // zone is UTC, as in a move.
-fn Series.ending_near(self, wanted: Int, form: Form, clock: Zone) -> Series {
-  proved require @limit is :before(_) and @can_take(form, clock)
-  claim if succeeds { @is_suited(result, form, clock) } else { @has_no_end_for(form, clock) }
+fn Series.ending_near(self, wanted: Int, form: Form, clocks: Clocks) -> Series {
+  proved require @limit is :before(_) and @can_take(form, clocks.time_zone)
+  claim if succeeds {
+    @is_suited(result, form, clocks.time_zone)
+  } else {
+    @has_no_end_for(form, clocks.time_zone)
+  }
 
-  proof ends_in_seconds(self, form, clock)
+  proof ends_in_seconds(self, form, clocks.time_zone)
 
   // An offset can take an end outside the years that can be written.
   end = wanted.clamp(first_second, last_second)
 
   // The search below goes through a month of the rule's times, and is seldom needed.
-  if @can_end_at(end, clock) { return @ending_at(end, form, clock) }
+  if @can_end_at(end, clocks) { return @ending_at(end, form, clocks) }
   settled = @settled()
   prove every other: Second {
-    instants.Goal {
+    ends.Goal {
       schedule: @schedule(),
       stop: @stop(),
       excluded: settled,
-      time_zone: clock,
-    }.is_met_by(other) == @is_kept_by(other, clock)
+      time_zone: clocks.time_zone,
+    }.is_met_by(other) == @is_kept_by(other, clocks.time_zone)
   }
 
-  nearest = instants.nearest_end(end, @stop(), @rule, second_of(@start), settled, clock)
+  nearest = ends.nearest_end(end, @stop(), @rule, second_of(@start), settled, clocks)
     else fail WriteError.no_such_end
-  @ending_at(nearest, form, clock)
+  @ending_at(nearest, form, clocks)
 }
 
-fn Series.ending_at(self, end: Second, form: Form, clock: Zone) -> Series {
-  proved require @is_kept_by(end, clock) and @can_take(form, clock)
-  claim @is_suited(result, form, clock)
+fn Series.ending_at(self, end: Second, form: Form, clocks: Clocks) -> Series {
+  proved require @is_kept_by(end, clocks.time_zone) and @can_take(form, clocks.time_zone)
+  claim @is_suited(result, form, clocks.time_zone)
 
-  proof ends_in_seconds(self, form, clock)
+  proof ends_in_seconds(self, form, clocks.time_zone)
   last = local_time(end)
   (until, stop): (Until, Boundary) = match form {
     :date => (:date(last.date), after_day(day_of(end)))
     :local => (:local(last), end + 1)
-    :utc | :zoned(_) => (:utc(last), instants.stop_at(end, @rule, second_of(@start), clock))
+    :utc | :zoned(_) => (:utc(last), stops.stop_at(end, @rule, second_of(@start), clocks))
   }
 
   rule = Rule { ..@rule, end: :until(until) }
   proof restarts(@schedule(), Schedule { ..@schedule(), rule })
-  proof instants.utc_keeps_order(@schedule())
-  prove @is_ended_by(until, clock)
+  proof ends.utc_keeps_order(@schedule())
+  prove @is_ended_by(until, clocks.time_zone)
   Series { ..self, rule, limit: :before(stop) }
 }
 
 // Whether an end in UTC, on some zone's clock, would give just the same occurrences.
-fn Series.can_end_at(self, end: Second, clock: Zone) -> Bool {
+fn Series.can_end_at(self, end: Second, clocks: Clocks) -> Bool {
   proved require @limit is :before(_)
-  claim result == @is_kept_by(end, clock)
+  claim result == @is_kept_by(end, clocks.time_zone)
 
   start = second_of(@start)
-  (stop, new_stop) = (@stop(), instants.stop_at(end, @rule, start, clock))
+  (stop, new_stop) = (@stop(), stops.stop_at(end, @rule, start, clocks))
 
   // Between the two stops, the rule may give only what's settled.
   from = Second.of(max(min(stop, new_stop), start)) else return true
