@@ -42,6 +42,12 @@ pub fn Clocks.new(take time_zone: Zone) -> Clocks {
 
 pub const utc_clocks = Clocks(Zone.new_utc())
 
+// Returns the zone that a series' times are in, given the one that a caller passed. This is the one
+// place that decides that a series in UTC ignores it.
+pub fn own_zone(is_in_utc: Bool, passed: Zone?) -> read Zone? {
+  if is_in_utc { utc_clocks.time_zone } else { passed }
+}
+
 // Gives what Zone.next_change does.
 pub fn Clocks.next_change(self, after: Moment) -> Moment? {
   claim if result is some(change) { after < change }

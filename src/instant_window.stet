@@ -22,15 +22,15 @@ pub type InstantWindow {
 
 pub fn begin(
   take search: Occurrences,
-  take time_zone: Zone,
+  take clocks: Clocks,
   first: Moment,
   last: Moment,
 ) -> InstantWindow {
   claim every moment: Moment {
-    result.is_due(moment) == (first <= moment <= last and finds(old search, moment, old time_zone))
+    result.is_due(moment)
+      == (first <= moment <= last and finds(old search, moment, (old clocks).time_zone))
   }
 
-  clocks = Clocks(time_zone)
   search.skip_to(local_time(instants.earliest_from(first, clocks)))
   InstantWindow { search, clocks, first, last, waiting: Heap() }
 }

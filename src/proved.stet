@@ -96,14 +96,14 @@ pub proof fn ends_in_utc(
   last: LocalTime,
   at: LocalTime,
 ) {
-  spec clock = if is_in_utc { Zone.new_utc() } else { time_zone }
+  spec series_zone = if is_in_utc { Zone.new_utc() } else { time_zone }
 
   require rule.end == :until(:utc(last)), at.time.ms == 0
 
   claim if Series(rule, start, exclusions, time_zone, extra_times, is_in_utc) returns series {
     not occurs(series, at)
       or extra_times.has(at)
-      or not is_after_end(second_of(at), second_of(last), clock)
+      or not is_after_end(second_of(at), second_of(last), series_zone)
   }
 
   claim if Series(rule, start, exclusions, time_zone, extra_times, is_in_utc) returns series {
@@ -111,7 +111,7 @@ pub proof fn ends_in_utc(
       == (is_uncanceled_extra(series, at)
         or (series.schedule().describes(second_of(at))
           and is_in_bounds(series, at)
-          and series.schedule().gets_to(second_of(at), second_of(last), clock)))
+          and series.schedule().gets_to(second_of(at), second_of(last), series_zone)))
   }
 }
 
@@ -277,7 +277,7 @@ pub proof fn halves_share_out(series: Series, cut: LocalTime, horizon: LocalTime
 }
 
 spec fn occurs_on(series: Series, date: Date) -> Bool {
-  any clock: TimeOfDay { occurs(series, LocalTime { date, time: clock }) }
+  any time_of_day: TimeOfDay { occurs(series, LocalTime { date, time: time_of_day }) }
 }
 
 // A moved series has the dates that the original had. With no extra times, it occurs at the new
@@ -329,18 +329,18 @@ proof fn same_dates(
 
   describes_only_at(series.schedule(), only)
   old_time = TimeOfDay.from_ms_since_midnight(only * 1000)
-  prove every clock: TimeOfDay {
-    occurs(moved, LocalTime { ..at, time: clock })
-      == ((clock == new_time and occurs(series, LocalTime { ..at, time: old_time }))
-        or (clock != old_time and occurs(series, LocalTime { ..at, time: clock })))
+  prove every time_of_day: TimeOfDay {
+    occurs(moved, LocalTime { ..at, time: time_of_day })
+      == ((time_of_day == new_time and occurs(series, LocalTime { ..at, time: old_time }))
+        or (time_of_day != old_time and occurs(series, LocalTime { ..at, time: time_of_day })))
   } by {
-    prove at_time(second_of(LocalTime { ..at, time: clock }), only)
+    prove at_time(second_of(LocalTime { ..at, time: time_of_day }), only)
       == second_of(LocalTime { ..at, time: old_time })
   }
 
-  prove every clock: TimeOfDay {
-    if series.extra_times.is_empty() and occurs(series, LocalTime { ..at, time: clock }) {
-      clock == old_time
+  prove every time_of_day: TimeOfDay {
+    if series.extra_times.is_empty() and occurs(series, LocalTime { ..at, time: time_of_day }) {
+      time_of_day == old_time
     }
   }
 }

@@ -2,7 +2,7 @@
 // can see the name of the start's zone before it has to supply one.
 
 import zone { Zone }
-import ./clocks { Clocks, shown_at }
+import ./clocks { Clocks, own_zone, shown_at }
 import ./content_lines { Content, Line }
 import ./exclusions { Exclusion, is_excluded }
 import ./forms { Form }
@@ -196,7 +196,8 @@ fn read_value(word: Str, is_date: Bool?) -> Value {
 pub fn EventLines.to_series(self, time_zone: Zone? = none) -> Series fails ReadError {
   claim if succeeds { result.is_in_utc == (@form == :utc) }
 
-  clocks = @clocks_for_values(time_zone)
+  is_in_utc = @form == :utc
+  clocks = @clocks_for_values(own_zone(is_in_utc, time_zone))
   var extra_times = List<zone.LocalTime>(), exclusions = List<Exclusion>()
   for given in @exceptions {
     {
@@ -210,14 +211,7 @@ pub fn EventLines.to_series(self, time_zone: Zone? = none) -> Series fails ReadE
     }
   }
 
-  Series(
-    @rule,
-    local_time(@start),
-    exclusions,
-    time_zone,
-    extra_times,
-    is_in_utc: @form == :utc,
-  ) catch reason {
+  Series(@rule, local_time(@start), exclusions, time_zone, extra_times, is_in_utc) catch reason {
     fail ReadError.bad_line(
       @rule_line,
       if reason is SeriesError.zone_needed { :zone_needed } else { :bad_rule("{reason}") },
@@ -228,7 +222,7 @@ pub fn EventLines.to_series(self, time_zone: Zone? = none) -> Series fails ReadE
 // Returns none if there's no zone, or no value to convert, since some zones are slow to prepare.
 fn EventLines.clocks_for_values(self, time_zone: Zone?) -> Clocks? {
   if not @exceptions.any(given => given.values.any(value => value is :utc(_))) { return none }
-  Clocks(if @form == :utc { Zone.new_utc() } else { try time_zone })
+  Clocks(try time_zone)
 }
 
 fn EventLines.extra_time(self, value: Value, clocks: Clocks?) -> Second {

@@ -100,7 +100,8 @@ internal fn read_until(word: Str) -> Until? {
 
 fn is_written_in_full(until: Str) -> Bool {
   (date, rest) = until.cut('T')
-  are_digits(date, 8) and (rest is not some(clock) or are_digits(clock.trim_suffix("Z"), 6))
+  are_digits(date, 8)
+    and (rest is not some(time_of_day) or are_digits(time_of_day.trim_suffix("Z"), 6))
 }
 
 fn are_digits(text: Str, count: Int) -> Bool {

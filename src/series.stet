@@ -15,7 +15,7 @@ part proofs/writing_ends
 
 import time { Date, DayNumber, TimeOfDay }
 import zone { LocalTime, Zone }
-import ./clocks { Clocks, utc_clocks }
+import ./clocks { Clocks, own_zone, utc_clocks }
 import ./content_lines
 import ./counting { tally }
 import ./ends
@@ -102,13 +102,6 @@ pub fn Series.new(
   if extra_times.any(extra => extra.time.ms != 0) { fail SeriesError.fractional_extra_time }
   limit = limit_of(rule, second_of(start), own_zone(is_in_utc, time_zone))
   Series { rule, start, exclusions, extra_times, is_in_utc, limit }
-}
-
-const utc = Zone.new_utc()
-
-// Returns the zone that a series' times are in, given the one that a caller passed.
-fn own_zone(is_in_utc: Bool, passed: Zone?) -> read Zone? {
-  if is_in_utc { utc } else { passed }
 }
 
 fn limit_of(rule: Rule, start: Second, time_zone: Zone?) -> Limit {
@@ -221,19 +214,16 @@ pub fn Series.instants_between(
   first: Moment,
   last: Moment,
 ) -> InstantWindow {
-  spec clock = if @is_in_utc { Zone.new_utc() } else { old time_zone }
+  spec series_zone = if @is_in_utc { Zone.new_utc() } else { old time_zone }
 
   claim every moment: Moment {
     result.is_due(moment)
       == (first <= moment <= last and any second: Second {
-        @occurs_at(second) and instants.has_instant(second, moment, clock)
+        @occurs_at(second) and instants.has_instant(second, moment, series_zone)
       })
   }
 
-  instant_window.begin(
-    @occurrences(),
-    if @is_in_utc { Zone.new_utc() } else { time_zone },
-    first,
-    last,
-  )
+  // The passed zone is kept out of own_zone here, so that the window can take it without a copy.
+  clocks = Clocks(own_zone(@is_in_utc, none) else time_zone)
+  instant_window.begin(@occurrences(), clocks, first, last)
 }
