@@ -79,6 +79,15 @@ pub fn Excluded.new(exclusions: [Exclusion]) -> Excluded {
   Excluded { seconds, days }
 }
 
+pub fn Excluded.with_seconds(take self, more: [Second]) -> Excluded {
+  claim every second: Second {
+    result.covers(second) == ((old self).covers(second) or more.has(second))
+  }
+
+  @seconds.extend(more)
+  self
+}
+
 // If a second is excluded, returns where its exclusion ends.
 pub fn Excluded.end_of(self, second: Second) -> Boundary? {
   claim (result is not none) == @covers(second)

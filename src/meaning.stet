@@ -6,8 +6,8 @@ import time { Date, DayNumber }
 import zone { Zone }
 import ./counting { is_multiple, tally }
 import ./periods { Unit }
-import ./rules { Day, Rule }
-import ./wall_clock { Second, day_of, first_second, last_second, seconds_per_day }
+import ./rules { Day, Rule, Until }
+import ./wall_clock { Second, day_of, first_second, last_second, second_of, seconds_per_day }
 
 // A rule and its start, which together say when it occurs. The rule's end plays no part here.
 pub data Schedule { rule: Rule, start: Second }
@@ -211,6 +211,15 @@ spec fn offset_at(moment: Moment, time_zone: Zone) -> Duration {
 pub spec fn Schedule.gets_to(self, second: Second, end: Second, time_zone: Zone) -> Bool {
   every earlier in @start..second + 1 {
     not @describes(earlier) or not is_after_end(earlier, end, time_zone)
+  }
+}
+
+// Whether a second is within an end of any form. Only an end in UTC needs the zone.
+pub spec fn Schedule.is_within(self, second: Second, until: Until, time_zone: Zone?) -> Bool {
+  match until {
+    :date(date) => day_of(second) <= date.day_number()
+    :local(last) => second <= second_of(last)
+    :utc(last) => time_zone is some(known) and @gets_to(second, second_of(last), known)
   }
 }
 

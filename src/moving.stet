@@ -44,7 +44,7 @@ pub fn Series.moved_to(self, time_of_day: TimeOfDay, time_zone: Zone? = none) ->
       if succeeds {
         @is_moved(result, only, wanted) and not @would_merge(only, wanted)
       } else {
-        @has_no_end(@endless_at(only, wanted), wanted - only, series_zone)
+        @cannot_move_end(@endless_at(only, wanted), wanted - only, series_zone)
           or @would_merge(only, wanted)
       }
     }
@@ -174,83 +174,52 @@ fn endless_rule_at(rule: Rule, new_time: SecondOfDay) -> Rule {
 // A number of seconds that a time of day is moved by.
 type Shift = Int where -seconds_per_day < it < seconds_per_day
 
-// Returns the end to give an endless series whose times are this one's, shifted.
-fn Series.moved_end(self, endless: Series, shift: Shift, time_zone: Zone?) -> End {
-  proved require endless.limit == :endless
-  claim if succeeds {
-    has_same_form(result, @rule.end) and @is_right_end(endless, result, shift, time_zone)
+// Returns what an end has to do for an endless series whose times are this one's, shifted.
+fn Series.goal_after_move(self, endless: Series, shift: Shift) -> Goal {
+  claim result.schedule() == endless.schedule()
+  claim if @limit is :before(old_stop)
+      and endless.limit == :endless
+      and endless.extra_times.is_empty() {
+    every second: Second {
+      result.depends_on(second) == endless.rule_occurs_at(second)
+        and (second < result.stop) == (second < old_stop + shift)
+    }
   }
 
-  claim if fails { @has_no_end(endless, shift, time_zone) }
+  endless.goal((@stop() + shift).clamp(first_second, last_second + 1))
+}
 
-  :before(old_stop) = @limit else return @rule.end
-  stop = (old_stop + shift).clamp(first_second, last_second + 1)
-
-  // A local end is like one in UTC whose zone is UTC, so the same search finds both.
-  proof ends.utc_keeps_order(endless.schedule())
-  prove every last: LocalTime {
-    @is_right_end(endless, :until(:local(last)), shift, time_zone)
-      == endless.is_cut_at(stop, second_of(last), Zone.new_utc())
-  }
-
-  prove every last: LocalTime {
-    @is_right_end(endless, :until(:utc(last)), shift, time_zone)
-      == (time_zone is some(known) and endless.is_cut_at(stop, second_of(last), known))
-  }
-
+// Whether the end has a time, and none of its form would meet that goal.
+spec fn Series.cannot_move_end(self, endless: Series, shift: Shift, time_zone: Zone?) -> Bool {
   match @rule.end {
-    :endless | :count(_) | :until(:date(_)) => @rule.end
-    :until(:local(last)) => :until(:local(endless.nearest_end(last, stop, utc_clocks)))
-    :until(:utc(last)) => {
-      known = time_zone else fail SeriesError.zone_needed
-      :until(:utc(endless.nearest_end(last, stop, Clocks(known))))
-    }
+    :endless | :count(_) | :until(:date(_)) => false
+    :until(:local(_)) => @goal_after_move(endless, shift).has_no_end_for(:local, time_zone)
+    :until(:utc(_)) => @goal_after_move(endless, shift).has_no_end_for(:utc, time_zone)
   }
 }
 
-// Whether an end with a time keeps just those of an endless series' times that this one had,
-// shifted.
-spec fn Series.is_right_end(self, endless: Series, end: End, shift: Int, time_zone: Zone?) -> Bool {
-  :before(old_stop) = @limit else return true
-  match end {
-    :endless | :count(_) | :until(:date(_)) => true
-    :until(:local(last)) => every second: Second {
-      if endless.rule_occurs_at(second) {
-        (second < old_stop + shift) == (second <= second_of(last))
-      }
-    }
-    :until(:utc(last)) =>
-      time_zone is some(known) and endless.is_cut_at(old_stop + shift, second_of(last), known)
-  }
-}
-
-spec fn Series.has_no_end(self, endless: Series, shift: Int, time_zone: Zone?) -> Bool {
-  every end: End {
-    not has_same_form(end, @rule.end) or not @is_right_end(endless, end, shift, time_zone)
-  }
-}
-
-// Whether an end in UTC would keep just the occurrences before a boundary.
-spec fn Series.is_cut_at(self, stop: Int, end: Second, time_zone: Zone) -> Bool {
-  every second: Second {
-    if @rule_occurs_at(second) {
-      (second < stop) == @schedule().gets_to(second, end, time_zone)
-    }
-  }
-}
-
-fn Series.nearest_end(self, last: LocalTime, stop: Boundary, clocks: Clocks) -> LocalTime {
-  proved require @limit == :endless
+// Returns the end to give such a series. Only one with a time has to change.
+fn Series.moved_end(self, endless: Series, shift: Shift, time_zone: Zone?) -> End {
   claim if succeeds {
-    @is_cut_at(stop, second_of(result), clocks.time_zone)
+    has_same_form(result, @rule.end)
   } else {
-    every end: Second { not @is_cut_at(stop, end, clocks.time_zone) }
+    @cannot_move_end(endless, shift, time_zone)
+  }
+
+  claim if succeeds and result is :until(until) and until is not :date(_) {
+    @goal_after_move(endless, shift).is_met_by(until, time_zone)
+  }
+
+  (old_end, form, clocks) = match @rule.end {
+    :endless | :count(_) | :until(:date(_)) => return @rule.end
+    :until(:local(last)) => (last, Form.local, utc_clocks)
+    :until(:utc(last)) => (last, Form.utc, Clocks(time_zone else fail SeriesError.zone_needed))
   }
 
   // Canceled dates keep their side of the end too if they can, since a caller may restore one.
-  (old_end, start) = (second_of(last), second_of(@start))
-  end = ends.nearest_end(old_end, stop, @rule, start, Excluded([]), clocks)
-    else ends.nearest_end(old_end, stop, @rule, start, Excluded(@exclusions), clocks)
+  goal = @goal_after_move(endless, shift)
+  until = Goal { ..goal, exclusions: [] }.nearest_end(second_of(old_end), form, clocks)
+    else goal.nearest_end(second_of(old_end), form, clocks)
     else fail MoveError.no_such_end
-  local_time(end)
+  :until(until)
 }

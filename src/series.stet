@@ -11,14 +11,13 @@ part proofs/moving
 part proofs/moving_extras
 part proofs/schedules
 part proofs/splitting
-part proofs/writing_ends
 
 import time { Date, DayNumber, TimeOfDay }
 import zone { LocalTime, Zone }
 import ./clocks { Clocks, own_zone, utc_clocks }
 import ./content_lines
 import ./counting { tally }
-import ./ends
+import ./ends { Goal, suits }
 import ./exclusions { Excluded, Exclusion, is_excluded }
 import ./extras { is_extra }
 import ./forms { Form }
@@ -29,7 +28,7 @@ import ./occurrences { Occurrences, Window }
 import ./pattern { Pattern }
 import ./rule_search { Limit, RuleSearch, is_reached }
 import ./rules { Conflict, End, Frequency, Rule, Until }
-import ./stops
+import ./stops { stop_of }
 import ./timetable
 import ./wall_clock {
   Boundary, Second, SecondOfDay, after_day, at_time, boundary_at, day_of, first_second, is_before,
@@ -113,7 +112,7 @@ fn limit_of(rule: Rule, start: Second, time_zone: Zone?) -> Limit {
     :until(:utc(last)) => {
       // Taking it for a local time would add or lose a last occurrence.
       known = time_zone else fail SeriesError.zone_needed
-      :before(stops.stop_at(second_of(last), rule, start, Clocks(known)))
+      :before(stop_of(:utc(last), rule, start, Clocks(known)))
     }
   }
 }
@@ -150,6 +149,22 @@ internal spec fn Series.is_over_at(self, boundary: Int) -> Bool {
     :endless => false
     :remaining(count) => @schedule().count_in(second_of(@start), boundary) >= count
     :before(end) => end <= max(second_of(@start), boundary)
+  }
+}
+
+// Returns the boundary at which the series' UNTIL stops its rule.
+fn Series.stop(self) -> Boundary {
+  if @limit is :before(stop) { stop } else { last_second + 1 }
+}
+
+// Returns what an end has to do, to stop the series' rule at a boundary.
+fn Series.goal(self, stop: Boundary) -> Goal {
+  Goal {
+    rule: @rule,
+    start: second_of(@start),
+    stop,
+    exclusions: @exclusions,
+    extra_times: @extra_times,
   }
 }
 

@@ -1,17 +1,34 @@
-// Finds where an end in UTC stops a series, on the series' own clock.
+// Finds where an end stops a series, on the series' own clock.
 
 import zone { Zone }
 import ./clocks { Clocks, shown_at, widest_change }
 import ./instants { after_instant, instant_of }
 import ./meaning { Schedule, is_after_end }
 import ./pattern { Pattern }
-import ./rules { Rule }
-import ./wall_clock { Boundary, Second, last_second }
+import ./rules { Rule, Until }
+import ./wall_clock { Boundary, Second, after_day, last_second, second_of }
+
+// Returns the boundary at which an end stops a rule. The clocks are used only for an end in UTC.
+pub fn stop_of(until: Until, rule: Rule, start: Second, clocks: Clocks) -> Boundary {
+  spec schedule = Schedule { rule, start }
+
+  claim every second: Second {
+    if second >= start and schedule.describes(second) {
+      (second < result) == schedule.is_within(second, until, clocks.time_zone)
+    }
+  }
+
+  match until {
+    :date(date) => after_day(date.day_number())
+    :local(last) => second_of(last) + 1
+    :utc(last) => stop_in_utc(second_of(last), rule, start, clocks)
+  }
+}
 
 // Returns the boundary before the first time that a rule describes, from its start on, whose
 // instant is after an end. If the clocks haven't got to that time by the end, it's where they have
 // got to.
-pub fn stop_at(end: Second, rule: Rule, start: Second, clocks: Clocks) -> Boundary {
+fn stop_in_utc(end: Second, rule: Rule, start: Second, clocks: Clocks) -> Boundary {
   claim terminates
   claim Schedule { rule, start }.stops_at(result, end, clocks.time_zone)
   claim result <= after_instant(Moment.from_seconds(end), clocks)

@@ -300,8 +300,11 @@ proof fn ends_alike(
   require moved.rule == Rule { ..endless.rule, end: moved.rule.end },
     moved.start == endless.start,
     moved.exclusions == endless.exclusions
-  require has_same_form(moved.rule.end, series.rule.end),
-    series.is_right_end(endless, moved.rule.end, new_time - old_time, time_zone)
+  require has_same_form(moved.rule.end, series.rule.end), endless.extra_times.is_empty()
+  require if moved.rule.end is :until(until) and until is not :date(_) {
+    series.goal_after_move(endless, new_time - old_time).is_met_by(until, time_zone)
+  }
+
   require if moved.rule.end is :until(:utc(last)) {
     time_zone is some(known)
       and moved.limit is :before(stop)
