@@ -2,7 +2,7 @@
 
 import zone { LocalTime }
 import ./content_lines
-import ./rules { Until }
+import ./dates_and_times { DateOrTime }
 
 pub type Form =
   // 20270301, which means midnight.
@@ -19,12 +19,15 @@ pub fn is_zone_name(name: Str) -> Bool {
   not name.is_empty() and not name.has('"') and not name.has_controls()
 }
 
+// The reason for refusing any other name, in reading or in writing.
+pub const zone_name_rule = "a TZID can't be empty, or have a double quote or a control character"
+
 // Returns a line that gives a time in this form.
 internal fn Form.line(self, line_name: Str, at: LocalTime) -> Text {
   match self {
-    :date => "{line_name};VALUE=DATE:{Until.date(at.date)}"
-    :local => "{line_name}:{Until.local(at)}"
-    :utc => "{line_name}:{Until.utc(at)}"
-    :zoned(name) => "{line_name};TZID={content_lines.quoted(name)}:{Until.local(at)}"
+    :date => "{line_name};VALUE=DATE:{DateOrTime.date(at.date)}"
+    :local => "{line_name}:{DateOrTime.local(at)}"
+    :utc => "{line_name}:{DateOrTime.utc(at)}"
+    :zoned(name) => "{line_name};TZID={content_lines.quoted(name)}:{DateOrTime.local(at)}"
   }
 }

@@ -4,10 +4,11 @@
 import zone { Zone }
 import ./clocks { Clocks, own_zone, shown_at }
 import ./content_lines { Content, Line }
+import ./dates_and_times { DateOrTime, Parsed }
 import ./exclusions { Exclusion, is_excluded }
 import ./forms { Form }
 import ./instants { is_instant }
-import ./rules { Rule, Until }
+import ./rules { ParsedRule, Rule }
 import ./series { Series, SeriesError }
 import ./wall_clock { Second, local_time, second_of, second_on, time_of }
 
@@ -51,7 +52,7 @@ pub LineProblem is Shown {
       :bad_value(value) => "\"{value}\" isn't a valid date or time, written in full"
       :wrong_value_type(value) => "{value} doesn't agree with the line's VALUE"
       :bad_rule(reason) => reason
-      :bad_zone_name => "a TZID can't be empty, or have a double quote or a control character"
+      :bad_zone_name => forms.zone_name_rule
       :misplaced_zone => "a TZID can't go with a time in UTC, or with a start that's a date"
       :other_zone => "its TZID isn't the start's"
       :zone_needed => "it has a time in UTC, so the time zone of the start is needed"
@@ -72,15 +73,12 @@ pub type EventLines {
   exceptions: List<Values>,
 }
 
-// These are written as an UNTIL is.
-type Value = Until
-
-type Values { line: Line, cancels: Bool, zone_name: Text?, values: List<Value> }
+type Values { line: Line, cancels: Bool, zone_name: Text?, values: List<DateOrTime> }
 
 // Accepts any order, either case, LF or CRLF, and blank or folded lines. Anything else that isn't
 // understood is refused, since an EXRULE or a RANGE that was skipped would give wrong dates.
 pub fn EventLines.parse(text: Str) -> EventLines fails ReadError {
-  var start: (Line, Form, Second)? = none, rule: (Line, Rule)? = none
+  var start: (Line, Form, Second)? = none, repeats: (Line, ParsedRule)? = none
   var exceptions = List<Values>()
   for line in content_lines.unfold(text) {
     {
@@ -90,7 +88,7 @@ pub fn EventLines.parse(text: Str) -> EventLines fails ReadError {
           (form, second) = read_start(line, content)
           start = (line, form, second)
         }
-        "RRULE" if rule is none => rule = (line, read_rule(content))
+        "RRULE" if repeats is none => repeats = (line, read_rule(content))
         "DTSTART" | "RRULE" => fail LineProblem.repeated_line
         "RDATE" | "EXDATE" => exceptions.push(read_values(line, content))
         else => fail LineProblem.unknown_line
@@ -107,23 +105,24 @@ pub fn EventLines.parse(text: Str) -> EventLines fails ReadError {
     }
   }
 
-  (rule_line, given) = rule else (start_line, rules.once)
-  var lines = EventLines { form, start: second, rule: given, rule_line, exceptions }
-  if form == :date { lines.restore_dates() }
-  lines
+  (rule_line, parsed) =
+    repeats else (start_line, ParsedRule { rule: rules.once, ends_on_leap_second: false })
+  var rule = parsed.rule
+  if form == :date {
+    for edit given in exceptions { given.values = given.values.map(as_date) }
+
+    // A leap second isn't a way of writing a date, though it's read as its day's last second.
+    if rule.end is :until(until) and not parsed.ends_on_leap_second {
+      rule.end = :until(as_date(until))
+    }
+  }
+
+  EventLines { form, start: second, rule, rule_line, exceptions }
 }
 
 // Some programs write an all-day event's dates as their first or last second in UTC. Converting
 // those to the reader's zone could give the day before or after.
-fn EventLines.restore_dates(edit self) {
-  for edit given in @exceptions { given.values = given.values.map(as_date) }
-
-  // By now, an UNTIL on a leap second looks like the second before it.
-  is_leap_second = @rule_line.text.upper_ascii().contains("T235960Z")
-  if @rule.end is :until(until) and not is_leap_second { @rule.end = :until(as_date(until)) }
-}
-
-fn as_date(value: Value) -> Value {
+fn as_date(value: DateOrTime) -> DateOrTime {
   :utc(at) = value else return value
   if (at.time.hour, at.time.minute, at.time.second) is (0, 0, 0) | (23, 59, 59) {
     :date(at.date)
@@ -144,11 +143,11 @@ fn read_start(line: Line, content: Content) -> (Form, Second) {
   }
 }
 
-fn read_rule(content: Content) -> Rule {
+fn read_rule(content: Content) -> ParsedRule {
   if content.parameters.first() is some(first) { fail LineProblem.unknown_parameter(first.key) }
 
-  // Rule.parse would take another RRULE: from the front of the value.
-  Rule.parse("RRULE:{content.value}") catch reason { fail LineProblem.bad_rule("{reason}") }
+  // parse_rule would take another RRULE: from the front of the value.
+  rules.parse_rule("RRULE:{content.value}") catch reason { fail LineProblem.bad_rule("{reason}") }
 }
 
 fn read_values(line: Line, content: Content) -> Values {
@@ -179,11 +178,12 @@ fn is_date_type(name: Str) -> Bool {
   }
 }
 
-fn read_value(word: Str, is_date: Bool?) -> Value {
-  value = rules.read_until(word.upper_ascii()) else fail LineProblem.bad_value(word)
+fn read_value(word: Str, is_date: Bool?) -> DateOrTime {
+  Parsed { value, is_leap_second } =
+    dates_and_times.parse(word.upper_ascii()) else fail LineProblem.bad_value(word)
 
   // A leap second is read as the second before it. That's the same end, but another occurrence.
-  if word.slice(13, 15) == "60" { fail LineProblem.bad_value(word) }
+  if is_leap_second { fail LineProblem.bad_value(word) }
   if is_date is not none and is_date != (value is :date(_)) {
     fail LineProblem.wrong_value_type(word)
   }
@@ -225,7 +225,7 @@ fn EventLines.clocks_for_values(self, time_zone: Zone?) -> Clocks? {
   Clocks(try time_zone)
 }
 
-fn EventLines.extra_time(self, value: Value, clocks: Clocks?) -> Second {
+fn EventLines.extra_time(self, value: DateOrTime, clocks: Clocks?) -> Second {
   claim if succeeds and value is :utc(extra) {
     clocks is some(known) and is_instant(result, second_of(extra), known.time_zone)
   }
@@ -249,7 +249,7 @@ fn EventLines.extra_time(self, value: Value, clocks: Clocks?) -> Second {
   }
 }
 
-fn exclusions_of(value: Value, clocks: Clocks?) -> List<Exclusion> {
+fn exclusions_of(value: DateOrTime, clocks: Clocks?) -> List<Exclusion> {
   claim if succeeds and value is :utc(excluded) {
     clocks is some(known) and every second: Second {
       is_excluded(result, second) == is_instant(second, second_of(excluded), known.time_zone)

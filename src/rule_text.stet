@@ -27,21 +27,36 @@ pub fn Rule.parse(text: Str) -> Rule fails ParseError | Conflict {
   claim never panics
   claim if succeeds { result.fits_together() }
 
+  parse_rule(text).rule
+}
+
+// A rule, and the one thing about its text that it doesn't keep but an event's reader needs.
+internal data ParsedRule { rule: Rule, ends_on_leap_second: Bool }
+
+internal fn parse_rule(text: Str) -> ParsedRule fails ParseError | Conflict {
+  claim if succeeds { result.rule.fits_together() }
+
   upper = text.trim().upper_ascii()
-  var rule = Rule { frequency: :yearly }, keys = Set<Text>()
+  var rule = Rule { frequency: :yearly }, keys = Set<Text>(), ends_on_leap_second = false
   for part in upper.trim_prefix("RRULE:").split(';') {
     if part.is_blank() { continue }
     (name, value) = part.cut('=')
     key = name.trim()
     if keys.has(key) { fail ParseError.repeated_part(key) }
     keys.add(key)
-    rule.set_part(key, value else "")
+    if key == "UNTIL" {
+      until = read_one(key, value else "", dates_and_times.parse)
+      rule.end = :until(until.value)
+      ends_on_leap_second = until.is_leap_second
+    } else {
+      rule.set_part(key, value else "")
+    }
   }
 
   if not keys.has("FREQ") { fail ParseError.missing_frequency }
   if keys.has("COUNT") and keys.has("UNTIL") { fail ParseError.count_with_until }
   if rule.conflict() is some(conflict) { fail conflict }
-  rule
+  ParsedRule { rule, ends_on_leap_second }
 }
 
 fn Rule.set_part(edit self, key: Str, text: Str) {
@@ -49,7 +64,6 @@ fn Rule.set_part(edit self, key: Str, text: Str) {
     "FREQ" => @frequency = read_one(key, text, word => Frequency.from_name(word.lower_ascii()))
     "INTERVAL" => @interval = read_one(key, text, word => Positive.of(try word.to_int()))
     "COUNT" => @end = :count(read_one(key, text, word => Positive.of(try word.to_int())))
-    "UNTIL" => @end = :until(read_one(key, text, read_until))
     "BYMONTH" => @by_month = read_list(key, text, word => time.Month.of(try word.to_int()))
     "BYWEEKNO" => @by_week_number = read_list(key, text, word => WeekNumber.of(try word.to_int()))
     "BYYEARDAY" => @by_year_day = read_list(key, text, word => YearDay.of(try word.to_int()))
@@ -82,44 +96,6 @@ fn read_day(word: Str) -> Day? {
   number = word.trim_suffix(weekday.code)
   if number.is_empty() { return Day { weekday } }
   Day { weekday, nth: try WeekNumber.of(try number.to_int()) }
-}
-
-// Reads a date or a time that's in upper case.
-internal fn read_until(word: Str) -> Until? {
-  // zone.parse lets a space stand for a digit, and would take 202703 1 for March 1.
-  if not is_written_in_full(word) { return none }
-  if zone.parse(date_format, word) is some(parsed) { return :date(parsed.local_time().date) }
-  is_utc = word.ends_with("Z")
-  var digits: Text = word.trim_suffix("Z")
-
-  // zone.parse reads a leap second as the next minute, which could let in one more occurrence.
-  if digits.ends_with("60") { digits = digits.trim_suffix("60") + "59" }
-  last = (try zone.parse(local_format, digits)).local_time()
-  if is_utc { :utc(last) } else { :local(last) }
-}
-
-fn is_written_in_full(until: Str) -> Bool {
-  (date, rest) = until.cut('T')
-  are_digits(date, 8)
-    and (rest is not some(time_of_day) or are_digits(time_of_day.trim_suffix("Z"), 6))
-}
-
-fn are_digits(text: Str, count: Int) -> Bool {
-  text.size == count and text.bytes.all(byte => byte.is_digit())
-}
-
-const date_format = "%Y%m%d"
-const local_format = "%Y%m%dT%H%M%S"
-const utc_format = "%Y%m%dT%H%M%SZ"
-
-pub Until is Shown {
-  fn text(self) -> Text {
-    match self {
-      :date(date) => zone.format(date_format, date.start_of_day())
-      :local(last) => zone.format(local_format, last.date.at(last.time))
-      :utc(last) => zone.format(utc_format, last.date.at(last.time))
-    }
-  }
 }
 
 pub Day is Shown {

@@ -4,7 +4,7 @@
 part rule_text
 
 import time
-import zone { LocalTime }
+import ./dates_and_times { DateOrTime }
 
 pub type Frequency = secondly | minutely | hourly | daily | weekly | monthly | yearly
 
@@ -32,8 +32,9 @@ pub type Position = Int where -366 <= it <= 366 and it != 0
 // A value of BYDAY. With `nth`, it's just one such weekday of the month or the year, as in -1FR.
 pub data Day { weekday: Weekday, nth: WeekNumber? = none }
 
-// The last time at which a rule may occur. A date includes all of that day.
-pub type Until = date(time.Date) | local(LocalTime) | utc(LocalTime)
+// The last time at which a rule may occur: `:date(date)`, which includes all of that day,
+// `:local(time)` or `:utc(time)`.
+pub type Until = DateOrTime
 
 pub type End = endless | count(Positive) | until(Until)
 

@@ -16,7 +16,7 @@ pub WriteError is Shown {
       :not_all_day => "a series can be written as dates only if midnight is its one time of day"
       :end_moves_in_utc =>
         "the series isn't in UTC, and its UNTIL would give other occurrences if its start were"
-      :bad_zone_name(_) => "a TZID can't be empty, or have a double quote or a control character"
+      :bad_zone_name(_) => forms.zone_name_rule
       :zone_needed => "the rule's UNTIL has to be converted to or from UTC, so the time zone of its start is needed"
       :no_such_end => "no UNTIL that suits this form of the start gives the same occurrences"
       :end_moves_in_zone => "the series is in UTC, and its UNTIL would give other occurrences if its start were in this zone"
