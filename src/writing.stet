@@ -39,42 +39,59 @@ pub fn Series.to_lines(self, form: Form, time_zone: Zone? = none) -> Text fails 
   var out = ""
   content_lines.write(edit out, form.line("DTSTART", @start))
   content_lines.write(edit out, "RRULE:{suited.rule}")
-  for extra in in_order(@extra_times.map(second_of)) {
+  for extra in in_order(@extra_times.map(second_of), second => second) {
     content_lines.write(edit out, form.line("RDATE", local_time(extra)))
   }
 
   // The new end may take in a canceled time that the old one left out.
   exclusions = if form == :date { @exclusions } else { suited.exclusions_as_times() }
-  for (second, is_time) in in_order(exclusions.filter_map(exclusion => written(exclusion, form))) {
-    own_form: Form = if is_time { form } else { :date }
-    content_lines.write(edit out, own_form.line("EXDATE", local_time(second)))
+  written = exclusions.filter_map(exclusion => as_written(exclusion, form))
+  for exclusion in in_order(written, place_of) {
+    line = match exclusion {
+      :date(day) => Form.date.line("EXDATE", local_time(second_on(day, 0)))
+      :time(second) => form.line("EXDATE", local_time(second))
+    }
+
+    content_lines.write(edit out, line)
   }
 
   out
 }
 
-fn in_order<T: Ordered + Equal + Owned>(take values: List<T>) -> List<T> {
-  values.sort()
+fn in_order<T: Equal + Owned>(take values: List<T>, place: fn(T) -> Int) -> List<T> {
+  values.sort_by_int(place)
   values.dedup()
   values
 }
 
-// Returns where an exclusion begins, and whether it's written as a time. One that the form can't
-// show cancels nothing, and is left out, since it would if it were rounded.
-fn written(exclusion: Exclusion, form: Form) -> (Second, Bool)? {
+type WrittenExclusion = date(DayNumber) | time(Second)
+
+// A date comes just before its own midnight.
+fn place_of(exclusion: WrittenExclusion) -> Int {
+  match exclusion {
+    :date(day) => 2 * second_on(day, 0)
+    :time(second) => 2 * second + 1
+  }
+}
+
+// An exclusion that the form can't show cancels nothing, and is left out, since it would if it were
+// rounded.
+fn as_written(exclusion: Exclusion, form: Form) -> WrittenExclusion? {
   claim every second: Second {
     if form != :date or time_of(second) == 0 {
-      exclusion.covers(second)
-        == (result is some((from, is_time))
-          and if is_time { second == from } else { day_of(second) == day_of(from) })
+      exclusion.covers(second) == match result {
+        some(:date(day)) => day_of(second) == day
+        some(:time(excluded)) => second == excluded
+        none => false
+      }
     }
   }
 
   match exclusion {
-    :on(date) => (second_on(date.day_number(), 0), false)
+    :on(date) => :date(date.day_number())
     :at(excluded) if excluded.time.ms != 0 => none
-    :at(excluded) if form != :date => (second_of(excluded), true)
-    :at(excluded) if is_midnight(excluded) => (second_of(excluded), false)
+    :at(excluded) if form != :date => :time(second_of(excluded))
+    :at(excluded) if is_midnight(excluded) => :date(excluded.date.day_number())
     :at(_) => none
   }
 }

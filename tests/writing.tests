@@ -139,6 +139,12 @@ test "an excluded date stays a date if it cancels more than 24 times" {
     == ["EXDATE;VALUE=DATE:20270302"]
 }
 
+test "an excluded date that stays a date comes before its own midnight" {
+  midnight = Exclusion.at(at("2027-03-02"))
+  series = series_of("FREQ=MINUTELY", "2027-03-01", [midnight] + on("03-02") + [midnight])
+  expect written_exclusions(series) == ["EXDATE;VALUE=DATE:20270302", "EXDATE:20270302T000000"]
+}
+
 test "an excluded date cancels a time that only the written end takes in" {
   // In New York, this end is before 09:00 on March 3.
   rule = Rule.parse("FREQ=DAILY;UNTIL=20270303T120000Z")
