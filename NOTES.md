@@ -50,7 +50,7 @@
 - If an occurrence lands on a canceled extra time, that extra time is dropped, with its exclusion. An exclusion that would land on an uncanceled extra time is dropped too.
 
 ### Choosing an end
-- A written end that doesn't suit its start is first converted: a date to its last second, a time to its own date, an instant to what the clocks show then, and a time beside a `TZID` to its instant.
+- The end that suits a start is a date in the date form, a local time in the local form, and a time in UTC in the other two. Any other is first converted: a date to its last second, a time to its own date, an instant to what the clocks show then, and a time beside a `TZID` to its instant.
 - A converted end, or a moved one that has a time, changes by as little as keeps the same occurrences. A move also keeps canceled dates on their side of the end where it can, so that one can be restored. In writing, a time that's excluded, or is an extra time anyway, may change sides.
 - Writing needs the zone to convert an end from UTC, unless the series is in UTC. It always needs a `TZID`'s zone to convert an end to UTC beside it.
 - An `UNTIL` in UTC is written as it is in the UTC form and beside a `TZID`. If that puts the series on another clock, it's refused when it would give other occurrences there. That applies to any series in the UTC form, and to one that's in UTC beside a `TZID` whose zone is passed.

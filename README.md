@@ -1,10 +1,13 @@
 # recurrence
 
-A Stet package that reads calendar recurrence rules, such as `FREQ=MONTHLY;BYDAY=TU,TH;BYSETPOS=-1`, lists their dates one at a time, splits them so that you can change only the later ones, and moves them to another time of day. A series can have extra times and rescheduled occurrences, and can be read from and written as the `DTSTART`, `RRULE`, `RDATE` and `EXDATE` lines that calendars exchange. It has every part of an iCalendar RRULE (RFC 5545), from `SECONDLY` to `YEARLY`, for the years 0 to 9999. Times are local, as `zone.LocalTime`, and one call gives them as instants. The package does no input or output.
+This Stet package lists the dates of repeating events, for calendars, billing tools and reminder apps. It reads every part of an iCalendar recurrence rule (RFC 5545, section 3.3.10), such as `FREQ=MONTHLY;BYDAY=TU,TH;BYSETPOS=-1`. It can also change a series of events, and read and write the lines that calendars exchange. It does no input or output.
 
-Add it to your project, where DIR is this folder:
+## Listing dates
+Add the package to your project, where DIR is this folder:
 
     stet add DIR calendar/recurrence
+
+A `Series` is a rule with a local start. Ask it for one occurrence at a time, and give it a horizon, which is the latest time to look at.
 
 ```stet
 import calendar/recurrence { Rule, Series }
@@ -15,7 +18,6 @@ fn main() {
   horizon = recurrence.end_of(Date { year: 2030, month: 12, day: 31 })
   bills = Series(Rule.parse("FREQ=MONTHLY;COUNT=3"), start)
 
-  // This prints 2027-01-31, 2027-03-31 and 2027-05-31, and then "That's all."
   var search = bills.occurrences()
   loop {
     match search.next(horizon) {
@@ -27,113 +29,118 @@ fn main() {
 }
 ```
 
-To set timers, ask for the occurrences between two instants, in the series' zone. This is from [examples/reminders.stet](examples/reminders.stet), where `start` is 2027-03-01T09:00 and `now` is earlier that day:
+February and April have no 31st, so this prints:
+
+```text
+2027-01-31
+2027-03-31
+2027-05-31
+That's all.
+```
+
+After `:reached_horizon`, you can carry on with a later horizon. `search.skip_to(time)` passes over earlier occurrences, and `series.between(first, last)` gives a range of them to a `for` loop.
+
+`Series(rule, start, exclusions, time_zone, extra_times, is_in_utc)` has four optional parts:
+- An exclusion, `:at(time)` or `:on(date)`, cancels occurrences. They still use up the rule's `COUNT`.
+- The zone is needed only if the rule's `UNTIL` is in UTC and the series isn't.
+- Extra times occur besides the rule's, whatever its start, its end and its count.
+- A series that `is_in_utc` ignores any zone that you pass as its own.
+
+To save a series, keep its rule as text, which `"{series.rule}"` gives, and its other parts. When you build a series from another's parts, pass all of them.
+
+## Setting timers
+To get instants instead of local times, pass the series' zone.
 
 ```stet
-new_york = tzdata.load("America/New_York") else panic("this zone exists")
-reminders = Series(Rule.parse("FREQ=WEEKLY;COUNT=3"), start)
+import calendar/recurrence { Rule, Series }
+import time { Date, TimeOfDay }
+import tzdata
+import zone { LocalTime }
 
-// These are 14:00 in UTC on March 1 and 8, and 13:00 on March 15, after the clocks go forward.
-for instant in reminders.instants_between(new_york, now, now + 30 * 24h) {
-  Console.print("{instant}")
+fn main() {
+  new_york = tzdata.load("America/New_York") else panic("this zone exists")
+  date = Date { year: 2027, month: 3, day: 1 }
+  start = LocalTime { date, time: TimeOfDay { hour: 9, minute: 0, second: 0, ms: 0 } }
+  reminders = Series(Rule.parse("FREQ=WEEKLY;COUNT=3"), start)
+
+  now = date.start_of_day()
+  for instant in reminders.instants_between(new_york, now, now + 30 * 24h) {
+    Console.print("{instant}")
+  }
 }
 ```
 
-[examples/lessons.stet](examples/lessons.stet) cancels two lessons and moves the later ones, [examples/put_off.stet](examples/put_off.stet) reads an event, reschedules one lesson and writes it out, and [examples/dates.stet](examples/dates.stet) lists any rule that needs no time zone:
+The clocks go forward before the third reminder, so this prints:
 
-    stet run examples/reminders.stet
+```text
+2027-03-01T14:00:00.000Z
+2027-03-08T14:00:00.000Z
+2027-03-15T13:00:00.000Z
+```
+
+A time that the clocks show twice means the first, and one that they skip has the offset from before the jump.
+
+## Changing, reading and writing a series
+
+| Call | What it does |
+|-|-|
+| `series.split(cut, horizon)` | It divides a series in two, so that you can change only the later half. |
+| `series.moved_to(time_of_day, time_zone)` | It gives the same dates another time of day. |
+| `series.rescheduled(old_time, new_time)` | It takes one occurrence to another time. Swap the two times to undo it. |
+| `EventLines.parse(text)` | It reads `DTSTART`, `RRULE`, `RDATE` and `EXDATE` lines, and gives the start's `form`. |
+| `lines.to_series(time_zone)` | It makes their series, which is in UTC if the start is. |
+| `series.to_lines(form, time_zone)` | It writes those lines, with an end that suits the form. |
+
+[examples/lessons.stet](examples/lessons.stet) splits and moves a series, and [examples/put_off.stet](examples/put_off.stet) reads, reschedules and writes one. [examples/dates.stet](examples/dates.stet) lets you try a rule:
+
     stet run examples/lessons.stet
     stet run examples/put_off.stet
     stet run examples/dates.stet -- 'FREQ=MONTHLY;BYDAY=FR;BYMONTHDAY=13' 2027-01-01 2030-01-01
 
-## Calls
+`stet doc recurrence.stet -v` describes every call, and [NOTES.md](NOTES.md) says what the package does where calendars disagree.
 
-| Call | What it does |
-|-|-|
-| `Rule.parse(text)` | Reads a rule, or fails with a `ParseError` or a `Conflict` that says what's wrong. `"{rule}"` writes it again. |
-| `Rule { ..rule, interval: 2 }` | A rule is plain data, which you can build or change. [src/rules.stet](src/rules.stet) has its fields. |
-| `rule.role(:by_day)` | Says whether a part `:adds` candidates, `:filters` them or is `:not_allowed`. |
-| `Series(rule, start, exclusions, time_zone, extra_times, is_in_utc)` | Checks a rule, and gives it a start, which has to be a whole second. The last four are optional. An exclusion is `:at(time)` or `:on(date)`. The zone is needed only if `UNTIL` is in UTC, as in `20270301T140000Z`. Extra times are whole seconds, in any order. Exclusions cancel them, but the start, the end and the count bound only the rule's own times. A series that `is_in_utc` needs no zone, and its instants and its moves ignore one. |
-| `series.between(first, last)` | Gives a `for` loop the occurrences between two times, including both. |
-| `series.instants_between(time_zone, first, last)` | Gives a `for` loop the occurrences between two instants, including both, as `Moment`s. To take just one, call its `next()`. The zone is the start's. A time that the clocks show twice means the first, and one that they skip has the offset from before the jump. The instants are in order, and one that two occurrences share is given once. |
-| `series.occurrences()` | Begins a search. It can't be copied, so begin another to go through the occurrences again. |
-| `search.next(horizon)` | Returns `:found(time)`, `:ended` or `:reached_horizon`. The horizon is included, and you can carry on with a later one. |
-| `search.skip_to(time)` | Passes over what's earlier, without listing it. |
-| `search.through(last)` | Gives a `for` loop the rest, up to and including a time, and uses up the search. To carry on afterward, call `next` instead. |
-| `series.split(cut, horizon)` | Returns `earlier`, with what's before the cut, and `later`, with the rest. Each is a series with its own `rule`, `start`, `exclusions` and `extra_times`, or none if it's empty. It fails with `ReachedHorizon` if it gets that far without finding the rule's next occurrence or its end, whatever extra times there are. |
-| `series.moved_to(time_of_day, time_zone)` | Returns a series with exactly the same dates, at another time of day. Its exclusions move with it, and its end keeps its form. Extra times move if they're at the old time, and otherwise stay. The zone is needed only if `UNTIL` is in UTC and the series isn't. It fails with a `MoveError` if the time isn't a whole second, the rule hasn't exactly one time of day, no end of that form gives the same dates, or two occurrences would become one. |
-| `series.rescheduled(old_time, new_time)` | Returns a series with one occurrence at another time, which may be a canceled one. Swap the two to undo it. The new time may be on an excluded date if it's the one time that the date cancels, extra or not, and that date is then no longer excluded. It fails with a `RescheduleError` if the old time isn't an occurrence, or the new one already is, isn't a whole second or is any other time on an excluded date. |
-| `EventLines.parse(text)` | Reads an event's lines, or fails with a `ReadError` that names the line and the reason. Its `form` is the start's: `:date`, `:local`, `:utc` or `:zoned(name)`. |
-| `lines.to_series(time_zone)` | Returns that event's series, or fails with a `ReadError`. The zone is the start's, and is needed only if a value or `UNTIL` is in UTC and the start isn't. If the start is, the series `is_in_utc`. |
-| `series.to_lines(form, time_zone)` | Writes the lines, with CRLF and folded at 75 bytes. The form says which clock the times are on, and doesn't convert them. The end is converted to suit the start: a date in the date form, a local time in the local form, and UTC in the other two. A date means its last second. The zone is needed only for an end that goes from UTC, or to UTC beside a `TZID`. It fails with a `WriteError` if that zone is missing, no suitable end gives the same occurrences, or the form or its name can't carry the series. |
+## Limits
+Times and zones have these limits:
+- Occurrences are whole seconds, in the years 0 to 9999. Near the end of 9999, a move or a write can be refused because no end can be written. That can also happen early in the year 0, or where the clocks jump.
+- Instants follow the wall clock, so an hourly series has a gap of two hours when the clocks go back. When they go forward, two occurrences can share one instant.
+- A series doesn't keep its zone unless it's in UTC, so always pass the one that it was made with. With another, its instants can be hours off, though its rule still stops where it did.
 
-When the start is a date, an end, an exclusion or an extra time that ends in `T000000Z` or `T235959Z` is read as the date that's written, and needs no zone. Any other time in UTC is converted to your zone. Such lines are ambiguous, and this rule is only a guess at what was meant. If their writer did mean that instant, the date can be a day off: `T235959Z` is already the next morning in Tokyo. And if it converted its own midnight, as in `T150000Z` from Tokyo, you have to pass the writer's zone to get the right date.
+Changing a series has these:
+- Moving a half that has only extra times moves the first of them.
+- No call moves a series to another day. If you change its start yourself, move its exclusions and its `UNTIL` too, or a canceled occurrence can come back and the last one can be lost.
 
-In a form with a time, an excluded date is written as each time that it cancels, extra or not, which may be none. If there are more than 24, it stays a date, which some programs take to cancel only midnight.
+Reading and writing have these:
+- A date as the start doesn't override `BYHOUR` or a frequency such as `HOURLY`, though RFC 5545 says to ignore `BYHOUR` there.
+- An extra date takes the start's time, even if `BYHOUR` gives the rule another.
+- When the start is a date, a value that ends in `T000000Z` or `T235959Z` is read as the date that's written. That's a guess, which can be a day off if its writer meant the instant. Other times in UTC are converted to the zone that you pass, which has to be the writer's.
+- Writing converts only the end. In the UTC form, 09:00 is written as `T090000Z`, whatever zone it was in.
+- If a series in UTC is written beside a `TZID` with no zone passed, its `UNTIL` in UTC isn't checked, and may give other occurrences there.
+- Beside a start with a time, an excluded date is written as the times that it cancels. If there are more than 24, it stays a date, which some programs take to cancel only midnight.
 
-Moving a series to another day is up to you. If you do that, or change its time without `moved_to`, move its exclusions and its `UNTIL` too. Otherwise a canceled occurrence can come back, and the last one can be lost. If you build a series from another's parts, pass its `extra_times` and `is_in_utc` too.
+Some calls can be slow:
+- Searching, skipping and splitting take time for each day that they pass. Searching all 10,000 years for a rule that never occurs usually takes about a tenth of a second. The slowest that we know takes 0.8 to 1.4 seconds, and is `FREQ=WEEKLY;BYDAY=MO` with all 730 positions that it can't have. A move has no horizon, so it can take as long.
+- Writing a `FREQ=SECONDLY` end that has to be adjusted at a change of the clocks takes about 0.3 seconds.
+- In a zone that keeps summer time all year, a call that uses the zone takes a few milliseconds more.
 
-Searching, skipping and splitting take time for each day that they pass, and not for each second. A rule that never occurs is searched through all 10,000 years in under a second. A move searches for a new start only if the old one was later in the day than the rule's time, and has no horizon. Beginning a search sorts the extra times, and rescheduling begins up to five. Getting to a first instant costs what skipping does. Near a change of the clocks it also goes through the occurrences in the time that's skipped or repeated, which takes about 2 ms for an hour of `FREQ=SECONDLY`. Writing an end that has to change there goes through a month of the rule's times. In a zone that keeps summer time all year, a call that uses the zone takes a few milliseconds more, however many times it converts.
-
-[NOTES.md](NOTES.md) says what the package does where calendars disagree.
+A program's own `must not panic` doesn't accept this package's proof, so use `must only panic explicitly` where you call it.
 
 ## What's proved
-[src/meaning.stet](src/meaning.stet) says which times a rule describes, as a plain test of each second of the calendar. A series' occurrences are those times, from its start to its end, and its extra times, all without its exclusions. The search, its instants, the split, the move and rescheduling are proved against that, and [src/proved.stet](src/proved.stet) has the claims in a caller's terms.
+[src/meaning.stet](src/meaning.stet) says which times a rule describes, as a plain test of each second. A series' occurrences are those times from its start to its end, and its extra times, all without its exclusions. The following is proved against that, taking the claims of Stet's `time` and `zone` as given. [src/proved.stet](src/proved.stet) has the main claims in a caller's terms.
 
-Unless it's in UTC, a series doesn't keep its zone, and nothing checks the one that you pass to `instants_between`, `moved_to` or `to_lines`. Pass the zone that the series was made with. With any other, the instants can be hours off, and after an `UNTIL` in UTC.
-
-For any series, and any sequence of calls to `next` and `skip_to`:
-- `next` gives the earliest occurrence that you haven't been given or skipped. It says `:ended` only if none is left, and `:reached_horizon` only if none is due by the horizon.
-- It doesn't say `:reached_horizon` if the rule has reached its count or its end date by the horizon, and no extra time remains. A rule with no `COUNT` or `UNTIL` is never said to have ended.
-- Each occurrence is later than the one before it, so nothing happens twice.
-- None is after the horizon, or at an excluded time or date. Only extra times are before the start, or after an `UNTIL` that's a date or a local time.
-- Apart from extra times, there are never more than `COUNT`. Only the times that the rule describes use it up, including excluded and skipped ones, so a date that doesn't exist uses none.
-- Only extra times are after an `UNTIL` in UTC, whichever zone the series is made with. The rule stops exactly at the first time that it describes whose instant is after that end. A time that the clocks show twice means the first, and one that they skip has the offset from before the jump.
-
-For any range of instants, in any zone:
-- An instant is given exactly when it's within the range and an occurrence has it.
-- Each is later than the one before it, so none is given twice. When the clocks go forward, two occurrences can share an instant, so there may be fewer instants than occurrences.
-- Each local time has exactly one instant in a zone. It's the one that's compared with an `UNTIL` in UTC.
-- A series that's in UTC has just its occurrences as UTC shows them, whatever zone you pass. Its halves are in UTC too, and so is what a move or a rescheduling returns.
-
-For any split:
-- The earlier half has exactly the occurrences before the cut, and the later half has exactly the rest. Each starts on the rule's first occurrence on its side, or failing that on its first uncanceled extra time, or is none.
-- It fails exactly when the rule gives nothing from the cut to the horizon, and hasn't reached its count or its end date by the later of the two. The later half starts after the horizon only if it has nothing but extra times.
-
-For any move:
-- The result has exactly the original's occurrences, with those at the old time of day at the new one. So it has the same dates, and nothing canceled comes back.
-- Its end has the same form, and a count or a date is unchanged. Only extra times are after an end in UTC.
-- It's refused exactly when one of these is true:
-  - The time has a fraction of a second.
-  - The rule hasn't exactly one time of day.
-  - The end is in UTC, the series isn't, and you gave no zone.
-  - No end of the same form gives the rule the same dates from its new start.
-  - Two occurrences would become one.
-
-For any rescheduling:
-- It takes away exactly the old occurrence and adds exactly the new one, so nothing else that was canceled comes back. The rule and the start are unchanged.
-- It's refused exactly when the old time isn't an occurrence, or the new one already is, has a fraction of a second, or is on an excluded date without being the one time that the date cancels.
-
-For what's chosen to be written:
-- The end suits the form. If it had to be converted, it gives exactly the same occurrences, which beside a `TZID` is in the zone that you pass.
-- Converting it is refused exactly when a needed zone is missing, or no end that suits gives the same occurrences.
-- The times that replace excluded dates cancel just what those dates did.
-- Putting these into the lines is only tested, and so is the limit of 24.
-
-Also:
-- `between` gives exactly the occurrences from one time to the other, in order.
-- No call panics or runs forever, whatever the rule or the text. That doesn't cover running out of memory, or say how long a call takes.
-- `Series(…)` succeeds exactly when the rule's BY parts fit its frequency and each other by the RFC's conditions, the start and the extra times are whole seconds, and an `UNTIL` in UTC has a zone or a series that's in UTC.
-- `Rule.parse` returns only rules whose parts fit together.
-- When an exclusion in UTC is converted to a zone, it cancels exactly the local times that have its instant. When an extra time in UTC is converted, it keeps its instant. The rest of reading an event is only tested, including which zone is used, which values are refused and that each gets into the series.
-
-The proofs take the claims of Stet's `time` and `zone` as given. A program's own `must not panic` doesn't accept this package's proof, and so rejects calls that make, search, split, move, reschedule, read or write a series. Use `must only panic explicitly` there.
+- **Making a series** succeeds exactly when the rule's parts fit together by the RFC's conditions, the start and the extra times are whole seconds, and any zone that's needed is there. `Rule.parse` returns only rules whose parts fit.
+- **A search** gives the earliest occurrence that you haven't been given or skipped, so none comes twice. It says `:ended` only if none is left, and `:reached_horizon` only if none is due by the horizon. `between` gives exactly those in its range, in order.
+- **The rule** gives nothing before its start, after its end or beyond its count, and a date that doesn't exist uses none of the count. Nothing occurs at an excluded time.
+- **An instant** is given exactly when it's in the range and an occurrence has it. Instants come in order, once each.
+- **A split** puts exactly the occurrences before the cut in one half, and the rest in the other. It fails exactly when it gets to the horizon without finding the rule's next occurrence or its end, whatever extra times there are.
+- **A move** takes exactly the occurrences at the rule's time of day to the new one, and leaves the others. The end keeps its form, and a count or a date is unchanged. It's refused exactly when the new time isn't a whole second, the rule hasn't exactly one time of day, a needed zone is missing, no end of that form gives the same dates, or two occurrences would become one.
+- **Rescheduling** takes away exactly the old occurrence and adds exactly the new one, and leaves the rule and the start as they were. It's refused exactly when the old time isn't an occurrence, or the new one already is, isn't a whole second, or is on an excluded date without being the one time that the date cancels.
+- **A series in UTC** has the same instants whatever zone you pass, and stays in UTC when it's split, moved or rescheduled.
+- **The end that's chosen for writing** suits the form. If it's converted, it gives the same occurrences, and converting is refused exactly when a needed zone is missing or no end would do. The times that replace an excluded date cancel just what it did.
+- **Converting from UTC** in reading keeps an extra time's instant, and makes an exclusion cancel exactly the local times that have its instant.
+- **No call** panics or runs forever, whatever the rule or the text. That doesn't cover running out of memory, or say how long a call takes.
 
 ## What's only tested
-- That src/meaning.stet is a right reading of the RFC. The occurrences are compared with examples from the RFC and with a separate, plain model ([tests/model.tests](tests/model.tests)). [slow/against_dateutil.py](slow/against_dateutil.py) also compares them with python-dateutil.
-- That a rule's text is read and written correctly, that an `UNTIL` that isn't written in full is refused, and that each refusal gives the right reason.
-- That a half or a moved series still has its occurrences after you save its parts and make a series from them again.
-- That a series that's written as lines and read back has the same occurrences, that a line that isn't understood is refused, and which forms and names are refused.
-- That each half gets only the exclusions and canceled extra times on its side of the cut, and that one with only extra times has `FREQ=DAILY;COUNT=1`.
-- Which start, exclusions, extra times and `UNTIL` a moved or rescheduled series gets, of all those that would give the right occurrences. The same goes for a written end.
-- That instants are found without listing the rest of the range, or what's long before it, and that calls are quick where summer time lasts all year.
+- Tests check that src/meaning.stet is a right reading of the RFC, against the RFC's examples and a separate model, [tests/model.tests](tests/model.tests). [slow/against_dateutil.py](slow/against_dateutil.py) also compares the package with python-dateutil.
+- Reading and writing text is only tested. That includes which zone is used in reading, what's refused and why, and that a series has the same occurrences when it's written and read back, or made again from its parts.
+- Where several would give the right occurrences, it's only tested which rule, exclusions and extra times a changed series gets, which start a moved one gets, and that a new end is the nearest.
+- Speed is only tested, with large events and unusual zones. The times above were measured by hand.
