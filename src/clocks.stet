@@ -13,7 +13,7 @@ pub fn shown_at(instant: Moment, time_zone: Zone) -> Int {
   instant.ms().floor_div(1000) + time_zone.offset_at(instant).seconds
 }
 
-// A zone, made ready for converting times. Code that converts any takes one of these.
+// A zone, made ready for converting many times.
 //
 // Zone.next_change tries a zone's yearly rule on each year until the offset changes. If summer time
 // lasts all year, that's every year up to 9999. So that stretch is gone through once, when this is

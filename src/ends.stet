@@ -38,7 +38,7 @@ pub spec fn Goal.depends_on(self, second: Second) -> Bool {
     and not is_extra(@extra_times, second)
 }
 
-// Whether an end is right. One in UTC can't be without a zone.
+// Whether an end is right. With no zone, no end in UTC is.
 pub spec fn Goal.is_met_by(self, until: Until, time_zone: Zone?) -> Bool {
   (until is not :utc(_) or time_zone is not none) and every second: Second {
     if @depends_on(second) {

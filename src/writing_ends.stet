@@ -34,6 +34,7 @@ fn Series.with_end_for(self, form: Form, time_zone: Zone?) -> Series fails Write
   :until(until) = @rule.end else return self
   match (form, until) {
     (:date, :date(_)) | (:local, :local(_)) => self
+    // The TZID names the zone that such a series was made with.
     (:zoned(_), :utc(_)) if not @is_in_utc => self
     // These are read on a clock that the series may not have been made with.
     (:utc | :zoned(_), :utc(_)) => @with_checked_end(until, form, time_zone)
@@ -41,6 +42,7 @@ fn Series.with_end_for(self, form: Form, time_zone: Zone?) -> Series fails Write
   }
 }
 
+// The zone that lines in a form are read in, if it's known.
 spec fn zone_read_in(form: Form, time_zone: Zone?) -> Zone? {
   if form is :zoned(_) { time_zone } else { some(Zone.new_utc()) }
 }
